@@ -1,0 +1,52 @@
+// What it takes to hold a bolt.
+import ./finger { Finger, Fingers }
+import ./vector { Vector, xy }
+
+pub const tip_radius = 7.0
+
+// The robot's list of missing bolts. A heavier one needs more fingers against the thumb.
+pub table Kind | label: Str    | fingers_needed: Int | radius: F64 {
+  small        | "small bolt"  | 1                   | 10.0
+  medium       | "medium bolt" | 2                   | 13.0
+  large        | "large bolt"  | 3                   | 16.0
+}
+
+// The fingertips that touch a bolt, on the side toward the heel and on the side away from it.
+pub data Pinch { behind: Fingers, ahead: Fingers }
+
+// `offset_of` says where a fingertip is from the bolt's middle, with x running along the hand.
+pub fn Pinch.felt(kind: Kind, offset_of: fn(Finger) -> Vector) -> Pinch {
+  Pinch {
+    behind: Fingers.matching(finger => is_touching_side(offset_of(finger), kind, -1.0)),
+    ahead: Fingers.matching(finger => is_touching_side(offset_of(finger), kind, 1.0)),
+  }
+}
+
+// A tip on top of the bolt, or under it, is on neither side.
+pub fn is_touching_side(offset: Vector, kind: Kind, side: F64) -> Bool {
+  offset.length() <= kind.radius + tip_radius + 1.0 and offset.x * side >= kind.radius
+}
+
+pub fn Pinch.can_hold(self, kind: Kind) -> Bool {
+  // However many fingers are on one side, they hold nothing without one on the other.
+  claim if result {
+    any finger: Finger { @behind.has(finger) }
+  }
+
+  claim if result {
+    any finger: Finger { @ahead.has(finger) }
+  }
+
+  @behind.count() >= 1 and @ahead.count() >= kind.fingers_needed
+}
+
+pub fn Pinch.has(self, finger: Finger) -> Bool { @behind.has(finger) or @ahead.has(finger) }
+
+// Where a fingertip goes to pinch a bolt. The fingers fan out a little, so that each can be seen.
+pub fn spot_on(kind: Kind, finger: Finger) -> Vector {
+  reach = kind.radius + tip_radius - 1.0
+  match finger {
+    :thumb => xy(-reach, 0.0)
+    else => xy(reach, 0.0).turned((F64(Int(finger)) - 2.0) * 0.3)
+  }
+}
