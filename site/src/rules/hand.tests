@@ -1,0 +1,62 @@
+import ./ground { Run, Surface }
+import ./palm { ticks_a_second }
+import ./player { chord, chord_at }
+
+// Level steel, with these runs starting 200 ahead of the hand.
+fn floor_with(runs: [Run]) -> Ground {
+  Ground.traced(xy(-3000.0, 0.0), [Run { across: 3200.0 }] + runs + [Run { across: 5000.0 }])
+}
+
+fn floor_of(surface: Surface) -> Ground {
+  Ground.traced(xy(-3000.0, 0.0), [Run { across: 9000.0, surface }])
+}
+
+// How far the hand gets in five seconds.
+fn distance(ground: Ground, pattern: Str, ticks_each: Int = 60) -> F64 {
+  var hand = Hand(xy(0.0, 0.0))
+  for now in 0..5 * ticks_a_second { hand.advance(chord_at(now, pattern, ticks_each), ground) }
+  hand.palm.position.x
+}
+
+test "a hand that's left alone stays where it is" {
+  expect distance(floor_of(:steel), "-").abs() < 0.5
+}
+
+test "each finger drags the hand forward, and the thumb pushes it back" {
+  expect distance(floor_of(:steel), each("A -", "S -", "D -", "F -")) > 200.0
+  expect distance(floor_of(:steel), "_ -", 80) < -200.0
+}
+
+test "holding keys down is worth just one stroke" {
+  expect 50.0 < distance(floor_of(:steel), "ASDF") < 120.0
+}
+
+test "fewer legs are slower" {
+  steel = floor_of(:steel)
+  expect distance(steel, "F -") < distance(steel, "D F") < distance(steel, "AS DF")
+}
+
+test "a belt carries an idle hand away, and two fingers in turn can beat it" {
+  expect distance(floor_of(:belt), "-") < -500.0
+  expect distance(floor_of(:belt), "F -") < 0.0
+  expect distance(floor_of(:belt), "D F") > 300.0
+}
+
+test "a ledge stops a patter, but not a heave" {
+  ledge = floor_with([Run { rise: 50.0 }])
+  expect distance(ledge, "D F") < 200.0
+  expect distance(ledge, each("ASDF -", "AS DF"), 100) > 500.0
+}
+
+test "in the air, no keys change where the hand goes" (chords: List<Fingers>) {
+  far_below = Ground.traced(xy(-3000.0, 9e6), [Run { across: 9000.0 }])
+  var busy = Hand(xy(0.0, 0.0)), idle = Hand(xy(0.0, 0.0))
+  for down in chords {
+    for _ in 0..10 {
+      busy.advance(down, far_below)
+      idle.advance(Fingers {}, far_below)
+    }
+  }
+
+  expect busy.palm == idle.palm
+}
