@@ -27,6 +27,7 @@ pub const touch_radius = tip_radius + 0.5
 
 // No tip moves further than this in a tick, so none can pass through the ground.
 const longest_move = tip_radius - 1.0
+const closing_move = 4.0
 
 // Where a finger joins the palm, how long it is, how far ahead of its root its tip is when open and
 // when shut, and how far below it presses. The thumb curls the other way, so it pushes backward.
@@ -66,6 +67,13 @@ pub fn Digit.walk(edit self, is_down: Bool, palm: Palm, ground: Ground) -> Push?
   if stretch.dot(touched.normal) >= 0.0 and not is_down { return none }
   twist = if is_down and touched.surface.cling > 0.0 { leveling(palm) } else { 0.0 }
   Push { at: @tip, force: stretch * -stiffness, twist }
+}
+
+// Moves the tip toward its place on a bolt. That takes it off the ground, so it pushes on nothing.
+pub fn Digit.close_on(edit self, spot: Vector, palm: Palm) {
+  @curl = min(1.0, @curl + tick / curl_seconds)
+  @is_planted = false
+  @tip += (spot - @tip).limited_to(closing_move + palm.velocity_at(spot).length() * tick)
 }
 
 // A finger that has a firm hold keeps the palm from rearing up, which levers it over a ledge.

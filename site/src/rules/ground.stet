@@ -64,9 +64,12 @@ pub fn Ground.contact(self, center: Vector, radius: F64) -> Contact? {
   nearest.contact(center, radius)
 }
 
-// Moves something round out of the ground. It takes a second push to get out of a corner.
+// Moves something round out of the ground. If its middle is buried, it comes out on top.
 pub fn Ground.expel(self, center: Vector, radius: F64) -> Vector {
   var free = center
+  if @level_at(center.x) is some(level) and level <= center.y { free.y = level - radius }
+
+  // It takes a second push to get out of a corner.
   for _ in 0..2 {
     contact = @contact(free, radius) else break
     free += contact.normal * contact.depth

@@ -20,6 +20,8 @@ test "a ball that's jammed in a corner comes out of both its sides" {
   expect stairs.expel(xy(95.0, -7.0), 8.0) == xy(92.0, -8.0)
 }
 
+test "a buried ball comes out on top" { expect stairs.expel(xy(50.0, 3.0), 8.0) == xy(50.0, -8.0) }
+
 test "the ground around a place has the edges that reach into it" {
   expect stairs.around(20.0, 50.0).edges == stairs.edges[..1]
   expect stairs.around(60.0, 50.0) == stairs

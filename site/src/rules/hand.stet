@@ -3,36 +3,68 @@ import ./digit { Digit, touch_radius }
 import ./finger { Finger, Fingers }
 import ./ground { Ground }
 import ./palm { Palm, pad_radius }
+import ./pinch { Kind, spot_on }
 import ./vector { Vector, xy }
 
 // No part of the hand is further than this from the middle of its palm.
 pub const span = 220.0
 
-pub data Hand { palm: Palm, digits: List<Digit> }
+pub data Hand { palm: Palm, digits: [Digit; 5] }
 
 // An open hand that lies on level ground at this point.
 pub fn Hand.new(point: Vector) -> Hand {
   palm = Palm { position: point - xy(0.0, pad_radius) }
-  Hand { palm, digits: Finger.all.map(finger => Digit(finger, palm)) }
+  digits = [
+    Digit(:little, palm),
+    Digit(:ring, palm),
+    Digit(:middle, palm),
+    Digit(:index, palm),
+    Digit(:thumb, palm),
+  ]
+
+  Hand { palm, digits }
 }
 
-pub fn Hand.advance(edit self, down: Fingers, ground: Ground) {
-  // The hand moves itself only by pushing or pulling on something. While no part of it touches the
-  // ground, it just falls, whatever its fingers do.
+pub fn Hand.tip(self, finger: Finger) -> Vector { @digits[Int(finger)].tip }
+
+spec fn is_walking_on(digit: Digit, grasping: Fingers, ground: Ground) -> Bool {
+  not grasping.has(digit.finger) and ground.touches(digit.tip, touch_radius)
+}
+
+// Moves the palm, and the fingers that aren't grasping a bolt, on by one tick.
+pub fn Hand.advance(edit self, down: Fingers, grasping: Fingers, ground: Ground) {
+  // The hand moves itself only by pushing or pulling on something, and a finger that's grasping is
+  // no leg. So unless the palm or a free finger touches the ground, it just falls.
   claim if not (old @palm).touches(ground)
-      and @digits.all(digit => not ground.touches(digit.tip, touch_radius)) {
+      and not @digits.any(it => is_walking_on(it, grasping, ground)) {
     identical(@palm, (old @palm).falling())
   }
 
   var pushes = @palm.support(ground)
   for i, edit digit in @digits {
     invariant if not @palm.touches(ground)
-        and @digits[..i].all(done => not ground.touches(done.tip, touch_radius)) {
+        and not @digits[..i].any(it => is_walking_on(it, grasping, ground)) {
       pushes.is_empty()
     }
 
+    if grasping.has(digit.finger) { continue }
     if digit.walk(down.has(digit.finger), @palm, ground) is some(push) { pushes.push(push) }
   }
 
   @palm.advance(pushes)
+}
+
+pub fn Hand.close_on(edit self, kind: Kind, center: Vector, grasping: Fingers) {
+  claim identical(@palm, old @palm)
+
+  for edit digit in @digits {
+    if grasping.has(digit.finger) {
+      digit.close_on(center + spot_on(kind, digit.finger).turned(@palm.angle), @palm)
+    }
+  }
+}
+
+// Where a fingertip is from a point, with x running along the hand.
+pub fn Hand.offset(self, finger: Finger, from: Vector) -> Vector {
+  (@tip(finger) - from).turned(-@palm.angle)
 }

@@ -14,7 +14,10 @@ fn floor_of(surface: Surface) -> Ground {
 // How far the hand gets in five seconds.
 fn distance(ground: Ground, pattern: Str, ticks_each: Int = 60) -> F64 {
   var hand = Hand(xy(0.0, 0.0))
-  for now in 0..5 * ticks_a_second { hand.advance(chord_at(now, pattern, ticks_each), ground) }
+  for now in 0..5 * ticks_a_second {
+    hand.advance(chord_at(now, pattern, ticks_each), Fingers {}, ground)
+  }
+
   hand.palm.position.x
 }
 
@@ -53,8 +56,8 @@ test "in the air, no keys change where the hand goes" (chords: List<Fingers>) {
   var busy = Hand(xy(0.0, 0.0)), idle = Hand(xy(0.0, 0.0))
   for down in chords {
     for _ in 0..10 {
-      busy.advance(down, far_below)
-      idle.advance(Fingers {}, far_below)
+      busy.advance(down, Fingers {}, far_below)
+      idle.advance(Fingers {}, Fingers {}, far_below)
     }
   }
 

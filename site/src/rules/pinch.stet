@@ -15,10 +15,10 @@ pub table Kind | label: Str    | fingers_needed: Int | radius: F64 {
 pub data Pinch { behind: Fingers, ahead: Fingers }
 
 // `offset_of` says where a fingertip is from the bolt's middle, with x running along the hand.
-pub fn Pinch.felt(kind: Kind, offset_of: fn(Finger) -> Vector) -> Pinch {
+pub fn Pinch.felt(kind: Kind, fingers: Fingers, offset_of: fn(Finger) -> Vector) -> Pinch {
   Pinch {
-    behind: Fingers.matching(finger => is_touching_side(offset_of(finger), kind, -1.0)),
-    ahead: Fingers.matching(finger => is_touching_side(offset_of(finger), kind, 1.0)),
+    behind: Fingers.matching(it => fingers.has(it) and is_touching_side(offset_of(it), kind, -1.0)),
+    ahead: Fingers.matching(it => fingers.has(it) and is_touching_side(offset_of(it), kind, 1.0)),
   }
 }
 
@@ -39,8 +39,6 @@ pub fn Pinch.can_hold(self, kind: Kind) -> Bool {
 
   @behind.count() >= 1 and @ahead.count() >= kind.fingers_needed
 }
-
-pub fn Pinch.has(self, finger: Finger) -> Bool { @behind.has(finger) or @ahead.has(finger) }
 
 // Where a fingertip goes to pinch a bolt. The fingers fan out a little, so that each can be seen.
 pub fn spot_on(kind: Kind, finger: Finger) -> Vector {

@@ -1,7 +1,7 @@
-const far_away = xy(100.0, 0.0)
+const all_five = Fingers.of(Finger.all)
 
 fn pinch_by(kind: Kind, fingers: Fingers) -> Pinch {
-  Pinch.felt(kind, finger => if fingers.has(finger) { spot_on(kind, finger) } else { far_away })
+  Pinch.felt(kind, fingers, finger => spot_on(kind, finger))
 }
 
 test "each bolt needs the thumb, and one, two or three fingers" (fingers: Fingers) {
@@ -12,12 +12,13 @@ test "each bolt needs the thumb, and one, two or three fingers" (fingers: Finger
 }
 
 test "five tips on one side hold nothing" {
-  expect not Pinch.felt(:small, _ => xy(16.0, 0.0)).can_hold(:small)
-  expect not Pinch.felt(:small, _ => xy(-16.0, 0.0)).can_hold(:small)
+  expect not Pinch.felt(:small, all_five, _ => xy(16.0, 0.0)).can_hold(:small)
+  expect not Pinch.felt(:small, all_five, _ => xy(-16.0, 0.0)).can_hold(:small)
 }
 
 test "a thumb that's on top of the bolt, or just short of it, holds nothing" {
   thumb = each(xy(-1.0, -16.0), xy(-19.0, 0.0))
-  pinch = Pinch.felt(:small, finger => if finger == :thumb { thumb } else { xy(16.0, 0.0) })
+  pinch =
+    Pinch.felt(:small, all_five, finger => if finger == :thumb { thumb } else { xy(16.0, 0.0) })
   expect not pinch.can_hold(:small)
 }

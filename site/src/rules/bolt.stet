@@ -1,0 +1,53 @@
+// One of the missing bolts.
+import ./ground { Ground }
+import ./palm { Palm, gravity, tick }
+import ./pinch { Kind }
+import ./vector { Vector, xy }
+
+// A bolt that's picked up is drawn in to this place under the knuckles.
+const pocket = xy(66.0, 0.0)
+const lifting_move = 1.2
+
+// The share of its speed along the ground that a bolt loses in each tick.
+const friction = 0.08
+
+pub type Place = loose | held | delivered
+
+pub data Bolt { kind: Kind, position: Vector, velocity: Vector = Vector {}, place: Place = :loose }
+
+pub fn Bolt.lying_at(kind: Kind, point: Vector) -> Bolt {
+  Bolt { kind, position: point - xy(0.0, kind.radius) }
+}
+
+// Whether it's between the thumb and the fingers, where both can get to it.
+pub fn Bolt.is_in_reach(self, palm: Palm) -> Bool {
+  local = palm.to_local(@position)
+  @place != :delivered and -45.0 < local.x < 100.0 and -30.0 < local.y < 60.0
+}
+
+// Moves it on by a tick, in which the palm went from one pose to another.
+pub fn Bolt.advance(edit self, before: Palm, after: Palm, ground: Ground) {
+  claim @kind == old @kind and @place == old @place
+
+  match @place {
+    :held => {
+      local = before.to_local(@position)
+      @position = after.to_world(local + (pocket - local).limited_to(lifting_move))
+      @velocity = after.velocity
+    }
+    :loose => @fall(ground)
+    :delivered => {}
+  }
+}
+
+fn Bolt.fall(edit self, ground: Ground) {
+  @velocity.y += gravity * tick
+  @position = ground.expel(@position + @velocity * tick, @kind.radius)
+  contact = ground.contact(@position, @kind.radius + 0.1) else return
+
+  // It lands without bouncing, and its flat sides keep it from rolling.
+  motion = @velocity - contact.velocity()
+  sliding = motion - contact.normal * motion.dot(contact.normal)
+  @velocity =
+    contact.velocity() + sliding - sliding.limited_to(friction * (sliding.length() + 50.0))
+}

@@ -1,0 +1,106 @@
+// The hand together with the bolts: picking them up, carrying them, and dropping them.
+import ./bolt { Bolt }
+import ./finger { Finger, Fingers }
+import ./ground { Ground }
+import ./hand { Hand, span }
+import ./pinch { Pinch, is_touching_side }
+import ./vector { Vector }
+
+// A chute takes a loose bolt that comes down within this distance of its middle.
+pub const chute_reach = 95.0
+
+// `grasping` has the fingers that have left off walking, to hold a bolt or to reach for one.
+pub type Crawler {
+  pub readonly hand: Hand,
+  pub readonly bolts: [Bolt; 3],
+  pub readonly grasping: Fingers,
+}
+  // A bolt is held only while fingertips touch it on opposite sides.
+  claim every bolt in @bolts { is_pinched_if_held(bolt, @hand, @grasping) }
+
+spec fn is_pinched_if_held(bolt: Bolt, hand: Hand, grasping: Fingers) -> Bool {
+  if bolt.place == :held {
+    is_pressed_on(-1.0, bolt, hand, grasping) and is_pressed_on(1.0, bolt, hand, grasping)
+  } else {
+    true
+  }
+}
+
+spec fn is_delivered_fairly(bolt: Bolt, before: Bolt, chutes: [Vector]) -> Bool {
+  (bolt.place == :delivered)
+    == (before.place == :delivered or (bolt.place != :held and is_in_chute(bolt, chutes)))
+}
+
+spec fn is_pressed_on(side: F64, bolt: Bolt, hand: Hand, grasping: Fingers) -> Bool {
+  any finger: Finger {
+    grasping.has(finger) and is_touching_side(hand.offset(finger, bolt.position), bolt.kind, side)
+  }
+}
+
+pub fn Crawler.new(hand: Hand, bolts: [Bolt; 3]) -> Crawler {
+  require bolts.all(bolt => bolt.place != :held)
+
+  Crawler { hand, bolts, grasping: Fingers {} }
+}
+
+// The bolt that's held, or else one that could be picked up.
+pub fn Crawler.bolt_at_hand(self) -> Int? {
+  @bolts.find_where(bolt => bolt.place == :held)
+    else @bolts.find_where(bolt => bolt.is_in_reach(@hand.palm))
+}
+
+pub fn Crawler.advance(edit self, down: Fingers, ground: Ground, chutes: [Vector]) {
+  // A finger lets go as soon as its key does.
+  claim every finger: Finger {
+    if @grasping.has(finger) { down.has(finger) }
+  }
+
+  // A bolt stays delivered, and gets that way only by lying in a chute.
+  claim every i in 0..3 { is_delivered_fairly(@bolts[i], (old @bolts)[i], chutes) }
+
+  at_hand = @bolt_at_hand()
+  @grasping = next_grasping(at_hand.map(i => @bolts[i]), @grasping, down)
+  before = @hand.palm
+  @hand.advance(down, @grasping, ground.around(before.position.x, span))
+  var moved = copy @bolts
+  for i in 0..3 {
+    invariant every j in 0..3 { moved[j].place == @bolts[j].place }
+
+    moved[i].advance(before, @hand.palm, ground.around(moved[i].position.x, span))
+  }
+
+  if at_hand is some(i) { @hand.close_on(moved[i].kind, moved[i].position, @grasping) }
+  for i in 0..3 {
+    invariant every j in 0..i { is_pinched_if_held(@bolts[j], @hand, @grasping) }
+    invariant every j in 0..i { is_delivered_fairly(@bolts[j], moved[j], chutes) }
+
+    @bolts[i] = settled(moved[i], @hand, if at_hand == i { @grasping } else { Fingers {} }, chutes)
+  }
+}
+
+// Putting the thumb on a bolt calls in every finger that's down. Once the bolt is held, a finger
+// that leaves it is a leg again, and stays one.
+fn next_grasping(at_hand: Bolt?, grasping: Fingers, down: Fingers) -> Fingers {
+  bolt = at_hand else return Fingers {}
+  if not down.thumb { return Fingers {} }
+  if bolt.place != :held { return down }
+  Fingers.matching(finger => grasping.has(finger) and down.has(finger))
+}
+
+// Works out afresh from the fingertips whether a bolt is held, so that nothing can stick to them.
+fn settled(bolt: Bolt, hand: Hand, grasping: Fingers, chutes: [Vector]) -> Bolt {
+  claim is_pinched_if_held(result, hand, grasping) and is_delivered_fairly(result, bolt, chutes)
+
+  if bolt.place == :delivered { return bolt }
+  pinch = Pinch.felt(bolt.kind, grasping, finger => hand.offset(finger, bolt.position))
+  if pinch.can_hold(bolt.kind) { return Bolt { ..bolt, place: :held } }
+  Bolt { ..bolt, place: if is_in_chute(bolt, chutes) { :delivered } else { :loose } }
+}
+
+fn is_in_chute(bolt: Bolt, chutes: [Vector]) -> Bool {
+  chutes.any(chute => is_over(bolt, chute) and bolt.position.y + bolt.kind.radius > chute.y - 2.0)
+}
+
+pub fn is_over(bolt: Bolt, chute: Vector) -> Bool {
+  (bolt.position.x - chute.x).abs() < chute_reach
+}
