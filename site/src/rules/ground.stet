@@ -7,6 +7,7 @@ pub table Surface | grip: F64 | cling: F64 | drag: F64 | speed: F64 {
   steel           | 2.5       | 4.0        | 1.0       | 0.0
   oil             | 0.03      | 0.0        | 0.06      | 0.0
   belt            | 2.5       | 4.0        | 1.0       | -110.0
+  rollers         | 2.5       | 4.0        | 1.0       | 150.0
 }
 
 pub data Edge { from: Vector, to: Vector, surface: Surface }

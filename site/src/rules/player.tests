@@ -1,5 +1,9 @@
-// Helpers for playing the keys in time.
+// Helpers that play the keys in time, and a player who can finish the game.
+import ./factory
 import ./finger { Finger, Fingers }
+import ./game { Game }
+import ./palm { ticks_a_second }
+import ./pinch { Kind }
 
 // Reads keys such as "AS", where "_" is the space bar and "-" is none.
 pub fn chord(keys: Str) -> Fingers {
@@ -10,4 +14,33 @@ pub fn chord(keys: Str) -> Fingers {
 pub fn chord_at(now: Int, pattern: Str, ticks_each: Int) -> Fingers {
   chords = pattern.split(' ').list()
   chord(chords[now / ticks_each % chords.size])
+}
+
+// What a steady player would press now. It picks up each bolt that it's told to fetch, carries it
+// on the legs that are left, and lets go of it over a chute.
+pub fn next_keys(game: Game, fetching: [Kind]) -> Fingers {
+  now = game.age
+  if game.crawler.bolt_at_hand() is some(i) and fetching.has(game.crawler.bolts[i].kind) {
+    bolt = game.crawler.bolts[i]
+    if factory.chutes.any(chute => (bolt.position.x - chute.x).abs() < 50.0) { return chord("-") }
+    (pinch, gait) = match bolt.kind {
+      :small => ("_F", "_FAS _FD")
+      :medium => ("_DF", "_DFA _DFS")
+      :large => ("_SDF", "_SDFA _SDF")
+    }
+
+    return if bolt.place == :held { chord_at(now, gait, 64) } else { chord(pinch) }
+  }
+
+  chord_at(now, "AS DF", if game.stretch() == :crates { 100 } else { 70 })
+}
+
+// Plays for up to five minutes, until the game is as wanted.
+pub fn play_until(edit game: Game, is_done: fn(Game) -> Bool, fetching: [Kind] = Kind.all) {
+  for _ in 0..300 * ticks_a_second {
+    if is_done(game) { return }
+    game.advance(next_keys(game, fetching))
+  }
+
+  panic("the player is stuck at {game.x()}, in {game.stretch().title}")
 }

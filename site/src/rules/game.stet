@@ -1,0 +1,62 @@
+// One trip across the factory, from the workbench to the wrist.
+import ./crawler { Crawler }
+import ./bolt { Bolt }
+import ./factory { Stretch, bolt_at_home, stretch_at }
+import ./finger { Fingers }
+import ./hand { Hand }
+import ./pinch { Kind }
+
+pub type Phase = waiting | crawling | joined
+
+// `age` counts every tick since the factory was switched on.
+pub type Game { pub readonly crawler: Crawler, pub readonly phase: Phase, pub readonly age: Int }
+  // The wrist never takes a hand while a bolt is missing.
+  claim if @phase == :joined { @crawler.bolts.all(bolt => bolt.place == :delivered) }
+
+pub fn Game.new() -> Game {
+  // Each of the listed bolts is in the factory, and none starts out delivered.
+  claim every kind: Kind {
+    result.crawler.bolts.any(bolt => bolt.kind == kind and bolt.place == :loose)
+  }
+
+  bolts = [bolt_at_home(:small), bolt_at_home(:medium), bolt_at_home(:large)]
+  Game { crawler: Crawler(Hand(Stretch.bench.start()), bolts), phase: :waiting, age: 0 }
+}
+
+pub fn Game.x(self) -> F64 { @crawler.hand.palm.position.x }
+pub fn Game.stretch(self) -> Stretch { stretch_at(@x()) }
+pub fn Game.is_at_dock(self) -> Bool { @x() >= factory.dock.x }
+pub fn Game.has_every_bolt(self) -> Bool { @crawler.bolts.all(bolt => bolt.place == :delivered) }
+
+pub fn Game.advance(edit self, down: Fingers) {
+  // The wrist takes the hand just when it has come to the dock with every bolt delivered.
+  claim if old @phase == :crawling { (@phase == :joined) == (@is_at_dock() and @has_every_bolt()) }
+  claim if old @phase == :joined { @phase == :joined }
+
+  @age += 1
+  match @phase {
+    :waiting => if down.count() > 0 { @phase = :crawling }
+    :crawling => {
+      @crawler.advance(down, factory.floor, factory.chutes)
+      if @is_at_dock() and @has_every_bolt() { @phase = :joined }
+    }
+    :joined => {}
+  }
+}
+
+// Sets the hand down at the start of a stretch that it has reached, and puts any bolt that hasn't
+// been delivered back where it was found.
+pub fn Game.go_back_to(edit self, stretch: Stretch) {
+  claim every i in 0..3 {
+    (@crawler.bolts[i].place == :delivered) == ((old @crawler).bolts[i].place == :delivered)
+  }
+
+  if @phase is :waiting | :joined or Int(stretch) > Int(@stretch()) { return }
+  [small, medium, large] = @crawler.bolts
+  @crawler = Crawler(Hand(stretch.start()), [put_back(small), put_back(medium), put_back(large)])
+  @phase = :crawling
+}
+
+fn put_back(bolt: Bolt) -> Bolt {
+  if bolt.place == :delivered { bolt } else { bolt_at_home(bolt.kind) }
+}

@@ -1,0 +1,54 @@
+import ./player { chord, play_until }
+
+fn Game.hold(edit self, keys: Str, ticks: Int) {
+  for _ in 0..ticks { @advance(chord(keys)) }
+}
+
+fn Game.places(self) -> List<bolt.Place> { @crawler.bolts.map(bolt => bolt.place) }
+
+test "the factory can be crossed, and then the wrist takes the hand" {
+  var game = Game()
+  play_until(edit game, it => it.phase == :joined)
+  expect game.places() == [:delivered, :delivered, :delivered]
+}
+
+test "the wrist refuses a hand that has left any one bolt behind, until that's been fetched" {
+  skipped = each(Kind.all)
+  var game = Game()
+  play_until(edit game, it => it.is_at_dock(), fetching: Kind.all.filter(kind => kind != skipped))
+  game.hold("-", 600)
+  expect game.is_at_dock() and game.phase == :crawling
+
+  game.go_back_to(factory.stretch_of(skipped))
+  play_until(edit game, it => it.phase == :joined)
+}
+
+test "going back keeps a delivered bolt, and puts a carried one back" {
+  var game = Game()
+  play_until(edit game, it => it.x() > Stretch.conveyor.left() + 700.0)
+  expect game.places() == [:delivered, :held, :loose]
+  game.go_back_to(:conveyor)
+  expect game.places() == [:delivered, :loose, :loose]
+  expect game.crawler.bolts[1] == bolt_at_home(:medium) and game.x() == Stretch.conveyor.start().x
+}
+
+test "there's no going ahead" {
+  var game = Game()
+  game.hold("F", 10)
+  game.go_back_to(:home)
+  expect game.stretch() == :bench
+}
+
+test "the hand lies still at the start of each stretch" {
+  stretch = each(Stretch.all)
+  var hand = Hand(stretch.start())
+  for _ in 0..480 { hand.advance(chord("-"), chord("-"), factory.floor) }
+  expect (hand.palm.position.x - stretch.start().x).abs() < 0.5
+}
+
+// An oiled slide once left the palm on the steel above it, with nothing for the fingers to grip.
+test "even two fingers in turn can get over the top of a slide" {
+  var game = Game()
+  for now in 0..4800 { game.advance(player.chord_at(now, "D F", 60)) }
+  expect game.stretch() != :bench
+}
