@@ -16,8 +16,9 @@ const longest_pull = 20.0
 const longest_press = 16.0
 const relaxed_pull = 2.0
 
-const curl_seconds = 0.3
+const curl_seconds = 0.26
 const uncurl_seconds = 0.17
+const grasp_seconds = 0.1
 
 // How high above the ground an open finger waits.
 const hover = 22.0
@@ -25,28 +26,39 @@ const hover = 22.0
 // A tip this near to the ground is resting on it.
 pub const touch_radius = tip_radius + 0.5
 
-// No tip moves further than this in a tick, so none can pass through the ground.
+// How far a tip moves in a tick. It's too little to pass through a wall, but a tip comes down fast
+// so that a quick tap still counts.
 const longest_move = tip_radius - 1.0
+const longest_drop = 16.0
 const closing_move = 4.0
 
-// Where a finger joins the palm, how long it is, how far ahead of its root its tip is when open and
-// when shut, and how far below it presses. The thumb curls the other way, so it pushes backward.
-pub data Shape { root: Vector, length: F64, open: F64, shut: F64, depth: F64 = 58.0 }
+// Where a finger joins the palm, and how long it is. The rest is measured from that root: where the
+// tip waits when it's open, how far ahead it is when shut, and how far down it presses.
+pub data Shape { root: Vector, length: F64, open: Vector, shut: F64 = -6.0, depth: F64 = 58.0 }
 
+const knuckles = xy(48.0, -28.0)
+
+// The open fingers fan out. The thumb curls the other way from them, so it pushes backward.
 pub table shape_of(finger: Finger) -> Shape {
-  :little => Shape { root: xy(48.0, -28.0), length: 108.0, open: 84.0, shut: -6.0 }
-  :ring   => Shape { root: xy(48.0, -28.0), length: 122.0, open: 100.0, shut: -6.0 }
-  :middle => Shape { root: xy(48.0, -28.0), length: 130.0, open: 110.0, shut: -6.0 }
-  :index  => Shape { root: xy(48.0, -28.0), length: 126.0, open: 104.0, shut: -6.0 }
-  :thumb  => Shape { root: xy(-8.0, -20.0), length: 92.0, open: -62.0, shut: 34.0, depth: 46.0 }
+  :little => Shape { root: knuckles, length: 108.0, open: xy(96.0, -26.0) }
+  :ring   => Shape { root: knuckles, length: 122.0, open: xy(110.0, -10.0) }
+  :middle => Shape { root: knuckles, length: 130.0, open: xy(116.0, 8.0) }
+  :index  => Shape { root: knuckles, length: 126.0, open: xy(108.0, 24.0) }
+  :thumb  => Shape { root: xy(-38.0, -12.0), length: 104.0, open: xy(4.0, 10.0), shut: 92.0, depth: 44.0 }
 }
 
-// The curl runs from 0, which is open, to 1.
-pub data Digit { finger: Finger, tip: Vector, curl: F64 = 0.0, is_planted: Bool = false }
+// The curl runs from 0, which is open, to 1, and the grasp from 0, for a leg, to 1, on a bolt.
+pub data Digit {
+  finger: Finger,
+  tip: Vector,
+  curl: F64 = 0.0,
+  grasp: F64 = 0.0,
+  is_planted: Bool = false,
+}
 
 pub fn Digit.new(finger: Finger, palm: Palm) -> Digit {
   shape = shape_of(finger)
-  Digit { finger, tip: palm.to_world(shape.root) + xy(shape.open, 12.0) }
+  Digit { finger, tip: palm.to_world(shape.root) + shape.open }
 }
 
 // Curls or uncurls the finger for one tick, and returns what that does to the palm.
@@ -55,6 +67,7 @@ pub fn Digit.walk(edit self, is_down: Bool, palm: Palm, ground: Ground) -> Push?
 
   change = if is_down { tick / curl_seconds } else { -tick / uncurl_seconds }
   @curl = (@curl + change).clamp(0.0, 1.0)
+  @grasp = max(0.0, @grasp - tick / grasp_seconds)
   aim = if is_down { @pressing_aim(palm, ground) } else { @resting_aim(palm, ground) }
   @move_toward(aim, is_down, palm, ground)
 
@@ -72,6 +85,7 @@ pub fn Digit.walk(edit self, is_down: Bool, palm: Palm, ground: Ground) -> Push?
 // Moves the tip toward its place on a bolt. That takes it off the ground, so it pushes on nothing.
 pub fn Digit.close_on(edit self, spot: Vector, palm: Palm) {
   @curl = min(1.0, @curl + tick / curl_seconds)
+  @grasp = min(1.0, @grasp + tick / grasp_seconds)
   @is_planted = false
   @tip += (spot - @tip).limited_to(closing_move + palm.velocity_at(spot).length() * tick)
 }
@@ -85,7 +99,7 @@ fn leveling(palm: Palm) -> F64 {
 // The knuckles give way when the palm tilts, so the fingers go on reaching for the floor.
 fn Digit.point(self, palm: Palm, depth: F64) -> Vector {
   shape = shape_of(@finger)
-  ahead = shape.open + (shape.shut - shape.open) * @curl
+  ahead = shape.open.x + (shape.shut - shape.open.x) * @curl
   palm.to_world(shape.root) + xy(ahead, depth).turned(palm.angle * 0.3)
 }
 
@@ -104,7 +118,7 @@ fn Digit.within_reach(self, point: Vector, palm: Palm) -> Vector {
 
 // A finger that's let go lifts clear of whatever is under it, so it feels its way up onto a ledge.
 fn Digit.resting_aim(self, palm: Palm, ground: Ground) -> Vector {
-  loose = @point(palm, 24.0)
+  loose = @point(palm, shape_of(@finger).open.y)
   var y = loose.y
   for x in [loose.x, @tip.x] {
     if ground.level_at(x) is some(level) { y = min(y, level - hover) }
@@ -117,10 +131,12 @@ fn Digit.move_toward(edit self, aim: Vector, is_down: Bool, palm: Palm, ground: 
   motion = match ground.contact(@tip, touch_radius) {
     some(contact) if is_down =>
       slip(@stretch(aim, is_down, palm, contact), contact) + contact.velocity() * tick
-    else => (aim - @tip) * 0.3 + palm.velocity * tick
+    else => (aim - @tip) * (if is_down { 0.6 } else { 0.2 }) + palm.velocity * tick
   }
 
-  @tip = ground.expel(@tip + motion.limited_to(longest_move), tip_radius)
+  limited =
+    xy(motion.x.clamp(-longest_move, longest_move), motion.y.clamp(-longest_move, longest_drop))
+  @tip = ground.expel(@tip + limited, tip_radius)
 }
 
 // How far the spring of a tip that's on the ground is stretched.

@@ -64,10 +64,10 @@ fn slatted_ramp(slats: Int) -> List<Run> {
 const wall_height = 900.0
 
 pub const floor = Ground.traced(
-  xy(-600.0, -wall_height),
-  [flat(600.0), step(-wall_height)]
+  xy(-1200.0, -wall_height),
+  [flat(600.0), step(-wall_height), flat(600.0)]
     + Stretch.all.flat_map(stretch => stretch.runs())
-    + [step(wall_height), flat(600.0)],
+    + [flat(500.0), step(wall_height), flat(600.0)],
 )
 
 const widths: List<F64> = Stretch.all.map(stretch => stretch.runs().sum(run => run.across))
