@@ -136,7 +136,9 @@ fn Digit.move_toward(edit self, aim: Vector, is_down: Bool, palm: Palm, ground: 
 
   limited =
     xy(motion.x.clamp(-longest_move, longest_move), motion.y.clamp(-longest_move, longest_drop))
-  @tip = ground.expel(@tip + limited, tip_radius)
+
+  // However good its hold, a tip is dragged along once its finger is at full stretch.
+  @tip = ground.expel(@within_reach(@tip + limited, palm), tip_radius)
 }
 
 // How far the spring of a tip that's on the ground is stretched.

@@ -5,8 +5,16 @@ import ./factory { Stretch, bolt_at_home, stretch_at }
 import ./finger { Fingers }
 import ./hand { Hand }
 import ./pinch { Kind }
+import ./press { presses }
 
-pub type Phase = waiting | crawling | joined
+// The hand is helpless for this many ticks after a mishap, and is then set down again.
+const mishap_ticks = 260
+
+// Past this tilt, in radians, the hand is on its back.
+const steepest_tilt = 1.8
+
+pub type Mishap = flattened | overturned
+pub type Phase = waiting | crawling | helpless(Mishap, until: Int) | joined
 
 // `age` counts every tick since the factory was switched on.
 pub type Game { pub readonly crawler: Crawler, pub readonly phase: Phase, pub readonly age: Int }
@@ -38,10 +46,20 @@ pub fn Game.advance(edit self, down: Fingers) {
     :waiting => if down.count() > 0 { @phase = :crawling }
     :crawling => {
       @crawler.advance(down, factory.floor, factory.chutes)
-      if @is_at_dock() and @has_every_bolt() { @phase = :joined }
+      if @is_at_dock() and @has_every_bolt() {
+        @phase = :joined
+      } else if @mishap() is some(mishap) {
+        @phase = :helpless(mishap, @age + mishap_ticks)
+      }
     }
+    :helpless(_, until) => if @age >= until { @go_back_to(@stretch()) }
     :joined => {}
   }
+}
+
+fn Game.mishap(self) -> Mishap? {
+  if presses.any(press => press.flattens(@crawler.hand, @age)) { return Mishap.flattened }
+  if @crawler.hand.palm.angle.abs() > steepest_tilt { Mishap.overturned } else { none }
 }
 
 // Sets the hand down at the start of a stretch that it has reached, and puts any bolt that hasn't

@@ -1,3 +1,4 @@
+import ./hand { span }
 import ./player { chord, play_until }
 
 fn Game.hold(edit self, keys: Str, ticks: Int) {
@@ -8,8 +9,8 @@ fn Game.places(self) -> List<bolt.Place> { @crawler.bolts.map(bolt => bolt.place
 
 test "the factory can be crossed, and then the wrist takes the hand" {
   var game = Game()
-  play_until(edit game, it => it.phase == :joined)
-  expect game.places() == [:delivered, :delivered, :delivered]
+  play_until(edit game, it => it.phase is :joined | :helpless(_, _))
+  expect game.phase == :joined and game.places() == [:delivered, :delivered, :delivered]
 }
 
 test "the wrist refuses a hand that has left any one bolt behind, until that's been fetched" {
@@ -51,4 +52,40 @@ test "even two fingers in turn can get over the top of a slide" {
   var game = Game()
   for now in 0..4800 { game.advance(player.chord_at(now, "D F", 60)) }
   expect game.stretch() != :bench
+}
+
+test "a hand that rests under a press is flattened, and starts that stretch again" {
+  var game = Game()
+  play_until(edit game, it => it.x() > presses[0].anvil.x - 50.0)
+  while game.phase == :crawling { game.hold("-", 1) }
+  expect game.phase is :helpless(:flattened, _)
+  game.hold("ASDF", mishap_ticks)
+  expect game.phase == :crawling and game.x() == Stretch.presses.start().x
+  expect game.places() == [:delivered, :delivered, :loose]
+}
+
+test "whatever is pressed, and wherever, the hand stays whole and above the floor" (
+  moves: List<(Fingers, u8)>,
+  across: u8,
+) {
+  stretch = each(Stretch.all)
+  var hand = Hand(stretch.start())
+  for now in 0..Int(across) * 4 {
+    hand.advance(
+      player.chord_at(now, "AS DF", 90),
+      chord("-"),
+      factory.floor.around(hand.palm.position.x, span),
+    )
+  }
+
+  for (down, ticks) in moves[..min(moves.size, 12)] {
+    for _ in 0..ticks {
+      hand.advance(down, chord("-"), factory.floor.around(hand.palm.position.x, span))
+    }
+
+    for point in [hand.palm.position] + hand.digits.map(digit => digit.tip) {
+      expect point.y < (factory.floor.level_at(point.x) else panic("it has left the factory"))
+      expect (point - hand.palm.position).length() < span
+    }
+  }
 }

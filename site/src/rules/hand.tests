@@ -63,3 +63,12 @@ test "in the air, no keys change where the hand goes" (chords: List<Fingers>) {
 
   expect busy.palm == idle.palm
 }
+
+test "a thumb that's held down is dragged along, and not left behind" {
+  var hand = Hand(xy(0.0, 0.0))
+  for now in 0..1200 {
+    hand.advance(chord_at(now, "_AD _SF", 120), Fingers {}, floor_of(:steel))
+  }
+
+  expect hand.palm.position.x > 200.0 and (hand.tip(:thumb) - hand.palm.position).length() < 150.0
+}

@@ -4,6 +4,7 @@ import ./finger { Finger, Fingers }
 import ./game { Game }
 import ./palm { ticks_a_second }
 import ./pinch { Kind }
+import ./press { Press, full_height, presses }
 
 // Reads keys such as "AS", where "_" is the space bar and "-" is none.
 pub fn chord(keys: Str) -> Fingers {
@@ -32,7 +33,14 @@ pub fn next_keys(game: Game, fetching: [Kind]) -> Fingers {
     return if bolt.place == :held { chord_at(now, gait, 64) } else { chord(pinch) }
   }
 
+  if presses.any(press => should_wait_for(press, game)) { return chord("-") }
   chord_at(now, "AS DF", if game.stretch() == :crates { 100 } else { 70 })
+}
+
+// The player stops short of a press, unless that will stay up for the next two and a half seconds.
+fn should_wait_for(press: Press, game: Game) -> Bool {
+  250.0 < press.anvil.x - game.x() < 330.0
+    and [0, 150, 300, 450, 560].any(later => press.height(game.age + later) < full_height)
 }
 
 // Plays for up to five minutes, until the game is as wanted.

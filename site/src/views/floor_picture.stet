@@ -20,6 +20,16 @@ pub view FloorPicture() {
       <path class="seam" d="M 0 1 H 180 M 1 0 V 110"/>
       <path class="rivets" d="M 14 14 h 0.1 M 168 14 h 0.1 M 14 98 h 0.1 M 168 98 h 0.1"/>
     </pattern>
+    <pattern
+      id="hazard"
+      width="28"
+      height="28"
+      patternUnits="userSpaceOnUse"
+      patternTransform="rotate(35)"
+    >
+      <rect width="28" height="28" fill="#f2b63c"/>
+      <rect width="14" height="28" fill="#141d25"/>
+    </pattern>
   </defs>
   for i, edge in faces key i {
     <polygon

@@ -1,4 +1,5 @@
 .hand { stroke-linecap: round; stroke-linejoin: round }
+.flat { scale: 1.15 0.25; transition: scale 40ms }
 .plate { fill: var(--enamel); stroke: var(--ink); stroke-width: 2.5 }
 .shade { fill: #d3c6ab }
 .sole { fill: none; stroke: var(--ink); stroke-width: 6 }

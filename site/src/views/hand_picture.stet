@@ -30,8 +30,12 @@ fn joints_of(digit: Digit, palm: Palm) -> List<Vector> {
 }
 
 // The children are drawn between the fingers and the thumb, which is where a bolt goes.
-pub view HandPicture(hand: Hand, down: Fingers, children: view()) {
-  <g class="hand">
+pub view HandPicture(hand: Hand, down: Fingers, is_flat: Bool, children: view()) {
+  <g
+    class="hand"
+    class.flat={is_flat}
+    style.transform-origin="{hand.palm.position.x}px {hand.palm.position.y + 30.0}px"
+  >
     for finger in [Finger.little, :ring, :middle, :index] {
       <g transform={placed(in_lane(hand.palm.position, lanes_of(finger).0), hand.palm.angle)}>
         <Plate is_nearest={finger == :index}/>

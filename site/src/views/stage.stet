@@ -2,11 +2,13 @@
 import ../play
 import ../rules/game { Game }
 import ../rules/palm { tick }
+import ../rules/press { presses }
 import ../rules/vector { Vector }
 import ./bolt_picture { BoltPicture }
 import ./depth { placed }
 import ./floor_picture { Belts, FloorPicture }
 import ./hand_picture { HandPicture }
+import ./press_picture { Anvil, PressFront, PressSide }
 
 pub view Stage(game: Game, camera: Vector) {
   <svg
@@ -18,11 +20,20 @@ pub view Stage(game: Game, camera: Vector) {
     <g transform={placed(-camera)}>
       <FloorPicture/>
       <Belts seconds={F64(game.age) * tick} camera_x={camera.x}/>
-      <HandPicture hand={game.crawler.hand} down={play.down}>
+      for i, press in presses key i {
+        <Anvil press={press} age={game.age}/>
+        <PressSide press={press} age={game.age}/>
+      }
+      <HandPicture
+        hand={game.crawler.hand}
+        down={play.down}
+        is_flat={game.phase is :helpless(:flattened, _)}
+      >
         for bolt in game.crawler.bolts key bolt.kind {
           if bolt.place != :delivered { <BoltPicture bolt={bolt}/> }
         }
       </HandPicture>
+      for i, press in presses key i { <PressFront press={press} age={game.age}/> }
     </g>
   </svg>
 }
