@@ -20,7 +20,7 @@
 
 body { background: var(--ink) }
 .game { display: grid; grid-template: minmax(0, 1fr) auto / minmax(0, 1fr); height: 100dvh; outline: none }
-.stage { display: block; width: 100%; height: 100%; background: #12222f }
+.stage { display: block; width: 100%; height: 100%; background: #162b3b }
 
 @media (prefers-reduced-motion: reduce) {
   * { animation: none !important }

@@ -1,5 +1,7 @@
 import test_tabs { BrowserTab, css, open_tab, wait }
 
+import ./driver { drum, hand_x, hold }
+
 with test_tabs
 
 fn pressed(tab: BrowserTab) -> List<Text> { tab.texts(css(".key[aria-pressed=true] small")) }
@@ -30,4 +32,15 @@ test "a key on the screen is held until the pointer lets go, wherever that is" {
   expect pressed(tab) == ["Ring"]
   tab.pointer_up()
   expect pressed(tab) == []
+}
+
+test "drumming the fingers crawls forward, and the thumb backs up" {
+  tab = open_tab("/")
+  start = hand_x(tab)
+  drum(tab, "AS DF", 3)
+  hold(tab, "-", 1s)
+  furthest = hand_x(tab)
+  expect furthest > start + 300.0
+  drum(tab, "_ -", 3)
+  expect hand_x(tab) < furthest - 100.0
 }

@@ -18,6 +18,9 @@ pub fn placed(point: Vector, angle: F64 = 0.0) -> Text {
   "translate({coordinates(point)}) rotate({angle.to_degrees().to_fixed(1)})"
 }
 
+// A transform for something that stands at the back of the floor, behind this point.
+pub fn at_back(point: Vector) -> Text { placed(in_lane(point, furthest_lane)) }
+
 // The corners of the strip that runs from the front of the floor to the back, between two points.
 pub fn strip(from: Vector, to: Vector, near: F64 = nearest_lane, far: F64 = furthest_lane) -> Text {
   outline([in_lane(from, near), in_lane(to, near), in_lane(to, far), in_lane(from, far)])

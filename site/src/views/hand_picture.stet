@@ -42,7 +42,9 @@ pub view HandPicture(hand: Hand, down: Fingers, is_flat: Bool, children: view())
       </g>
       <FingerPicture digit={hand.digits[Int(finger)]} palm={hand.palm} is_down={down.has(finger)}/>
     }
-    <g transform={placed(in_lane(hand.palm.position, 1.0), hand.palm.angle)}><Cuff/></g>
+    <g class="cuff-mount" transform={placed(in_lane(hand.palm.position, 1.0), hand.palm.angle)}>
+      <Cuff/>
+    </g>
     children()
     <FingerPicture digit={hand.digits[Int(Finger.thumb)]} palm={hand.palm} is_down={down.thumb}/>
   </g>

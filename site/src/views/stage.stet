@@ -1,14 +1,18 @@
 // The picture of the factory. Its middle is always in view, and a larger window shows more.
 import ../play
+import ../rules/factory { chutes }
 import ../rules/game { Game }
 import ../rules/palm { tick }
 import ../rules/press { presses }
 import ../rules/vector { Vector }
+import ./backdrop { Backdrop }
 import ./bolt_picture { BoltPicture }
+import ./chute_picture { Chute }
 import ./depth { placed }
 import ./floor_picture { Belts, FloorPicture }
 import ./hand_picture { HandPicture }
 import ./press_picture { Anvil, PressFront, PressSide }
+import ./props { BackProps, CrateFronts }
 
 pub view Stage(game: Game, camera: Vector) {
   <svg
@@ -17,8 +21,12 @@ pub view Stage(game: Game, camera: Vector) {
     role="img"
     aria-label="The hand, in {game.stretch().title}"
   >
+    <Backdrop camera={camera}/>
     <g transform={placed(-camera)}>
+      <BackProps/>
       <FloorPicture/>
+      <CrateFronts/>
+      for i, point in chutes key i { <Chute point={point} bolts={game.crawler.bolts}/> }
       <Belts seconds={F64(game.age) * tick} camera_x={camera.x}/>
       for i, press in presses key i {
         <Anvil press={press} age={game.age}/>
