@@ -6,6 +6,7 @@ import ./finger { Fingers }
 import ./hand { Hand }
 import ./pinch { Kind }
 import ./press { presses }
+import ./track { Track }
 
 // The hand is helpless for this many ticks after a mishap, and is then set down again.
 const mishap_ticks = 260
@@ -17,7 +18,12 @@ pub type Mishap = flattened | overturned
 pub type Phase = waiting | crawling | helpless(Mishap, until: Int) | joined
 
 // `age` counts every tick since the factory was switched on.
-pub type Game { pub readonly crawler: Crawler, pub readonly phase: Phase, pub readonly age: Int }
+pub type Game {
+  pub readonly crawler: Crawler,
+  pub readonly phase: Phase,
+  pub readonly age: Int,
+  tracks: Map<Stretch, Track> = Map(),
+}
   // The wrist never takes a hand while a bolt is missing.
   claim if @phase == :joined { @crawler.bolts.all(bolt => bolt.place == :delivered) }
 
@@ -36,6 +42,13 @@ pub fn Game.stretch(self) -> Stretch { stretch_at(@x()) }
 pub fn Game.is_at_dock(self) -> Bool { @x() >= factory.dock.x }
 pub fn Game.has_every_bolt(self) -> Bool { @crawler.bolts.all(bolt => bolt.place == :delivered) }
 
+pub fn Game.track(self, stretch: Stretch) -> Track { @tracks.get(stretch) else Track() }
+
+// The clock runs from the first key until the wrist takes the hand, mishaps included.
+pub fn Game.ticks(self) -> Int {
+  Stretch.all.sum(stretch => @tracks.get(stretch)?.ticks else 0)
+}
+
 pub fn Game.advance(edit self, down: Fingers) {
   // The wrist takes the hand just when it has come to the dock with every bolt delivered.
   claim if old @phase == :crawling { (@phase == :joined) == (@is_at_dock() and @has_every_bolt()) }
@@ -46,15 +59,24 @@ pub fn Game.advance(edit self, down: Fingers) {
     :waiting => if down.count() > 0 { @phase = :crawling }
     :crawling => {
       @crawler.advance(down, factory.floor, factory.chutes)
+      @record(down)
       if @is_at_dock() and @has_every_bolt() {
         @phase = :joined
       } else if @mishap() is some(mishap) {
         @phase = :helpless(mishap, @age + mishap_ticks)
       }
     }
-    :helpless(_, until) => if @age >= until { @go_back_to(@stretch()) }
+    :helpless(_, until) => {
+      @record(Fingers {})
+      if @age >= until { @go_back_to(@stretch()) }
+    }
     :joined => {}
   }
+}
+
+fn Game.record(edit self, down: Fingers) {
+  stretch = @stretch()
+  @tracks.get_or_insert(stretch, Track()).record(down, @crawler.grasping)
 }
 
 fn Game.mishap(self) -> Mishap? {

@@ -1,3 +1,4 @@
+import ./gait { Gait }
 import ./hand { span }
 import ./player { chord, play_until }
 
@@ -88,4 +89,16 @@ test "whatever is pressed, and wherever, the hand stays whole and above the floo
       expect (point - hand.palm.position).length() < span
     }
   }
+}
+
+test "each stretch keeps the rhythm that was played in it, and their times add up" {
+  var game = Game()
+  game.hold("-", 500)
+  expect game.ticks() == 0
+  play_until(edit game, it => it.phase == :joined)
+  ticks = game.age - 501
+  game.hold("ASDF", 100)
+  expect game.ticks() == ticks
+  expect Stretch.all.map(stretch => Gait.of(game.track(stretch).notes).name())
+    == ["Trot", "Trot", "Trot", "Walk", "Trot", "Trot", "Hop"]
 }

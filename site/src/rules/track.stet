@@ -1,0 +1,53 @@
+// A record of the keys that were held during one stretch, for the charts.
+import ./finger { Finger, Fingers }
+
+// A finger was down from one tick up to another, doing the same job throughout.
+pub data Note { finger: Finger, is_grasping: Bool, start: Int, end: Int }
+
+// The notes are in the order that they started.
+pub type Track { pub readonly ticks: Int, pub readonly notes: List<Note> }
+  claim @ticks >= 0 and @notes.all(note => 0 <= note.start < note.end <= @ticks)
+
+pub fn Track.new() -> Track { Track { ticks: 0, notes: [] } }
+
+pub fn Track.record(edit self, down: Fingers, grasping: Fingers) {
+  claim @ticks == old @ticks + 1
+
+  @ticks += 1
+  for finger in down.list() { @sound(finger, grasping.has(finger)) }
+}
+
+// Lengthens the finger's last note to cover the latest tick, or else starts a new one.
+fn Track.sound(edit self, finger: Finger, is_grasping: Bool) {
+  require @ticks > 0
+  claim @ticks == old @ticks
+
+  if @notes.find_last_where(note => note.finger == finger) is some(i)
+      and @notes[i].end == @ticks - 1
+      and @notes[i].is_grasping == is_grasping {
+    @notes[i].end = @ticks
+  } else {
+    @notes.push(Note { finger, is_grasping, start: @ticks - 1, end: @ticks })
+  }
+}
+
+// The notes that were still sounding after this tick.
+pub fn Track.notes_since(self, tick: Int) -> List<Note> { @notes.filter(note => note.end > tick) }
+
+test "the notes say just what was held at each tick, with no note split in two" (
+  ticks: List<(Fingers, Fingers)>,
+) {
+  var track = Track()
+  for (down, grasping) in ticks { track.record(down, grasping) }
+  for now, (down, grasping) in ticks {
+    for finger in Finger.all {
+      sounding = track.notes.filter(note => note.finger == finger and note.start <= now < note.end)
+      expected: List<Bool> = if down.has(finger) { [grasping.has(finger)] } else { [] }
+      expect sounding.map(note => note.is_grasping) == expected
+    }
+  }
+
+  for note in track.notes {
+    expect not track.notes.any(next => next == Note { ..note, start: note.end, end: next.end })
+  }
+}
