@@ -19,8 +19,27 @@
 .thumb { --finger: #ffa866 }
 
 body { background: var(--ink) }
-.game { display: grid; grid-template: minmax(0, 1fr) auto / minmax(0, 1fr); height: 100dvh; outline: none }
-.stage { display: block; width: 100%; height: 100%; background: #162b3b }
+
+.game {
+  display: grid;
+  grid-template: auto minmax(0, 1fr) auto / minmax(0, 1fr);
+  height: 100dvh;
+  background: var(--ink);
+  color: var(--enamel);
+  outline: none;
+}
+
+.scene { position: relative; overflow: hidden }
+.stage { display: block; width: 100%; height: 100%; background: #162b3b; user-select: none }
+
+.console {
+  display: grid;
+  grid-template-columns: minmax(0, 34rem);
+  justify-content: center;
+  gap: 0.75rem 2rem;
+  padding: 0.75rem 1rem 1.1rem;
+  border-top: 1px solid var(--line);
+}
 
 @media (prefers-reduced-motion: reduce) {
   * { animation: none !important }

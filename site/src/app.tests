@@ -44,3 +44,46 @@ test "drumming the fingers crawls forward, and the thumb backs up" {
   drum(tab, "_ -", 3)
   expect hand_x(tab) < furthest - 100.0
 }
+
+fn clock_of(tab: BrowserTab) -> Text { tab.texts(css(".clock")).join("") }
+
+test "the clock starts with the first key, and stops for a pause" {
+  tab = open_tab("/")
+  wait(2s)
+  expect clock_of(tab) == "0:00.0"
+  hold(tab, "F", 1050ms)
+  expect clock_of(tab) == "0:01.0"
+  tab.press("p")
+  wait(5s)
+  expect clock_of(tab) == "0:01.0" and pressed(tab) == []
+  tab.click("Carry on")
+  wait(1s)
+  expect clock_of(tab) == "0:02.0"
+}
+
+test "leaving the window lets go of the keys, and pauses" {
+  tab = open_tab("/")
+  hold(tab, "AF", 200ms)
+  tab.hide()
+  tab.show()
+  expect pressed(tab) == [] and tab.is_visible("Carry on")
+}
+
+test "a retry keeps the clock running, and starting over resets it" {
+  tab = open_tab("/")
+  start = hand_x(tab)
+  expect tab.is_disabled("Retry stretch")
+  drum(tab, "AS DF", 3)
+  hold(tab, "-", 250ms)
+  if each(true, false) { tab.press("backspace") } else { tab.click("Retry stretch") }
+  expect hand_x(tab) == start and clock_of(tab) == "0:02.0"
+
+  // Space is still the thumb, even if a button has the focus.
+  drum(tab, "F -", 2)
+  tab.press("space")
+  expect hand_x(tab) > start + 50.0
+
+  tab.click("Pause")
+  tab.click("Start over")
+  expect hand_x(tab) == start and clock_of(tab) == "0:00.0"
+}

@@ -42,6 +42,8 @@ pub fn Game.stretch(self) -> Stretch { stretch_at(@x()) }
 pub fn Game.is_at_dock(self) -> Bool { @x() >= factory.dock.x }
 pub fn Game.has_every_bolt(self) -> Bool { @crawler.bolts.all(bolt => bolt.place == :delivered) }
 
+pub fn Game.is_under_way(self) -> Bool { @phase is :crawling | :helpless(_, _) }
+
 pub fn Game.track(self, stretch: Stretch) -> Track { @tracks.get(stretch) else Track() }
 
 // The clock runs from the first key until the wrist takes the hand, mishaps included.
@@ -91,7 +93,7 @@ pub fn Game.go_back_to(edit self, stretch: Stretch) {
     (@crawler.bolts[i].place == :delivered) == ((old @crawler).bolts[i].place == :delivered)
   }
 
-  if @phase is :waiting | :joined or Int(stretch) > Int(@stretch()) { return }
+  if not @is_under_way() or Int(stretch) > Int(@stretch()) { return }
   [small, medium, large] = @crawler.bolts
   @crawler = Crawler(Hand(stretch.start()), [put_back(small), put_back(medium), put_back(large)])
   @phase = :crawling

@@ -1,0 +1,91 @@
+// The one thing that the player most needs to hear just now.
+import ./bolt { Bolt }
+import ./crawler { is_over }
+import ./factory { Stretch, chutes, stretch_of }
+import ./finger { Finger, Fingers }
+import ./game { Game, Mishap }
+import ./pinch { Kind }
+
+pub type Advice =
+  | cross(Stretch)
+  | approach(Kind)
+  | pinch(Kind)
+  | carry(legs: List<Finger>)
+  | let_go
+  | delivered(Kind)
+  | overshot(Kind)
+  | left_behind(Kind)
+  | refused(Kind)
+  | recover(Mishap)
+  | wave
+
+pub fn advice_for(game: Game) -> Advice {
+  if game.phase is :joined { return :wave }
+  if game.phase is :helpless(mishap, _) { return :recover(mishap) }
+  if game.crawler.bolt_at_hand() is some(i) {
+    bolt = game.crawler.bolts[i]
+    return if bolt.place == :held {
+      for_carrying(bolt, game.crawler.grasping)
+    } else {
+      for_reaching(bolt)
+    }
+  }
+
+  if game.crawler.bolts.first_where(bolt => bolt.place == :loose and bolt.position.x < game.x())
+      is some(bolt) {
+    return if game.is_at_dock() { :refused(bolt.kind) } else { :left_behind(bolt.kind) }
+  }
+
+  match game.crawler.bolts.first_where(bolt => stretch_of(bolt.kind) == game.stretch()) {
+    some(bolt) if bolt.place == :delivered => :delivered(bolt.kind)
+    some(bolt) => :approach(bolt.kind)
+    none => :cross(game.stretch())
+  }
+}
+
+// A bolt that's falling into a chute needs no more help.
+fn for_reaching(bolt: Bolt) -> Advice {
+  if chutes.any(chute => is_over(bolt, chute)) { :let_go } else { :pinch(bolt.kind) }
+}
+
+fn for_carrying(bolt: Bolt, grasping: Fingers) -> Advice {
+  if chutes.any(chute => is_over(bolt, chute)) { return :let_go }
+  if chutes.all(chute => chute.x < bolt.position.x) { return :overshot(bolt.kind) }
+  :carry(Finger.all.filter(finger => not grasping.has(finger)))
+}
+
+// The bolt that the player is offered a lift back to.
+pub fn Advice.lost_bolt(self) -> Kind? {
+  if self is :overshot(kind) | :left_behind(kind) | :refused(kind) { kind } else { none }
+}
+
+pub fn Advice.text(self) -> Text {
+  match self {
+    :cross(stretch) => tip_for(stretch)
+    :approach(kind) => "Stop with the {kind.label} under your knuckles. It takes {grip_for(kind)}."
+    :pinch(kind) => "Pinch it! Hold down {grip_for(kind)}."
+    :carry([]) => "You have no legs left. Let go of one finger, and walk on that."
+    :carry(legs) => "Keep pinching, and walk to the chute on {legs.map(leg => leg.cap).join(" ")}."
+    :let_go => "Let go, and the chute will send it to the wrist."
+    :delivered(kind) => "The {kind.label} is delivered. Crawl on!"
+    :overshot(kind) => "You've carried the {kind.label} past the last chute."
+    :left_behind(kind) => "The {kind.label} is behind you. Space backs up."
+    :refused(kind) => "The wrist won't take you without the {kind.label}."
+    :recover(:flattened) => "Flattened! Wait until a press has risen, and then dash."
+    :recover(:overturned) => "Over you go! Try this stretch again."
+    :wave => "You're back on. Give us a wave!"
+  }
+}
+
+table grip_for(kind: Kind) -> Str {
+  :small  => "Space and one finger"
+  :medium => "Space and two fingers"
+  :large  => "Space and three fingers"
+}
+
+table tip_for(stretch: Stretch) -> Str {
+  :crates  => "Hook over each ledge, and heave: more fingers at once, held for longer."
+  :spill   => "Nothing grips on oil. Hold each key until its finger hooks in a slot and pulls."
+  :presses => "A red lamp means that a press is about to fall. Rest between them."
+  else     => "Hold A, S, D or F to pull, and let go to reach again. Try taking turns."
+}

@@ -1,0 +1,15 @@
+// The line of advice under the picture.
+import ../play
+import ../rules/advice { advice_for }
+import ../rules/factory { stretch_of }
+
+pub view AdviceLine() {
+  live advice = advice_for(play.current)
+
+  <div class="advice" class.urgent={@advice is :pinch(_) | :let_go}>
+    <p role="status">{@advice.text()}</p>
+    if @advice.lost_bolt() is some(kind) {
+      <button class="small" on.click={play.go_back_to(stretch_of(kind))}>"Go back for it"</button>
+    }
+  </div>
+}

@@ -1,0 +1,35 @@
+// The title that the game opens with, and the menu that it pauses to.
+import widgets/dialog
+import widgets/shortcuts
+import ../play
+
+pub view Title(is_shown: Bool) {
+  <hgroup class="title" class.gone={not is_shown}>
+    <h1>"The Hand " <span>"Goes Back"</span></h1>
+    <p>
+      "You've fallen off your robot. Crawl home to the wrist, and bring the three missing bolts."
+    </p>
+  </hgroup>
+}
+
+pub view PauseMenu() {
+  <dialog.Dialog aria-label="Paused" on.close={play.resume()}>
+    <div class="stack">
+      <h2>"Paused"</h2>
+      <ul>
+        <li>
+          "Rest your left hand on A, S, D, F and Space. Each key curls one finger while it's held."
+        </li>
+        <li>"The fingers drag you forward, and the thumb pushes you back."</li>
+        <li>
+          "To carry a bolt, keep it pinched between the thumb and enough fingers. Walk on the rest."
+        </li>
+      </ul>
+      <shortcuts.Sheet commands={play.commands}/>
+      <div class="row">
+        <button class="primary" autofocus on.click={play.resume()}>"Carry on"</button>
+        <button on.click={play.start_over()}>"Start over"</button>
+      </div>
+    </div>
+  </dialog.Dialog>
+}

@@ -1,0 +1,56 @@
+// The bar over the picture: the way so far, the list of bolts, the clock and the buttons.
+import icons { Icon }
+import ../play
+import ../rules/bolt { Place }
+import ../rules/factory { Stretch, dock }
+import ../rules/game { Game }
+import ./bolt_picture { BoltShape }
+import ./words { clock }
+
+pub view TopBar(game: Game) {
+  <header>
+    <div class="route">
+      <p class="place">
+        <span>"{game.stretch().number()} of {Stretch.all.size}"</span>" {game.stretch().title}"
+      </p>
+      <div class="legs" aria-hidden="true">
+        for stretch in Stretch.all {
+          <div class="leg"><div style.width="{percent_crossed(stretch, game.x())}%"></div></div>
+        }
+      </div>
+    </div>
+    <ul class="manifest" aria-label="The missing bolts">
+      for bolt in game.crawler.bolts key bolt.kind {
+        <li class={bolt.place.name}>
+          <svg viewBox="-20 -40 40 58" aria-hidden="true"><BoltShape kind={bolt.kind}/></svg>
+          <span><b>"{bolt.kind.label} "</b>{status_of(bolt.place)}</span>
+        </li>
+      }
+    </ul>
+    <p class="clock" role="timer">{clock(game.ticks())}</p>
+    <div class="buttons">
+      <button
+        class="ghost"
+        aria-label="Retry stretch"
+        disabled={not game.is_under_way()}
+        on.click={play.retry()}
+      >
+        <Icon name={icons.rotate_ccw}/><span class="wide-only">"Retry stretch"</span>
+      </button>
+      <button class="ghost" aria-label="Pause" on.click={play.pause()}>
+        <Icon name={icons.pause}/><span class="wide-only">"Pause"</span>
+      </button>
+    </div>
+  </header>
+}
+
+fn percent_crossed(stretch: Stretch, x: F64) -> Int {
+  width = min(stretch.right(), dock.x) - stretch.left()
+  ((x - stretch.left()) / width * 100.0).to_int_clamped(0, 100)
+}
+
+table status_of(place: Place) -> Str {
+  :loose     => "missing"
+  :held      => "in hand"
+  :delivered => "delivered"
+}
