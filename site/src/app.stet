@@ -9,7 +9,7 @@ view Page() {
   <main class="dark game" on.keydown={play.press_key(event)} on.keyup={play.release_key(event)}>
     <TopBar game={play.current}/>
     <div class="scene">
-      <Stage game={play.current} camera={play.camera}/>
+      <Stage game={play.current} finale={play.ending} camera={play.camera}/>
       <Title is_shown={play.current.phase == :waiting}/>
       <AdviceLine/>
     </div>

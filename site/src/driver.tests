@@ -2,6 +2,7 @@
 import test_tabs { BrowserTab, css, wait }
 import ./rules/finger { Finger }
 import ./rules/player { chord }
+import ./rules/press { presses }
 
 // Holds down just these keys, which are written as in "_F", for a time.
 pub fn hold(tab: BrowserTab, keys: Str, time: Duration) {
@@ -29,3 +30,45 @@ pub fn drawn_x(tab: BrowserTab, selector: Str) -> F64 {
 }
 
 pub fn hand_x(tab: BrowserTab) -> F64 { drawn_x(tab, ".hand .cuff-mount") }
+
+pub fn advice_of(tab: BrowserTab) -> Text { tab.texts(css(".advice p")).join("") }
+
+// Plays as someone would who does what the advice says, until the page is as wanted.
+pub fn follow_advice(tab: BrowserTab, is_done: fn() -> Bool) {
+  var pinch = ""
+  for beat in 0..900 {
+    if is_done() { return }
+    advice = advice_of(tab)
+    if advice.starts_with("Pinch it!") {
+      pinch = if advice.contains("one") {
+        "_F"
+      } else if advice.contains("two") {
+        "_DF"
+      } else {
+        "_SDF"
+      }
+
+      hold(tab, pinch, 400ms)
+    } else if advice.starts_with("Keep pinching") {
+      hold(tab, pinch + if beat % 2 == 0 { "A" } else if pinch == "_SDF" { "" } else { "S" }, 300ms)
+    } else if advice.starts_with("Let go") {
+      hold(tab, "-", 400ms)
+    } else {
+      stride(tab, beat)
+    }
+  }
+
+  panic("the player is stuck at {hand_x(tab)}, being told: {advice_of(tab)}")
+}
+
+// One step of a trot. Short of a press, it first waits for that to strike.
+pub fn stride(tab: BrowserTab, beat: Int) {
+  for i, press in presses {
+    if not 290.0 < press.anvil.x - hand_x(tab) < 400.0 { continue }
+    red_lamp = css(".presses > :nth-child({i + 1}) .warning")
+    while tab.count(red_lamp) == 0 { hold(tab, "-", 200ms) }
+    while tab.count(red_lamp) == 1 { hold(tab, "-", 200ms) }
+  }
+
+  hold(tab, if beat % 2 == 0 { "AS" } else { "DF" }, 300ms)
+}

@@ -1,7 +1,8 @@
 // The game that's being played, and the loop that runs it.
 import widgets/shortcuts
 import ./rules/controls { Controls }
-import ./rules/factory { Stretch }
+import ./rules/factory { Stretch, dock }
+import ./rules/finale { Finale }
 import ./rules/finger { Finger, finger_for }
 import ./rules/game { Game }
 import ./rules/palm { tick }
@@ -11,6 +12,7 @@ import ./rules/vector { Vector, xy }
 const longest_frame = 0.1
 
 pub var current = Game()
+pub var ending: Finale? = none
 pub var camera = focus_of(Game())
 pub var is_paused = false
 var controls = Controls()
@@ -58,6 +60,7 @@ pub fn pause() {
 
 pub fn start_over() {
   @current = Game()
+  @ending = none
   @camera = focus_of(@current)
   resume()
 }
@@ -81,7 +84,7 @@ task run {
     last_frame = now
     seconds_owed += seconds
     while seconds_owed >= tick {
-      @current.advance(@down)
+      advance()
       seconds_owed -= tick
     }
 
@@ -89,5 +92,17 @@ task run {
   }
 }
 
-// The camera looks a little ahead of the hand, and above it.
-fn focus_of(game: Game) -> Vector { game.crawler.hand.palm.position + xy(130.0, -105.0) }
+fn advance() {
+  @current.advance(@down)
+  if edit @ending is some(ending) {
+    ending.advance(@down)
+  } else if @current.phase == :joined {
+    @ending = Finale { hand: @current.crawler.hand }
+  }
+}
+
+// The camera looks a little ahead of the hand and above it, and in the end at the robot.
+fn focus_of(game: Game) -> Vector {
+  if game.phase == :joined { return dock + xy(-270.0, -165.0) }
+  game.crawler.hand.palm.position + xy(130.0, -100.0)
+}

@@ -44,7 +44,7 @@ fn Stretch.runs(self) -> List<Run> {
     :conveyor => [flat(560.0), Run { across: 560.0, surface: :belt }, flat(480.0)]
     :spill => [flat(320.0)] + slatted_ramp(13) + [flat(240.0), slide(560.0, 208.0), flat(200.0)]
     :presses => [flat(1800.0)]
-    :home => [flat(1400.0)]
+    :home => [flat(1900.0)]
   }
 }
 
@@ -102,4 +102,4 @@ pub const chutes: List<Vector> = [
 ]
 
 // The robot can reach a hand whose palm has come this far.
-pub const dock = Stretch.home.point(1100.0)
+pub const dock = Stretch.home.point(1500.0)

@@ -17,7 +17,6 @@ polyline { fill: none }
 .thumb :is(.bone, .pad) { stroke-width: 18 }
 .joint { fill: #6b7784; stroke: var(--ink); stroke-width: 2 }
 .down .joint { fill: var(--finger) }
-.grasping .edge { stroke: var(--brass) }
 text { fill: var(--ink); font: 800 12px var(--font-sans); text-anchor: middle; dominant-baseline: central }
 
 @keyframes spark { 0%, 8% { opacity: 1 } 4%, 12% { opacity: 0 } }

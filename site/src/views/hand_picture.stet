@@ -30,7 +30,7 @@ fn joints_of(digit: Digit, palm: Palm) -> List<Vector> {
 }
 
 // The children are drawn between the fingers and the thumb, which is where a bolt goes.
-pub view HandPicture(hand: Hand, down: Fingers, is_flat: Bool, children: view()) {
+pub view HandPicture(hand: Hand, down: Fingers, is_flat: Bool, is_torn: Bool, children: view()) {
   <g
     class="hand"
     class.flat={is_flat}
@@ -43,7 +43,7 @@ pub view HandPicture(hand: Hand, down: Fingers, is_flat: Bool, children: view())
       <FingerPicture digit={hand.digits[Int(finger)]} palm={hand.palm} is_down={down.has(finger)}/>
     }
     <g class="cuff-mount" transform={placed(in_lane(hand.palm.position, 1.0), hand.palm.angle)}>
-      <Cuff/>
+      <Cuff is_torn={is_torn}/>
     </g>
     children()
     <FingerPicture digit={hand.digits[Int(Finger.thumb)]} palm={hand.palm} is_down={down.thumb}/>
@@ -62,13 +62,15 @@ view Plate(is_nearest: Bool) {
   }
 }
 
-// The torn end, where the wrist used to be.
-view Cuff() {
+// The end that joins the wrist. Its wires hang out until it does.
+view Cuff(is_torn: Bool) {
   <g transform="translate(-68 -6) rotate(8)">
-    <path class="wire little" d="M -8 -10 q -16 -8 -24 2 t -12 6"/>
-    <path class="wire middle" d="M -8 0 q -14 2 -20 12 t -14 6"/>
-    <path class="wire index" d="M -8 10 q -8 2 -12 12"/>
-    <path class="spark" d="M -44 -2 l -9 -7 m 9 7 l -11 2 m 11 -2 l -4 10"/>
+    if is_torn {
+      <path class="wire little" d="M -8 -10 q -16 -8 -24 2 t -12 6"/>
+      <path class="wire middle" d="M -8 0 q -14 2 -20 12 t -14 6"/>
+      <path class="wire index" d="M -8 10 q -8 2 -12 12"/>
+      <path class="spark" d="M -44 -2 l -9 -7 m 9 7 l -11 2 m 11 -2 l -4 10"/>
+    }
     <rect class="cuff" x="-12" y="-31" width="22" height="60" rx="8"/>
     <path class="holes" d="M -1 -18 v 0.1 M -1 -1 v 0.1 M -1 16 v 0.1"/>
   </g>
@@ -78,7 +80,7 @@ view FingerPicture(digit: Digit, palm: Palm, is_down: Bool) {
   live joints = joints_of(digit, palm)
   live tip = @joints[@joints.size - 1]
 
-  <g class="finger {digit.finger.name}" class.down={is_down} class.grasping={digit.grasp > 0.5}>
+  <g class="finger {digit.finger.name}" class.down={is_down}>
     <polyline class="edge" points={outline(@joints)}/>
     <polyline class="bone" points={outline(@joints)}/>
     <polyline class="pad" points={outline(@joints[@joints.size - 2..])}/>

@@ -1,6 +1,7 @@
 // The picture of the factory. Its middle is always in view, and a larger window shows more.
 import ../play
 import ../rules/factory { chutes }
+import ../rules/finale { Finale }
 import ../rules/game { Game }
 import ../rules/palm { tick }
 import ../rules/press { presses }
@@ -13,8 +14,9 @@ import ./floor_picture { Belts, FloorPicture }
 import ./hand_picture { HandPicture }
 import ./press_picture { Anvil, PressFront, PressSide }
 import ./props { BackProps, CrateFronts }
+import ./robot { RobotArm, RobotBody, swing }
 
-pub view Stage(game: Game, camera: Vector) {
+pub view Stage(game: Game, finale: Finale?, camera: Vector) {
   <svg
     class="stage"
     viewBox="-310 -240 620 480"
@@ -24,6 +26,10 @@ pub view Stage(game: Game, camera: Vector) {
     <Backdrop camera={camera}/>
     <g transform={placed(-camera)}>
       <BackProps/>
+      <RobotBody
+        hand_at={game.crawler.hand.palm.position}
+        is_happy={finale?.is_attached() else false}
+      />
       <FloorPicture/>
       <CrateFronts/>
       for i, point in chutes key i { <Chute point={point} bolts={game.crawler.bolts}/> }
@@ -32,16 +38,22 @@ pub view Stage(game: Game, camera: Vector) {
         <Anvil press={press} age={game.age}/>
         <PressSide press={press} age={game.age}/>
       }
-      <HandPicture
-        hand={game.crawler.hand}
-        down={play.down}
-        is_flat={game.phase is :helpless(:flattened, _)}
-      >
-        for bolt in game.crawler.bolts key bolt.kind {
-          if bolt.place != :delivered { <BoltPicture bolt={bolt}/> }
-        }
-      </HandPicture>
-      for i, press in presses key i { <PressFront press={press} age={game.age}/> }
+      <RobotArm bolts={game.crawler.bolts} finale={finale}/>
+      <g transform={swing(finale)}>
+        <HandPicture
+          hand={finale?.hand else game.crawler.hand}
+          down={play.down}
+          is_flat={game.phase is :helpless(:flattened, _)}
+          is_torn={not (finale?.is_attached() else false)}
+        >
+          for bolt in game.crawler.bolts key bolt.kind {
+            if bolt.place != :delivered { <BoltPicture bolt={bolt}/> }
+          }
+        </HandPicture>
+      </g>
+      <g class="presses">
+        for i, press in presses key i { <PressFront press={press} age={game.age}/> }
+      </g>
     </g>
   </svg>
 }
