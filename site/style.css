@@ -22,23 +22,38 @@ body { background: var(--ink) }
 
 .game {
   display: grid;
-  grid-template: auto minmax(0, 1fr) auto / minmax(0, 1fr);
+  grid-template: "bar" auto "scene" minmax(0, 1fr) "console" auto / minmax(0, 1fr);
   height: 100dvh;
   background: var(--ink);
   color: var(--enamel);
   outline: none;
 }
 
-.scene { position: relative; overflow: hidden }
+.game.over { grid-template: "scene results" minmax(0, 1fr) "console results" auto / minmax(0, 1fr) minmax(0, 1.15fr) }
+.scene { grid-area: scene; position: relative; overflow: hidden }
 .stage { display: block; width: 100%; height: 100%; background: #162b3b; user-select: none }
 
 .console {
+  grid-area: console;
   display: grid;
-  grid-template-columns: minmax(0, 34rem);
+  grid-template-columns: minmax(0, 32rem) minmax(0, 28rem);
   justify-content: center;
   gap: 0.75rem 2rem;
   padding: 0.75rem 1rem 1.1rem;
   border-top: 1px solid var(--line);
+}
+
+.over .console { grid-template-columns: minmax(0, 32rem) }
+.game dialog { border-color: var(--line); background: #13212d }
+
+@media (max-width: 46rem) and (orientation: portrait) {
+  .console { grid-template-columns: minmax(0, 1fr) }
+  .game.over { grid-template: "scene" 42dvh "console" auto "results" auto / minmax(0, 1fr); height: auto }
+}
+
+@media (max-height: 30rem) {
+  .console { grid-template-columns: minmax(0, 40rem); padding-block: 0.4rem 0.7rem }
+  .rhythm { display: none }
 }
 
 @media (prefers-reduced-motion: reduce) {

@@ -2,18 +2,31 @@ import ./play
 import ./views/advice_line { AdviceLine }
 import ./views/keypad { Keypad }
 import ./views/menus { PauseMenu, Title }
+import ./views/results { Results }
+import ./views/rhythm { Rhythm }
 import ./views/stage { Stage }
 import ./views/top_bar { TopBar }
 
 view Page() {
-  <main class="dark game" on.keydown={play.press_key(event)} on.keyup={play.release_key(event)}>
-    <TopBar game={play.current}/>
+  <main
+    class="dark game"
+    class.over={play.is_over}
+    on.keydown={play.press_key(event)}
+    on.keyup={play.release_key(event)}
+  >
+    if not play.is_over { <TopBar game={play.current}/> }
     <div class="scene">
       <Stage game={play.current} finale={play.ending} camera={play.camera}/>
       <Title is_shown={play.current.phase == :waiting}/>
       <AdviceLine/>
     </div>
-    <footer class="console"><Keypad/></footer>
+    <footer class="console">
+      <Keypad/>
+      if not play.is_over {
+        <Rhythm track={play.current.track(play.current.stretch())}/>
+      }
+    </footer>
+    if play.is_over { <Results/> }
     if play.is_paused { <PauseMenu/> }
   </main>
 }

@@ -19,6 +19,7 @@ var controls = Controls()
 var listener = shortcuts.Listener()
 
 pub live down = @controls.fingers()
+pub live is_over = @ending?.is_over() else false
 
 // These keys are all far from the five, so that a slip of the finger can't hit one.
 pub type Command = retry | pause
@@ -103,6 +104,6 @@ fn advance() {
 
 // The camera looks a little ahead of the hand and above it, and in the end at the robot.
 fn focus_of(game: Game) -> Vector {
-  if game.phase == :joined { return dock + xy(-270.0, -165.0) }
+  if game.phase == :joined { return dock + xy(-280.0, -165.0) }
   game.crawler.hand.palm.position + xy(130.0, -100.0)
 }

@@ -1,10 +1,18 @@
 // Page tests that go a long way across the factory.
 import test_tabs { BrowserTab, css, open_tab }
 import ./driver { advice_of, follow_advice, hold }
+import ./rules/factory { Stretch }
+import ./views/words { clock }
 
 with test_tabs
 
 fn manifest(tab: BrowserTab) -> List<Text> { tab.texts(css(".manifest li")) }
+
+// A chart's viewBox is "0 0 TICKS 50".
+fn charted_ticks(tab: BrowserTab, stretch: Stretch) -> Int {
+  view_box = tab.attribute(css("#chart-{stretch.name} .paper svg"), "viewBox") else ""
+  view_box.split(' ').list()[2].to_int() else panic("the chart has no width")
+}
 
 fn open_slow_tab() -> BrowserTab {
   tab = open_tab("/")
@@ -13,11 +21,41 @@ fn open_slow_tab() -> BrowserTab {
 }
 
 test "doing what the advice says gets the hand back on the robot" {
-  set_time_limit(120s)
+  set_time_limit(240s)
   tab = open_slow_tab()
   expect tab.count(css(".socket.filled")) == 0 and tab.count(css(".robot.happy")) == 0
   follow_advice(tab, () => advice_of(tab) == "You're back on. Give us a wave!")
   hold(tab, "-", 1s)
   expect manifest(tab) == ["small bolt delivered", "medium bolt delivered", "large bolt delivered"]
   expect tab.count(css(".socket.filled")) == 3 and tab.count(css(".robot.happy")) == 1
+
+  time = tab.texts(css(".clock")).join("")
+  hold(tab, "-", 3s)
+  expect tab.texts(css(".results h2")) == ["Back on the wrist in {time}"]
+  expect tab.texts(css(".chart h3")) == [
+    "1 The Workbench",
+    "2 The Parts Bay",
+    "3 The Crates",
+    "4 The Conveyor",
+    "5 The Oil Spill",
+    "6 The Stamping Line",
+    "7 The Last Yard",
+  ]
+  expect tab.texts(css("#chart-bench .gait")) == ["Trot AS › DF"]
+  expect tab.texts(css("#chart-conveyor .gait")) == ["Walk A › S"]
+  expect tab.texts(css("#chart-home .gait")) == ["Hop A"]
+  expect ["bench", "parts", "conveyor", "home"].map(
+    name => tab.count(css("#chart-{name} rect.grasping"))
+  ) == [0, 2, 3, 4]
+
+  // On the workbench, two fingers pulled every 72 ticks from the first moment.
+  pulls = 2 * charted_ticks(tab, :bench).ceil_div(72)
+  expect tab.count(css("#chart-bench rect")) == pulls
+  expect tab.texts(css("#chart-bench .figures"))
+    == ["{pulls} pulls in {clock(charted_ticks(tab, :bench))}"]
+  expect clock(Stretch.all.sum(stretch => charted_ticks(tab, stretch))) == time
+
+  tab.click("Fall off again")
+  expect manifest(tab) == ["small bolt missing", "medium bolt missing", "large bolt missing"]
+  expect tab.count(css(".results")) == 0 and tab.count(css(".robot.happy")) == 0
 }

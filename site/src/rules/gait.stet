@@ -15,6 +15,14 @@ pub data Gait { beats: List<Beat> }
 // A stroke is one pull by a finger that's being used as a leg. The thumb only backs up.
 pub fn is_stroke(note: Note) -> Bool { not note.is_grasping and note.finger != :thumb }
 
+// The strokes that began while the thumb was on a bolt.
+pub fn carrying_strokes(notes: [Note]) -> List<Note> {
+  pinches = notes.filter(note => note.is_grasping and note.finger == :thumb)
+  notes.filter(
+    note => is_stroke(note) and pinches.any(pinch => pinch.start <= note.start < pinch.end)
+  )
+}
+
 pub fn Gait.of(notes: [Note]) -> Gait {
   beats = beats_of(notes)
   var best = List<Beat>(), most_covered = 0

@@ -43,3 +43,11 @@ test "fingers that come down almost together are one beat" {
 
   expect beats_of(notes) == [[:little, :index], [:ring]]
 }
+
+test "the strokes that carried a bolt are told from the rest" {
+  pinch = Note { finger: :thumb, is_grasping: true, start: 10, end: 20 }
+  strokes =
+    [9, 10, 19, 20].map(start => Note { finger: :ring, is_grasping: false, start, end: start + 1 })
+  expect carrying_strokes([pinch] + strokes).map(note => note.start) == [10, 19]
+  expect carrying_strokes([Note { ..pinch, is_grasping: false }] + strokes) == []
+}

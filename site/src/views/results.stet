@@ -1,0 +1,53 @@
+// The finish: a chart of the rhythm that the player invented for each stretch.
+import ../play
+import ../rules/factory { Stretch }
+import ../rules/gait { Gait, carrying_strokes, is_stroke }
+import ../rules/track { Track }
+import ./roll { GaitLabel, Roll }
+import ./words { clock }
+
+pub view Results() {
+  <section class="results" aria-labelledby="results-title" tabindex="0">
+    <header>
+      <hgroup>
+        <h2 id="results-title">"Back on the wrist in {clock(play.current.ticks())}"</h2>
+        <p>"Here's the rhythm that you invented for each stretch."</p>
+      </hgroup>
+      <button class="primary" on.click={play.start_over()}>"Fall off again"</button>
+    </header>
+    <p class="legend">
+      <span><i class="pull"></i>"Walking"</span>
+      <span><i class="pinch"></i>"Pinching a bolt"</span>
+      <span><i class="second"></i>"One second"</span>
+    </p>
+    <ol>
+      for stretch in Stretch.all {
+        <Chart stretch={stretch} track={play.current.track(stretch)}/>
+      }
+    </ol>
+  </section>
+}
+
+view Chart(stretch: Stretch, track: Track) {
+  // Where a bolt was carried, the gait that did it is the one worth naming.
+  live carrying = carrying_strokes(track.notes)
+  live gait = Gait.of(if @carrying.is_empty() { track.notes } else { @carrying })
+  live strokes = track.notes.count(is_stroke)
+
+  <li class="chart" id="chart-{stretch.name}">
+    <div class="caption">
+      <h3><span>"{stretch.number()} "</span>{stretch.title}</h3>
+      <p>
+        <GaitLabel gait={@gait}/>
+        if not @carrying.is_empty() { <span class="muted">" with the bolt"</span> }
+      </p>
+      <span class="figures">"{@strokes.with_noun("pull", "pulls")} in {clock(track.ticks)}"</span>
+    </div>
+    <Roll
+      notes={track.notes}
+      start={0}
+      end={track.ticks}
+      label="The keys that you held in {stretch.title}"
+    />
+  </li>
+}
