@@ -1,6 +1,6 @@
 import test_tabs { BrowserTab, css, open_tab, wait }
 
-import ./driver { drum, hand_x, hold }
+import ./driver { drum, hand_x, hold, open_muted_tab }
 
 with test_tabs
 
@@ -15,7 +15,7 @@ test "each key curls its own finger, and no other" {
     ("space", "Thumb", "thumb"),
   )
 
-  tab = open_tab("/")
+  tab = open_muted_tab()
   tab.key_down(key)
   expect pressed(tab) == [label]
   expect tab.count(css(".finger.down")) == 1 and tab.count(css(".finger.down.{name}")) == 1
@@ -24,7 +24,8 @@ test "each key curls its own finger, and no other" {
 }
 
 test "a key on the screen is held until the pointer lets go, wherever that is" {
-  tab = open_tab("/")
+  set_time_limit(120s)
+  tab = open_muted_tab()
   tab.point_at("Ring", 10.0, 10.0)
   tab.pointer_down()
   tab.point_at("Index", 10.0, 10.0)
@@ -35,7 +36,7 @@ test "a key on the screen is held until the pointer lets go, wherever that is" {
 }
 
 test "drumming the fingers crawls forward, and the thumb backs up" {
-  tab = open_tab("/")
+  tab = open_muted_tab()
   start = hand_x(tab)
   drum(tab, "AS DF", 3)
   hold(tab, "-", 1s)
@@ -48,7 +49,7 @@ test "drumming the fingers crawls forward, and the thumb backs up" {
 fn clock_of(tab: BrowserTab) -> Text { tab.texts(css(".clock")).join("") }
 
 test "the clock starts with the first key, and stops for a pause" {
-  tab = open_tab("/")
+  tab = open_muted_tab()
   wait(2s)
   expect clock_of(tab) == "0:00.0"
   hold(tab, "F", 1050ms)
@@ -62,7 +63,7 @@ test "the clock starts with the first key, and stops for a pause" {
 }
 
 test "leaving the window lets go of the keys, and pauses" {
-  tab = open_tab("/")
+  tab = open_muted_tab()
   hold(tab, "AF", 200ms)
   tab.hide()
   tab.show()
@@ -70,7 +71,7 @@ test "leaving the window lets go of the keys, and pauses" {
 }
 
 test "a retry keeps the clock running, and starting over resets it" {
-  tab = open_tab("/")
+  tab = open_muted_tab()
   start = hand_x(tab)
   expect tab.is_disabled("Retry stretch")
   drum(tab, "AS DF", 3)
@@ -95,7 +96,7 @@ fn bar_of(tab: BrowserTab, finger: Str) -> List<Int> {
 }
 
 test "the roll draws each key in its own row, for as long as it was held" {
-  tab = open_tab("/")
+  tab = open_muted_tab()
   expect tab.texts(css(".rhythm p")) == ["Your gait: Resting"]
   hold(tab, "S", 500ms)
   hold(tab, "SF", 500ms)
@@ -111,4 +112,16 @@ test "the roll draws each key in its own row, for as long as it was held" {
 
   drum(tab, "D A", 3)
   expect tab.texts(css(".rhythm p")) == ["Your gait: Walk A › D"]
+}
+
+test "the sound can be turned off, and stays off" {
+  set_time_limit(120s)
+  tab = open_tab("/")
+  hold(tab, "F", 100ms)
+  expect pressed(tab) == ["Index"]
+  tab.click("Turn sound off")
+  tab.reload()
+  expect tab.is_visible("Turn sound on")
+  tab.press("m")
+  expect tab.is_visible("Turn sound off")
 }

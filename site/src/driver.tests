@@ -1,8 +1,15 @@
 // Plays the page through its keyboard.
-import test_tabs { BrowserTab, css, wait }
+import test_tabs { BrowserTab, css, open_tab, wait }
 import ./rules/finger { Finger }
 import ./rules/player { chord }
 import ./rules/press { presses }
+
+// Sound would move a test to Chromium, which is several times slower.
+pub fn open_muted_tab() -> BrowserTab {
+  tab = open_tab("/")
+  tab.press("m")
+  tab
+}
 
 // Holds down just these keys, which are written as in "_F", for a time.
 pub fn hold(tab: BrowserTab, keys: Str, time: Duration) {

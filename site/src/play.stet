@@ -1,32 +1,39 @@
 // The game that's being played, and the loop that runs it.
 import widgets/shortcuts
+import ./rules/bolt { Place }
 import ./rules/controls { Controls }
 import ./rules/factory { Stretch, dock }
 import ./rules/finale { Finale }
-import ./rules/finger { Finger, finger_for }
+import ./rules/finger { Finger, Fingers, finger_for }
 import ./rules/game { Game }
 import ./rules/palm { tick }
+import ./rules/press { presses }
+import ./rules/replay { Replay }
 import ./rules/vector { Vector, xy }
+import ./sound
 
 // After a longer gap between frames, the game slows down rather than jumping.
 const longest_frame = 0.1
 
 pub var current = Game()
 pub var ending: Finale? = none
+pub var playback: Replay? = none
 pub var camera = focus_of(Game())
 pub var is_paused = false
 var controls = Controls()
 var listener = shortcuts.Listener()
+var sounded = Fingers {}
 
-pub live down = @controls.fingers()
+pub live down = @playback?.down() else @controls.fingers()
 pub live is_over = @ending?.is_over() else false
 
 // These keys are all far from the five, so that a slip of the finger can't hit one.
-pub type Command = retry | pause
+pub type Command = retry | pause | mute
 
 pub live commands = [
   shortcuts.Command { id: Command.retry, label: "Retry this stretch", keys: "backspace" },
   shortcuts.Command { id: Command.pause, label: "Pause", keys: "p" },
+  shortcuts.Command { id: Command.mute, label: "Turn the sound off or on", keys: "m" },
 ]
 
 pub fn press_key(event: KeyEvent) {
@@ -37,6 +44,7 @@ pub fn press_key(event: KeyEvent) {
     match command {
       :retry => retry()
       :pause => pause()
+      :mute => sound.toggle()
     }
   }
 }
@@ -62,8 +70,18 @@ pub fn pause() {
 pub fn start_over() {
   @current = Game()
   @ending = none
+  @playback = none
   @camera = focus_of(@current)
   resume()
+}
+
+// Has the robot drum a stretch's rhythm, or stop drumming it.
+pub fn toggle_replay(stretch: Stretch) {
+  if @playback?.stretch == stretch {
+    @playback = none
+  } else {
+    @playback = Replay { stretch, track: @current.track(stretch) }
+  }
 }
 
 // A key that's let go in another window is never reported.
@@ -94,11 +112,41 @@ task run {
 }
 
 fn advance() {
+  (held, delivered) = (count_bolts(:held), count_bolts(:delivered))
   @current.advance(@down)
+  if count_bolts(:held) > held { sound.clink() }
+  if count_bolts(:delivered) > delivered { sound.chime() }
+  sound_fingers()
+  sound_presses()
+
   if edit @ending is some(ending) {
     ending.advance(@down)
   } else if @current.phase == :joined {
     @ending = Finale { hand: @current.crawler.hand }
+    sound.fanfare()
+  }
+
+  // The player's own keys take over from a replay.
+  if edit @playback is some(playing) {
+    playing.now += 1
+    if playing.is_over() or @controls.fingers().count() > 0 { @playback = none }
+  }
+}
+
+fn count_bolts(place: Place) -> Int { @current.crawler.bolts.count(bolt => bolt.place == place) }
+
+fn sound_fingers() {
+  for finger in @down.list() {
+    if not @sounded.has(finger) { sound.pluck(finger) }
+  }
+
+  @sounded = @down
+}
+
+fn sound_presses() {
+  for press in presses {
+    loudness = 1.0 - (press.anvil.x - @current.x()).abs() / 900.0
+    if loudness > 0.0 and press.lands(@current.age) { sound.thud(loudness) }
   }
 }
 

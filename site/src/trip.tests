@@ -1,6 +1,6 @@
 // Page tests that go a long way across the factory.
-import test_tabs { BrowserTab, css, open_tab }
-import ./driver { advice_of, follow_advice, hold }
+import test_tabs { BrowserTab, css, wait }
+import ./driver { advice_of, follow_advice, hold, open_muted_tab }
 import ./rules/factory { Stretch }
 import ./views/words { clock }
 
@@ -15,7 +15,7 @@ fn charted_ticks(tab: BrowserTab, stretch: Stretch) -> Int {
 }
 
 fn open_slow_tab() -> BrowserTab {
-  tab = open_tab("/")
+  tab = open_muted_tab()
   tab.set_frame_rate(10)
   tab
 }
@@ -26,7 +26,7 @@ test "doing what the advice says gets the hand back on the robot" {
   expect tab.count(css(".socket.filled")) == 0 and tab.count(css(".robot.happy")) == 0
   follow_advice(tab, () => advice_of(tab) == "You're back on. Give us a wave!")
   hold(tab, "-", 1s)
-  expect manifest(tab) == ["small bolt delivered", "medium bolt delivered", "large bolt delivered"]
+  expect manifest(tab) == ["Small bolt delivered", "Medium bolt delivered", "Large bolt delivered"]
   expect tab.count(css(".socket.filled")) == 3 and tab.count(css(".robot.happy")) == 1
 
   time = tab.texts(css(".clock")).join("")
@@ -55,7 +55,24 @@ test "doing what the advice says gets the hand back on the robot" {
     == ["{pulls} pulls in {clock(charted_ticks(tab, :bench))}"]
   expect clock(Stretch.all.sum(stretch => charted_ticks(tab, stretch))) == time
 
+  // The robot drums the workbench's rhythm back, until that ends or the player takes over.
+  tab.click("Play The Workbench")
+  wait(200ms)
+  expect tab.texts(css(".finger.down")) == ["A", "S"]
+    and tab.count(css("#chart-bench .playhead")) == 1
+  wait(300ms)
+  expect tab.texts(css(".finger.down")) == ["D", "F"]
+  wait(7s)
+  expect tab.count(css(".playhead")) == 0
+  tab.click("Play The Conveyor")
+  tab.key_down("d")
+  wait(200ms)
+  expect tab.count(css(".playhead")) == 0 and tab.texts(css(".finger.down")) == ["D"]
+  tab.key_up("d")
+
+  tab.click("Play The Crates")
   tab.click("Fall off again")
-  expect manifest(tab) == ["small bolt missing", "medium bolt missing", "large bolt missing"]
+  expect tab.count(css(".finger.down")) == 0
+  expect manifest(tab) == ["Small bolt missing", "Medium bolt missing", "Large bolt missing"]
   expect tab.count(css(".results")) == 0 and tab.count(css(".robot.happy")) == 0
 }

@@ -62,15 +62,16 @@ pub fn Advice.lost_bolt(self) -> Kind? {
 pub fn Advice.text(self) -> Text {
   match self {
     :cross(stretch) => tip_for(stretch)
-    :approach(kind) => "Stop with the {kind.label} under your knuckles. It takes {grip_for(kind)}."
+    :approach(kind) =>
+      "Stop with the {kind.label()} under your knuckles. It takes {grip_for(kind)}."
     :pinch(kind) => "Pinch it! Hold down {grip_for(kind)}."
     :carry([]) => "You have no legs left. Let go of one finger, and walk on that."
     :carry(legs) => "Keep pinching, and walk to the chute on {legs.map(leg => leg.cap).join(" ")}."
     :let_go => "Let go, and the chute will send it to the wrist."
-    :delivered(kind) => "The {kind.label} is delivered. Crawl on!"
-    :overshot(kind) => "You've carried the {kind.label} past the last chute."
-    :left_behind(kind) => "The {kind.label} is behind you. Space backs up."
-    :refused(kind) => "The wrist won't take you without the {kind.label}."
+    :delivered(kind) => "The {kind.label()} is delivered. Crawl on!"
+    :overshot(kind) => "You've carried the {kind.label()} past the last chute."
+    :left_behind(kind) => "The {kind.label()} is behind you. Space backs up."
+    :refused(kind) => "The wrist won't take you without the {kind.label()}."
     :recover(:flattened) => "Flattened! Wait until a press has risen, and then dash."
     :recover(:overturned) => "Over you go! Try this stretch again."
     :wave => "You're back on. Give us a wave!"

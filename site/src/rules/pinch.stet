@@ -5,11 +5,13 @@ import ./vector { Vector, xy }
 pub const tip_radius = 7.0
 
 // The robot's list of missing bolts. A heavier one needs more fingers against the thumb.
-pub table Kind | label: Str    | fingers_needed: Int | radius: F64 {
-  small        | "small bolt"  | 1                   | 10.0
-  medium       | "medium bolt" | 2                   | 13.0
-  large        | "large bolt"  | 3                   | 16.0
+pub table Kind | title: Str    | fingers_needed: Int | radius: F64 {
+  small        | "Small bolt"  | 1                   | 10.0
+  medium       | "Medium bolt" | 2                   | 13.0
+  large        | "Large bolt"  | 3                   | 16.0
 }
+
+pub fn Kind.label(self) -> Text { @title.lower_ascii() }
 
 // The fingertips that touch a bolt, on the side toward the heel and on the side away from it.
 pub data Pinch { behind: Fingers, ahead: Fingers }

@@ -28,6 +28,7 @@ pub const presses: List<Press> = [
 fn Press.moment(self, age: Int) -> Int { (age + @head_start) % round_ticks }
 
 pub fn Press.is_warning(self, age: Int) -> Bool { warns_at <= @moment(age) < rises_at }
+pub fn Press.lands(self, age: Int) -> Bool { @moment(age) == lands_at }
 pub fn Press.has_landed(self, age: Int) -> Bool { lands_at <= @moment(age) < rises_at }
 
 // How far its face is above the anvil.

@@ -9,11 +9,11 @@ hgroup p { margin: 0.15rem 0 0; color: var(--dim) }
 .legend .pinch { height: 0.28rem; background: var(--brass) }
 .legend .second { border-inline: 1px solid var(--dim) }
 
-ol { display: grid; grid-template-columns: minmax(0, 1fr); gap: 0.7rem; margin: 0.9rem 0 0; padding: 0; list-style: none }
+ol { display: grid; grid-template-columns: minmax(0, 1fr); gap: 0.4rem; margin: 0.9rem 0 0; padding: 0; list-style: none }
 li { margin: 0 }
-.caption { display: flex; flex-wrap: wrap; align-items: center; gap: 0.1rem 1rem; margin-bottom: 0.25rem; font-size: 0.9rem }
+.caption { display: flex; flex-wrap: wrap; align-items: center; gap: 0 0.5rem; margin-bottom: 0.1rem; font-size: 0.9rem }
 .caption p { margin: 0 }
-h3 { min-width: 10rem; margin: 0; font-size: 0.95rem }
+h3 { min-width: 10.5rem; margin: 0; font-size: 0.95rem }
 h3 span { margin-right: 0.2rem; color: var(--brass) }
 .figures { margin-left: auto; color: var(--dim); font-variant-numeric: tabular-nums }
 

@@ -1,9 +1,11 @@
 // The finish: a chart of the rhythm that the player invented for each stretch.
+import icons { Icon }
 import ../play
 import ../rules/factory { Stretch }
 import ../rules/gait { Gait, carrying_strokes, is_stroke }
 import ../rules/track { Track }
 import ./roll { GaitLabel, Roll }
+import ./top_bar { SoundButton }
 import ./words { clock }
 
 pub view Results() {
@@ -13,7 +15,10 @@ pub view Results() {
         <h2 id="results-title">"Back on the wrist in {clock(play.current.ticks())}"</h2>
         <p>"Here's the rhythm that you invented for each stretch."</p>
       </hgroup>
-      <button class="primary" on.click={play.start_over()}>"Fall off again"</button>
+      <div class="row">
+        <button class="primary" on.click={play.start_over()}>"Fall off again"</button>
+        <SoundButton/>
+      </div>
     </header>
     <p class="legend">
       <span><i class="pull"></i>"Walking"</span>
@@ -33,9 +38,21 @@ view Chart(stretch: Stretch, track: Track) {
   live carrying = carrying_strokes(track.notes)
   live gait = Gait.of(if @carrying.is_empty() { track.notes } else { @carrying })
   live strokes = track.notes.count(is_stroke)
+  live playhead = if play.playback is some(playing) and playing.stretch == stretch {
+    some(playing.now)
+  } else {
+    none
+  }
 
   <li class="chart" id="chart-{stretch.name}">
     <div class="caption">
+      <button
+        class="ghost icon small"
+        aria-label="{if @playhead is none { "Play" } else { "Stop" }} {stretch.title}"
+        on.click={play.toggle_replay(stretch)}
+      >
+        <Icon name={if @playhead is none { icons.play } else { icons.square }}/>
+      </button>
       <h3><span>"{stretch.number()} "</span>{stretch.title}</h3>
       <p>
         <GaitLabel gait={@gait}/>
@@ -47,6 +64,7 @@ view Chart(stretch: Stretch, track: Track) {
       notes={track.notes}
       start={0}
       end={track.ticks}
+      playhead={@playhead}
       label="The keys that you held in {stretch.title}"
     />
   </li>

@@ -4,6 +4,7 @@
 .paper { flex: 1; min-width: 0; overflow: auto hidden; border-radius: 4px; background: #13212d; scrollbar-width: thin }
 svg { display: block; width: 100%; max-width: none; height: 100% }
 .seconds { stroke: var(--line); stroke-width: 1; vector-effect: non-scaling-stroke }
+.playhead { stroke: #fff; stroke-width: 2; vector-effect: non-scaling-stroke }
 rect { fill: var(--finger) }
 rect.grasping { fill: var(--brass) }
 

@@ -8,7 +8,7 @@ import ../rules/track { Note }
 const least_pixels_a_second = 12
 
 // It shows the ticks from `start` up to `end`, and has a faint line at each second.
-pub view Roll(notes: [Note], start: Int, end: Int, label: Str) {
+pub view Roll(notes: [Note], start: Int, end: Int, label: Str, playhead: Int? = none) {
   live ticks = max(1, end - start)
   live seconds = List.filled_by(
     @ticks / ticks_a_second + 1,
@@ -38,6 +38,7 @@ pub view Roll(notes: [Note], start: Int, end: Int, label: Str) {
             height={if note.is_grasping { 4 } else { 8 }}
           />
         }
+        if playhead is some(x) { <path class="playhead" d="M {x} 0 V 50"/> }
       </svg>
     </div>
   </div>

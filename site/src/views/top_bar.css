@@ -11,7 +11,6 @@ p { margin: 0 }
 .manifest { display: flex; gap: 1rem; margin: 0; padding: 0; list-style: none }
 li { display: flex; align-items: center; gap: 0.3rem; margin: 0; color: var(--dim); font-size: 0.75rem; line-height: 1.25 }
 li b { display: block; color: var(--enamel); white-space: nowrap }
-li b::first-letter { text-transform: uppercase }
 li svg { width: 1.5rem }
 .loose svg { filter: grayscale(1); opacity: 0.45 }
 .held { color: var(--brass) }

@@ -4,6 +4,7 @@ import ../play
 import ../rules/bolt { Place }
 import ../rules/factory { Stretch, dock }
 import ../rules/game { Game }
+import ../sound
 import ./bolt_picture { BoltShape }
 import ./words { clock }
 
@@ -23,7 +24,7 @@ pub view TopBar(game: Game) {
       for bolt in game.crawler.bolts key bolt.kind {
         <li class={bolt.place.name}>
           <svg viewBox="-20 -40 40 58" aria-hidden="true"><BoltShape kind={bolt.kind}/></svg>
-          <span><b>"{bolt.kind.label} "</b>{status_of(bolt.place)}</span>
+          <span><b>"{bolt.kind.title} "</b>{status_of(bolt.place)}</span>
         </li>
       }
     </ul>
@@ -40,8 +41,19 @@ pub view TopBar(game: Game) {
       <button class="ghost" aria-label="Pause" on.click={play.pause()}>
         <Icon name={icons.pause}/><span class="wide-only">"Pause"</span>
       </button>
+      <SoundButton/>
     </div>
   </header>
+}
+
+pub view SoundButton() {
+  <button
+    class="ghost icon"
+    aria-label={if sound.is_muted { "Turn sound on" } else { "Turn sound off" }}
+    on.click={sound.toggle()}
+  >
+    <Icon name={if sound.is_muted { icons.volume_x } else { icons.volume_2 }}/>
+  </button>
 }
 
 fn percent_crossed(stretch: Stretch, x: F64) -> Int {

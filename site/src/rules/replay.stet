@@ -1,0 +1,26 @@
+// A stretch's rhythm, being played back.
+import ./factory { Stretch }
+import ./finger { Fingers }
+import ./track { Track }
+
+pub data Replay { stretch: Stretch, track: Track, now: Int = 0 }
+
+pub fn Replay.is_over(self) -> Bool { @now >= @track.ticks }
+
+pub fn Replay.down(self) -> Fingers {
+  Fingers.matching(
+    finger => @track.notes.any(note => note.finger == finger and note.start <= @now < note.end)
+  )
+}
+
+test "it plays back just what was held" (held: List<Fingers>) {
+  var track = Track()
+  for down in held { track.record(down, Fingers {}) }
+  var replay = Replay { stretch: :bench, track }, played = List<Fingers>()
+  while not replay.is_over() {
+    played.push(replay.down())
+    replay.now += 1
+  }
+
+  expect played == held
+}
