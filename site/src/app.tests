@@ -125,3 +125,13 @@ test "the sound can be turned off, and stays off" {
   tab.press("m")
   expect tab.is_visible("Turn sound off")
 }
+
+test "a best time is shown only if one that can be read was saved" {
+  tab = open_muted_tab()
+  expect tab.count(css(".best")) == 0
+  tab.store(:local, "record", `{"best_ticks":21720}`)
+  expect tab.texts(css(".best")) == ["Your best trip took 1:30.5."]
+  tab.store(:local, "record", each(`{"best_ticks":-4}`, "nonsense"))
+  tab.reload()
+  expect tab.count(css(".best")) == 0
+}

@@ -1,4 +1,5 @@
 // The game that's being played, and the loop that runs it.
+import storage
 import widgets/shortcuts
 import ./rules/bolt { Place }
 import ./rules/controls { Controls }
@@ -8,6 +9,7 @@ import ./rules/finger { Finger, Fingers, finger_for }
 import ./rules/game { Game }
 import ./rules/palm { tick }
 import ./rules/press { presses }
+import ./rules/record { Record }
 import ./rules/replay { Replay }
 import ./rules/vector { Vector, xy }
 import ./sound
@@ -24,6 +26,9 @@ var controls = Controls()
 var listener = shortcuts.Listener()
 var sounded = Fingers {}
 
+live saved = storage.slot("record", Record {})
+
+pub live best_ticks = @saved.value.best_ticks
 pub live down = @playback?.down() else @controls.fingers()
 pub live is_over = @ending?.is_over() else false
 
@@ -122,8 +127,7 @@ fn advance() {
   if edit @ending is some(ending) {
     ending.advance(@down)
   } else if @current.phase == :joined {
-    @ending = Finale { hand: @current.crawler.hand }
-    sound.fanfare()
+    finish()
   }
 
   // The player's own keys take over from a replay.
@@ -131,6 +135,13 @@ fn advance() {
     playing.now += 1
     if playing.is_over() or @controls.fingers().count() > 0 { @playback = none }
   }
+}
+
+fn finish() {
+  @ending = Finale { hand: @current.crawler.hand }
+  ticks = @current.ticks()
+  @saved.change(record => record.add(ticks))
+  sound.fanfare()
 }
 
 fn count_bolts(place: Place) -> Int { @current.crawler.bolts.count(bolt => bolt.place == place) }

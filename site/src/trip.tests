@@ -32,6 +32,7 @@ test "doing what the advice says gets the hand back on the robot" {
   time = tab.texts(css(".clock")).join("")
   hold(tab, "-", 3s)
   expect tab.texts(css(".results h2")) == ["Back on the wrist in {time}"]
+  expect tab.is_visible("That's your best yet. Here's your rhythm for each stretch.")
   expect tab.texts(css(".chart h3")) == [
     "1 The Workbench",
     "2 The Parts Bay",
@@ -75,4 +76,6 @@ test "doing what the advice says gets the hand back on the robot" {
   expect tab.count(css(".finger.down")) == 0
   expect manifest(tab) == ["Small bolt missing", "Medium bolt missing", "Large bolt missing"]
   expect tab.count(css(".results")) == 0 and tab.count(css(".robot.happy")) == 0
+  tab.reload()
+  expect tab.is_visible("Your best trip took {time}.")
 }

@@ -12,3 +12,4 @@
 h1 { color: var(--enamel); font-size: clamp(1.6rem, min(7.6vw, 9vh), 4.6rem); font-weight: 900; line-height: 1; letter-spacing: -0.02em; text-transform: uppercase }
 h1 span { color: var(--brass) }
 .title p { margin: 0.6rem auto 0; color: var(--enamel); font-size: clamp(0.85rem, 2.6vh, 1.15rem) }
+.title .best { margin-top: 0.1rem; color: var(--brass) }

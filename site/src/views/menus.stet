@@ -2,6 +2,7 @@
 import widgets/dialog
 import widgets/shortcuts
 import ../play
+import ./words { clock }
 
 pub view Title(is_shown: Bool) {
   <hgroup class="title" class.gone={not is_shown}>
@@ -9,6 +10,7 @@ pub view Title(is_shown: Bool) {
     <p>
       "You've fallen off your robot. Crawl home to the wrist, and bring the three missing bolts."
     </p>
+    if play.best_ticks is some(best) { <p class="best">"Your best trip took {clock(best)}."</p> }
   </hgroup>
 }
 

@@ -13,7 +13,16 @@ pub view Results() {
     <header>
       <hgroup>
         <h2 id="results-title">"Back on the wrist in {clock(play.current.ticks())}"</h2>
-        <p>"Here's the rhythm that you invented for each stretch."</p>
+        <p>
+          if play.best_ticks is some(best) {
+            if best < play.current.ticks() {
+              "Your best is {clock(best)}. "
+            } else {
+              "That's your best yet. "
+            }
+          }
+          "Here's your rhythm for each stretch."
+        </p>
       </hgroup>
       <div class="row">
         <button class="primary" on.click={play.start_over()}>"Fall off again"</button>
