@@ -1,4 +1,4 @@
-import test_tabs { BrowserTab, css, open_tab, wait }
+import test_tabs { BrowserTab, css, open_blank_tab, open_tab, wait }
 
 import ./driver { drum, hand_x, hold, open_muted_tab }
 
@@ -39,6 +39,7 @@ test "drumming the fingers crawls forward, and the thumb backs up" {
   tab = open_muted_tab()
   start = hand_x(tab)
   drum(tab, "AS DF", 3)
+  expect tab.count(css(".finger .hold")) == 2
   hold(tab, "-", 1s)
   furthest = hand_x(tab)
   expect furthest > start + 300.0
@@ -134,4 +135,24 @@ test "a best time is shown only if one that can be read was saved" {
   tab.store(:local, "record", each(`{"best_ticks":-4}`, "nonsense"))
   tab.reload()
   expect tab.count(css(".best")) == 0
+}
+
+test "a shortcut of the browser's curls no finger" {
+  tab = open_muted_tab()
+  tab.press(each("ctrl+s", "alt+d", "meta+f"))
+  wait(200ms)
+  expect clock_of(tab) == "0:00.0"
+}
+
+test "on a phone, the page fits and the keys answer to touch" {
+  set_time_limit(120s)
+  tab = open_blank_tab()
+  tab.add_touch_screen()
+  tab.resize(360, 700)
+  tab.visit("/")
+  expect not tab.overflows_horizontally(css("html"))
+  tab.finger_down("Thumb", 10.0, 10.0)
+  expect pressed(tab) == ["Thumb"]
+  tab.finger_up()
+  expect pressed(tab) == []
 }

@@ -42,6 +42,9 @@ pub live commands = [
 ]
 
 pub fn press_key(event: KeyEvent) {
+  // A Mac doesn't report a key that's let go while Command is down.
+  if event.meta { @controls = Controls() }
+
   if finger_for(event.code) is not none and not (event.ctrl or event.meta or event.alt) {
     event.prevent_default()
     @controls.set_key(event.code, true)

@@ -1,7 +1,8 @@
 // Page tests that go a long way across the factory.
-import test_tabs { BrowserTab, css, wait }
-import ./driver { advice_of, follow_advice, hold, open_muted_tab }
+import test_tabs { BrowserTab, becomes_true, css, wait }
+import ./driver { advice_of, drawn_x, drum, follow_advice, hand_x, hold, open_muted_tab, stride }
 import ./rules/factory { Stretch }
+import ./rules/press { presses }
 import ./views/words { clock }
 
 with test_tabs
@@ -28,6 +29,7 @@ test "doing what the advice says gets the hand back on the robot" {
   hold(tab, "-", 1s)
   expect manifest(tab) == ["Small bolt delivered", "Medium bolt delivered", "Large bolt delivered"]
   expect tab.count(css(".socket.filled")) == 3 and tab.count(css(".robot.happy")) == 1
+  expect tab.count(css(".finger .hold")) == 0
 
   time = tab.texts(css(".clock")).join("")
   hold(tab, "-", 3s)
@@ -78,4 +80,64 @@ test "doing what the advice says gets the hand back on the robot" {
   expect tab.count(css(".results")) == 0 and tab.count(css(".robot.happy")) == 0
   tab.reload()
   expect tab.is_visible("Your best trip took {time}.")
+}
+
+fn crawl_until(tab: BrowserTab, is_done: fn() -> Bool) {
+  for beat in 0..400 {
+    if is_done() { return }
+    stride(tab, beat)
+  }
+
+  panic("the hand is stuck at {hand_x(tab)}")
+}
+
+test "a bolt is carried only while both sides pinch it" {
+  set_time_limit(120s)
+  tab = open_slow_tab()
+  crawl_until(tab, () => advice_of(tab) == "Pinch it! Hold down Space and one finger.")
+  hold(tab, "_", 400ms)
+  expect manifest(tab)[0] == "Small bolt missing"
+
+  hold(tab, "_ASDF", 400ms)
+  expect manifest(tab)[0] == "Small bolt in hand"
+  expect advice_of(tab) == "You have no legs left. Let go of one finger, and walk on that."
+
+  hold(tab, "_S", 400ms)
+  expect advice_of(tab) == "Keep pinching, and walk to the chute on A, D, F in turn."
+  expect tab.texts(css(".key.grasping b")) == ["S", "Space"]
+  picked_up_at = drawn_x(tab, ".bolt.held")
+  drum(tab, "_SD _SF", 2)
+  expect drawn_x(tab, ".bolt.held") > picked_up_at + 150.0
+
+  // Pausing lets go of every key, so the bolt drops, and it can be picked up again.
+  tab.press("p")
+  for key in ["space", "s", "f"] { tab.key_up(key) }
+  tab.click("Carry on")
+  wait(500ms)
+  expect manifest(tab)[0] == "Small bolt missing"
+  hold(tab, "_F", 400ms)
+  expect manifest(tab)[0] == "Small bolt in hand"
+  hold(tab, "F", 100ms)
+  expect manifest(tab)[0] == "Small bolt missing"
+}
+
+test "a hand that skips the bolts is flattened if it dawdles, refused, and sent back" {
+  set_time_limit(240s)
+  tab = open_slow_tab()
+  crawl_until(tab, () => advice_of(tab) == "The small bolt is behind you. Space backs up.")
+  crawl_until(tab, () => hand_x(tab) > presses[0].anvil.x - 100.0)
+  hold(tab, "-", 100ms)
+  expect becomes_true(4s, () => advice_of(tab).starts_with("Flattened!"))
+  wait(1500ms)
+  expect hand_x(tab).is_near(Stretch.presses.start().x, 5.0)
+
+  crawl_until(tab, () => advice_of(tab) == "The wrist won't take you without the small bolt.")
+  hold(tab, "-", 4s)
+  expect tab.count(css(".results")) == 0 and tab.count(css(".socket.filled")) == 0
+  expect tab.texts(css(".place")) == ["7 of 7 The Last Yard"]
+  tab.click("Go back for it")
+  wait(100ms)
+  expect tab.texts(css(".place")) == ["2 of 7 The Parts Bay"]
+  expect advice_of(tab)
+    == "Stop with the small bolt under your knuckles. It takes Space and one finger."
 }

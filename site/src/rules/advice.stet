@@ -7,6 +7,7 @@ import ./game { Game, Mishap }
 import ./pinch { Kind }
 
 pub type Advice =
+  | begin
   | cross(Stretch)
   | approach(Kind)
   | pinch(Kind)
@@ -20,6 +21,7 @@ pub type Advice =
   | wave
 
 pub fn advice_for(game: Game) -> Advice {
+  if game.phase is :waiting { return :begin }
   if game.phase is :joined { return :wave }
   if game.phase is :helpless(mishap, _) { return :recover(mishap) }
   if game.crawler.bolt_at_hand() is some(i) {
@@ -61,12 +63,15 @@ pub fn Advice.lost_bolt(self) -> Kind? {
 
 pub fn Advice.text(self) -> Text {
   match self {
+    :begin => "Rest your left hand on A, S, D, F and Space. Hold a key to curl that finger."
     :cross(stretch) => tip_for(stretch)
     :approach(kind) =>
       "Stop with the {kind.label()} under your knuckles. It takes {grip_for(kind)}."
     :pinch(kind) => "Pinch it! Hold down {grip_for(kind)}."
     :carry([]) => "You have no legs left. Let go of one finger, and walk on that."
-    :carry(legs) => "Keep pinching, and walk to the chute on {legs.map(leg => leg.cap).join(" ")}."
+    :carry([leg]) => "Keep pinching, and hop to the chute on {leg.cap}."
+    :carry(legs) =>
+      "Keep pinching, and walk to the chute on {legs.map(leg => leg.cap).join(", ")} in turn."
     :let_go => "Let go, and the chute will send it to the wrist."
     :delivered(kind) => "The {kind.label()} is delivered. Crawl on!"
     :overshot(kind) => "You've carried the {kind.label()} past the last chute."

@@ -16,7 +16,7 @@ pub fn Finale.advance(edit self, down: Fingers) {
     curled = if digit.finger == :thumb { xy(56.0, 0.0) } else { xy(22.0, 50.0) }
     pose = if down.has(digit.finger) { curled } else { shape.open * 1.06 }
     digit.tip = digit.tip.mix(@hand.palm.to_world(shape.root + pose), 0.07)
-    digit.grasp = 0.0
+    (digit.grasp, digit.is_planted) = (0.0, false)
   }
 }
 

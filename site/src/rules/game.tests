@@ -1,3 +1,4 @@
+import random
 import ./gait { Gait }
 import ./hand { span }
 import ./player { chord, play_until }
@@ -101,4 +102,19 @@ test "each stretch keeps the rhythm that was played in it, and their times add u
   expect game.ticks() == ticks
   expect Stretch.all.map(stretch => Gait.of(game.track(stretch).notes).name())
     == ["Trot", "Trot", "Trot", "Walk", "Trot", "Trot", "Hop"]
+}
+
+test "after any fumbling, going back for what's missing still gets the hand home" (seed: u8) {
+  set_time_limit(120s)
+  var rng = random.new(Int(seed)), game = Game()
+  play_until(edit game, it => it.age > Int(seed) * 50)
+  for _ in 0..40 {
+    down = Fingers.matching(_ => rng.below(2) == 0)
+    for _ in 0..rng.below(120) { game.advance(down) }
+  }
+
+  missing = game.crawler.bolts.first_where(bolt => bolt.place != :delivered)
+  game.go_back_to(game.stretch())
+  if missing is some(bolt) { game.go_back_to(factory.stretch_of(bolt.kind)) }
+  play_until(edit game, it => it.phase == :joined)
 }

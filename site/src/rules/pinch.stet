@@ -29,6 +29,12 @@ pub fn is_touching_side(offset: Vector, kind: Kind, side: F64) -> Bool {
   offset.length() <= kind.radius + tip_radius + 1.0 and offset.x * side >= kind.radius
 }
 
+// No tip counts on both sides, so a pinch always takes two fingers.
+pub proof fn sides_are_opposed(offset: Vector, kind: Kind) {
+  claim if is_touching_side(offset, kind, -1.0) { offset.x < 0.0 }
+  claim if is_touching_side(offset, kind, 1.0) { offset.x > 0.0 }
+}
+
 pub fn Pinch.can_hold(self, kind: Kind) -> Bool {
   // However many fingers are on one side, they hold nothing without one on the other.
   claim if result {

@@ -15,6 +15,7 @@ polyline { fill: none }
 .pad { stroke: var(--finger); stroke-width: 15 }
 .thumb .edge { stroke-width: 23 }
 .thumb :is(.bone, .pad) { stroke-width: 18 }
+.hold { fill: #0b141c55; stroke: var(--finger); stroke-width: 2 }
 .joint { fill: #6b7784; stroke: var(--ink); stroke-width: 2 }
 .down .joint { fill: var(--finger) }
 text { fill: var(--ink); font: 800 12px var(--font-sans); text-anchor: middle; dominant-baseline: central }

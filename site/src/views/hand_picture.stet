@@ -81,6 +81,9 @@ view FingerPicture(digit: Digit, palm: Palm, is_down: Bool) {
   live tip = @joints[@joints.size - 1]
 
   <g class="finger {digit.finger.name}" class.down={is_down}>
+    if digit.is_planted {
+      <ellipse class="hold" cx={@tip.x} cy={@tip.y + 7.0} rx="17" ry="7"/>
+    }
     <polyline class="edge" points={outline(@joints)}/>
     <polyline class="bone" points={outline(@joints)}/>
     <polyline class="pad" points={outline(@joints[@joints.size - 2..])}/>

@@ -21,7 +21,7 @@
 .key[aria-pressed="true"] { translate: 0 5px; background: var(--finger); box-shadow: none; color: var(--ink) }
 .key.grasping { outline: 3px solid var(--brass); outline-offset: 2px }
 b { font-size: 1.45rem; line-height: 1.2 }
-small { color: inherit; font-size: 0.72rem }
+small { margin: 0; color: inherit; font-size: 0.72rem }
 
 @media (max-height: 30rem) {
   .key { height: 3.4rem }

@@ -26,6 +26,7 @@ pub view PauseMenu() {
         <li>
           "To carry a bolt, keep it pinched between the thumb and enough fingers. Walk on the rest."
         </li>
+        <li>"If your keyboard won't take five keys at once, hold one on the screen."</li>
       </ul>
       <shortcuts.Sheet commands={play.commands}/>
       <div class="row">
