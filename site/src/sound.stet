@@ -36,6 +36,7 @@ fn ring(frequency: F64, seconds: F64, loudness: F64, delay: F64 = 0.0) {
   if @is_muted { return }
   if @audio is none and window.supports("AudioContext") { @audio = AudioContext() }
   context = @audio else return
+  if context.state == :suspended { wake() }
   start = context.current_time + delay
   tone = OscillatorNode(context, frequency: frequency, type: :triangle)
   volume = GainNode(context, gain: 0.0)
@@ -46,4 +47,11 @@ fn ring(frequency: F64, seconds: F64, loudness: F64, delay: F64 = 0.0) {
   volume.connect(context.destination)
   tone.start(start)
   tone.stop(start + seconds)
+}
+
+// A browser doesn't count the start of a touch as a click, so a context made then begins asleep.
+action wake() {
+  skip if running
+
+  if @audio is some(context) { await context.resume() }
 }

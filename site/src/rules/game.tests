@@ -2,6 +2,7 @@ import random
 import ./gait { Gait }
 import ./hand { span }
 import ./player { chord, play_until }
+import ./vector { xy }
 
 fn Game.hold(edit self, keys: Str, ticks: Int) {
   for _ in 0..ticks { @advance(chord(keys)) }
@@ -64,6 +65,16 @@ test "a hand that rests under a press is flattened, and starts that stretch agai
   game.hold("ASDF", mishap_ticks)
   expect game.phase == :crawling and game.x() == Stretch.presses.start().x
   expect game.places() == [:delivered, :delivered, :loose]
+}
+
+test "a hand that lands on its back is set down again" {
+  var hand = Hand(Stretch.parts.point(200.0) - xy(0.0, 80.0))
+  hand.palm.angle = each(2.5, -2.5)
+  var game = Game { ..Game(), crawler: Crawler(hand, Game().crawler.bolts), phase: :crawling }
+  game.hold("-", 1)
+  expect game.phase is :helpless(:overturned, _)
+  game.hold("-", mishap_ticks)
+  expect game.phase == :crawling and game.crawler.hand == Hand(Stretch.parts.start())
 }
 
 test "whatever is pressed, and wherever, the hand stays whole and above the floor" (
