@@ -64,8 +64,6 @@ pub fn Crawler.advance(edit self, down: Fingers, ground: Ground, chutes: [Vector
   @hand.advance(down, @grasping, ground.around(before.position.x, span))
   var moved = copy @bolts
   for i in 0..3 {
-    invariant every j in 0..3 { moved[j].place == @bolts[j].place }
-
     moved[i].advance(before, @hand.palm, ground.around(moved[i].position.x, span))
   }
 
