@@ -35,6 +35,11 @@ test "doing what the advice says gets the hand back on the robot" {
   hold(tab, "-", 3s)
   expect tab.texts(css(".results h2")) == ["Back on the wrist in {time}"]
   expect tab.is_visible("That's your best yet. Here's your rhythm for each stretch.")
+  record = tab.stored(:local, "record") else panic("no time was saved")
+  tab.store(:local, "record", `{"best_ticks":2400}`)
+  expect tab.is_visible("Your best is 0:10.0. Here's your rhythm for each stretch.")
+  tab.store(:local, "record", record)
+
   expect tab.texts(css(".chart h3")) == [
     "1 The Workbench",
     "2 The Parts Bay",
@@ -138,6 +143,11 @@ test "a hand that skips the bolts is flattened if it dawdles, refused, and sent 
   tab.click("Go back for it")
   wait(100ms)
   expect tab.texts(css(".place")) == ["2 of 7 The Parts Bay"]
+
+  // The hand is set down 130 into the 1,560 of the parts bay.
+  widths = [1, 2, 3].map(n => tab.attribute(css(".leg:nth-child({n}) div"), "style") else "")
+  expect widths.map(style => style.replace(" ", "").replace(";", ""))
+    == ["width:100%", "width:8%", "width:0%"]
   expect advice_of(tab)
     == "Stop with the small bolt under your knuckles. It takes Space and one finger."
 }

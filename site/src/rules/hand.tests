@@ -72,3 +72,9 @@ test "a thumb that's held down is dragged along, and not left behind" {
 
   expect hand.palm.position.x > 200.0 and (hand.tip(:thumb) - hand.palm.position).length() < 150.0
 }
+
+test "just the fingers that are down curl" (down: Fingers) {
+  var hand = Hand(xy(0.0, 0.0))
+  for _ in 0..20 { hand.advance(down, Fingers {}, floor_of(:steel)) }
+  expect hand.digits.filter(digit => digit.curl > 0.0).map(digit => digit.finger) == down.list()
+}
