@@ -1,10 +1,8 @@
 import test_tabs { BrowserTab, css, open_blank_tab, open_tab, wait }
 
-import ./driver { drum, hand_x, hold, open_muted_tab }
+import ./driver { drum, hand_x, hold, open_muted_tab, pressed }
 
 with test_tabs
-
-fn pressed(tab: BrowserTab) -> List<Text> { tab.texts(css(".key[aria-pressed=true] small")) }
 
 test "each key curls its own finger, and no other" {
   (key, label, name) = each(
@@ -142,6 +140,13 @@ test "a shortcut of the browser's curls no finger" {
   tab.press(each("ctrl+s", "alt+d", "meta+f"))
   wait(200ms)
   expect clock_of(tab) == "0:00.0"
+}
+
+test "the Command key lets go of the others, since a Mac won't report them coming up" {
+  tab = open_muted_tab()
+  hold(tab, "SF", 100ms)
+  tab.press("meta+j")
+  expect pressed(tab) == []
 }
 
 test "on a phone, the page fits and the keys answer to touch" {

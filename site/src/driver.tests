@@ -11,6 +11,14 @@ pub fn open_muted_tab() -> BrowserTab {
   tab
 }
 
+pub fn open_slow_tab() -> BrowserTab {
+  tab = open_muted_tab()
+  tab.set_frame_rate(10)
+  tab
+}
+
+pub fn pressed(tab: BrowserTab) -> List<Text> { tab.texts(css(".key[aria-pressed=true] small")) }
+
 // Holds down just these keys, which are written as in "_F", for a time.
 pub fn hold(tab: BrowserTab, keys: Str, time: Duration) {
   for finger in Finger.all {
@@ -37,6 +45,8 @@ pub fn drawn_x(tab: BrowserTab, selector: Str) -> F64 {
 }
 
 pub fn hand_x(tab: BrowserTab) -> F64 { drawn_x(tab, ".hand .cuff-mount") }
+
+pub fn manifest(tab: BrowserTab) -> List<Text> { tab.texts(css(".manifest li")) }
 
 pub fn advice_of(tab: BrowserTab) -> Text { tab.texts(css(".advice p")).join("") }
 
@@ -78,4 +88,13 @@ pub fn stride(tab: BrowserTab, beat: Int) {
   }
 
   hold(tab, if beat % 2 == 0 { "AS" } else { "DF" }, 300ms)
+}
+
+pub fn crawl_until(tab: BrowserTab, is_done: fn() -> Bool) {
+  for beat in 0..400 {
+    if is_done() { return }
+    stride(tab, beat)
+  }
+
+  panic("the hand is stuck at {hand_x(tab)}")
 }

@@ -1,24 +1,18 @@
 // Page tests that go a long way across the factory.
 import test_tabs { BrowserTab, becomes_true, css, wait }
-import ./driver { advice_of, drawn_x, drum, follow_advice, hand_x, hold, open_muted_tab, stride }
+import ./driver {
+  advice_of, crawl_until, drawn_x, drum, follow_advice, hand_x, hold, manifest, open_slow_tab,
+}
 import ./rules/factory { Stretch }
 import ./rules/press { presses }
 import ./views/words { clock }
 
 with test_tabs
 
-fn manifest(tab: BrowserTab) -> List<Text> { tab.texts(css(".manifest li")) }
-
 // A chart's viewBox is "0 0 TICKS 50".
 fn charted_ticks(tab: BrowserTab, stretch: Stretch) -> Int {
   view_box = tab.attribute(css("#chart-{stretch.name} .paper svg"), "viewBox") else ""
   view_box.split(' ').list()[2].to_int() else panic("the chart has no width")
-}
-
-fn open_slow_tab() -> BrowserTab {
-  tab = open_muted_tab()
-  tab.set_frame_rate(10)
-  tab
 }
 
 test "doing what the advice says gets the hand back on the robot" {
@@ -85,15 +79,6 @@ test "doing what the advice says gets the hand back on the robot" {
   expect tab.count(css(".results")) == 0 and tab.count(css(".robot.happy")) == 0
   tab.reload()
   expect tab.is_visible("Your best trip took {time}.")
-}
-
-fn crawl_until(tab: BrowserTab, is_done: fn() -> Bool) {
-  for beat in 0..400 {
-    if is_done() { return }
-    stride(tab, beat)
-  }
-
-  panic("the hand is stuck at {hand_x(tab)}")
 }
 
 test "a bolt is carried only while both sides pinch it" {

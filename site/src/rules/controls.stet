@@ -35,14 +35,31 @@ pub fn Controls.set_key(edit self, code: Str, is_down: Bool) {
   @keys = Fingers.matching(finger => if finger == moved { is_down } else { before.has(finger) })
 }
 
+// Whether the finger is held by its key, or by any pointer but this one.
+spec fn Controls.is_down_without(self, pointer: Int, finger: Finger) -> Bool {
+  @keys.has(finger) or any touch in @touches { touch.finger == finger and touch.pointer != pointer }
+}
+
 pub fn Controls.touch(edit self, pointer: Int, finger: Finger) {
   claim @is_down(finger)
+
+  // A touch holds its own finger, and leaves what the keys and the other pointers hold.
+  claim every other: Finger {
+    other == finger or @is_down(other) == (old self).is_down_without(pointer, other)
+  }
 
   @lift(pointer)
   @touches.push(Touch { pointer, finger })
 }
 
-pub fn Controls.lift(edit self, pointer: Int) { @touches.retain(touch => touch.pointer != pointer) }
+pub fn Controls.lift(edit self, pointer: Int) {
+  // A finger stays down just if something else is holding it.
+  claim every finger: Finger {
+    @is_down(finger) == (old self).is_down_without(pointer, finger)
+  }
+
+  @touches.retain(touch => touch.pointer != pointer)
+}
 
 test "a finger stays down until its key and every pointer on it have let go" {
   var controls = Controls()

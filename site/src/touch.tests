@@ -1,0 +1,100 @@
+// Page tests of the keys on the screen, with several fingers on them at once.
+import test_tabs { BrowserTab, css, wait }
+import ./driver { advice_of, crawl_until, drawn_x, hold, manifest, open_slow_tab, pressed }
+
+with test_tabs
+
+// Each of the player's fingers has its own number.
+fn touch(tab: BrowserTab, key: Str, finger: Int) {
+  tab.finger_down(key, 10.0, 10.0, finger: finger)
+}
+
+test "five touches hold five fingers, and each lets go of its own" {
+  set_time_limit(120s)
+  tab = open_slow_tab()
+  keys: List<Text> = ["Little", "Ring", "Middle", "Index", "Thumb"]
+  for i, key in keys {
+    touch(tab, key, i + 1)
+    expect pressed(tab) == keys[..i + 1]
+  }
+
+  expect tab.count(css(".finger.down")) == 5
+  var held = copy keys
+  for i in [2, 0, 4, 1, 3] {
+    tab.finger_up(finger: i + 1)
+    held.retain(key => key != keys[i])
+    expect pressed(tab) == held
+  }
+}
+
+test "a finger stays down until its key and every touch on it have let go" {
+  set_time_limit(120s)
+  tab = open_slow_tab()
+  touch(tab, "Thumb", 1)
+  tab.finger_down("Thumb", 60.0, 30.0, finger: 2)
+  tab.key_down("space")
+  tab.finger_up(finger: 1)
+  expect pressed(tab) == ["Thumb"]
+  tab.key_up("space")
+  expect pressed(tab) == ["Thumb"]
+  tab.finger_up(finger: 2)
+  expect pressed(tab) == []
+}
+
+test "touches that slide onto other keys keep their own fingers" {
+  set_time_limit(120s)
+  tab = open_slow_tab()
+  touch(tab, "Little", 1)
+  touch(tab, "Thumb", 2)
+  tab.finger_move("Middle", 10.0, 10.0, finger: 1)
+  tab.finger_move(css(".stage"), 100.0, 100.0, finger: 2)
+  expect pressed(tab) == ["Little", "Thumb"]
+  tab.finger_up(finger: 2)
+  expect pressed(tab) == ["Little"]
+}
+
+test "an interruption lets go of every touch, and of no key" {
+  set_time_limit(120s)
+  tab = open_slow_tab()
+  tab.key_down("a")
+  touch(tab, "Index", 1)
+  touch(tab, "Thumb", 2)
+  expect pressed(tab) == ["Little", "Index", "Thumb"]
+  tab.cancel_touch()
+  expect pressed(tab) == ["Little"]
+  touch(tab, "Ring", 1)
+  expect pressed(tab) == ["Little", "Ring"]
+}
+
+test "a pause lets go of the touches" {
+  set_time_limit(120s)
+  tab = open_slow_tab()
+  touch(tab, "Index", 1)
+  touch(tab, "Thumb", 2)
+  expect pressed(tab) == ["Index", "Thumb"]
+  tab.press("p")
+  expect pressed(tab) == []
+}
+
+test "two touches pinch a bolt while a third walks, and an interruption drops it" {
+  set_time_limit(120s)
+  tab = open_slow_tab()
+  crawl_until(tab, () => advice_of(tab).starts_with("Pinch it!"))
+  hold(tab, "-", 0ms)
+  touch(tab, "Thumb", 1)
+  touch(tab, "Index", 2)
+  wait(400ms)
+  expect manifest(tab)[0] == "Small bolt in hand"
+
+  picked_up_at = drawn_x(tab, ".bolt.held")
+  for key in ["Little", "Ring", "Little", "Ring"] {
+    touch(tab, key, 3)
+    wait(300ms)
+    tab.finger_up(finger: 3)
+  }
+
+  expect drawn_x(tab, ".bolt.held") > picked_up_at + 150.0
+  tab.cancel_touch()
+  wait(100ms)
+  expect manifest(tab)[0] == "Small bolt missing"
+}
