@@ -111,6 +111,15 @@ test "a bolt is carried only while both sides pinch it" {
   expect manifest(tab)[0] == "Small bolt missing"
 }
 
+test "Backspace just inside a stretch doesn't carry the hand forward" {
+  tab = open_slow_tab()
+  crawl_until(tab, () => tab.texts(css(".place")) == ["2 of 7 The Parts Bay"])
+  x = hand_x(tab)
+  expect x < Stretch.parts.start().x - 20.0
+  tab.press("backspace")
+  expect hand_x(tab) == x
+}
+
 test "a hand that skips the bolts is flattened if it dawdles, refused, and sent back" {
   set_time_limit(240s)
   tab = open_slow_tab()

@@ -20,7 +20,8 @@ fn flat(across: F64) -> Run { Run { across } }
 fn step(rise: F64) -> Run { Run { rise } }
 fn slide(across: F64, drop: F64) -> Run { Run { across, rise: -drop, surface: :rollers } }
 
-// Each stretch begins with enough level steel to set the hand down on.
+// Each stretch begins and ends with level steel, so the hand can be set down anywhere up to its
+// start.
 fn Stretch.runs(self) -> List<Run> {
   match self {
     :bench => [
@@ -63,9 +64,12 @@ fn slatted_ramp(slats: Int) -> List<Run> {
 
 const wall_height = 900.0
 
+// The first stretch begins at 0, and there's this much floor behind it.
+pub const back_wall = -600.0
+
 pub const floor = Ground.traced(
-  xy(-1200.0, -wall_height),
-  [flat(600.0), step(-wall_height), flat(600.0)]
+  xy(back_wall - 600.0, -wall_height),
+  [flat(600.0), step(-wall_height), flat(-back_wall)]
     + Stretch.all.flat_map(stretch => stretch.runs())
     + [flat(500.0), step(wall_height), flat(600.0)],
 )

@@ -4,9 +4,11 @@ import ./bolt { Bolt }
 import ./factory { Stretch, bolt_at_home, stretch_at }
 import ./finger { Fingers }
 import ./hand { Hand }
+import ./palm { Pad, pad_radius }
 import ./pinch { Kind }
 import ./press { presses }
 import ./track { Track }
+import ./vector { Vector, xy }
 
 // The hand is helpless for this many ticks after a mishap, and is then set down again.
 const mishap_ticks = 260
@@ -86,17 +88,40 @@ fn Game.mishap(self) -> Mishap? {
   if @crawler.hand.palm.angle.abs() > steepest_tilt { Mishap.overturned } else { none }
 }
 
-// Sets the hand down at the start of a stretch that it has reached, and puts any bolt that hasn't
-// been delivered back where it was found.
+// Sets the hand down in a stretch that it has reached, and puts any bolt that hasn't been delivered
+// back where it was found.
 pub fn Game.go_back_to(edit self, stretch: Stretch) {
+  // Going back never gains any ground.
+  claim not @x() > (old self).x()
+
+  // A hand that's past the stretch's start is set down there, and any other moves neither forward
+  // nor back.
+  spec is_allowed = (old self).is_under_way() and Int(stretch) <= Int((old self).stretch())
+  claim if not is_allowed { identical(self, old self) }
+  claim if is_allowed { @phase == :crawling }
+  claim if is_allowed and (old self).x() >= stretch.start().x {
+    identical(@crawler.hand, Hand(stretch.start()))
+  }
+
+  claim if (old self).x() < stretch.start().x { @x() == (old self).x() }
+
   claim every i in 0..3 {
     (@crawler.bolts[i].place == :delivered) == ((old @crawler).bolts[i].place == :delivered)
   }
 
   if not @is_under_way() or Int(stretch) > Int(@stretch()) { return }
   [small, medium, large] = @crawler.bolts
-  @crawler = Crawler(Hand(stretch.start()), [put_back(small), put_back(medium), put_back(large)])
+  hand = set_down(@crawler.hand, stretch.start())
+  @crawler = Crawler(hand, [put_back(small), put_back(medium), put_back(large)])
   @phase = :crawling
+}
+
+// The floor is level all the way up to a stretch's start. But a hand that's leaning on the back
+// wall has no room to lie flat without moving forward, so it's left as it is.
+fn set_down(hand: Hand, start: Vector) -> Hand {
+  x = hand.palm.position.x
+  if x >= start.x { return Hand(start) }
+  if x >= factory.back_wall - Pad.heel.x + pad_radius { Hand(xy(x, start.y)) } else { hand }
 }
 
 fn put_back(bolt: Bolt) -> Bolt {

@@ -2,7 +2,6 @@ import random
 import ./gait { Gait }
 import ./hand { span }
 import ./player { chord, play_until }
-import ./vector { xy }
 
 fn Game.hold(edit self, keys: Str, ticks: Int) {
   for _ in 0..ticks { @advance(chord(keys)) }
@@ -43,6 +42,43 @@ test "there's no going ahead" {
   expect game.stretch() == :bench
 }
 
+test "a retry just inside a stretch gains no ground, and the hand then lies still" {
+  stretch = each(Stretch.all[1..])
+  across = each(0.0, 60.0, 120.0)
+  var game = Game()
+  play_until(edit game, it => it.x() >= stretch.left() + across)
+  x = game.x()
+  game.go_back_to(stretch)
+  expect game.x() == x
+  game.hold("-", 480)
+  expect (game.x() - x).abs() < 0.5
+}
+
+test "a retry behind the first start gains no ground, and doesn't put the hand in the wall" (
+  moves: List<(Fingers, u8)>,
+) {
+  var game = Game()
+  for now in 0..each(200, 3000) { game.advance(player.chord_at(now, "_ -", 80)) }
+  for (down, ticks) in moves[..min(moves.size, 6)] {
+    for _ in 0..ticks { game.advance(down) }
+  }
+
+  before = copy game
+  game.go_back_to(game.stretch())
+  expect game.x() <= before.x()
+  expect game.crawler.hand == before.crawler.hand
+    or game.crawler.hand.palm.pad(:heel).x - pad_radius >= factory.back_wall
+  play_until(edit game, it => it.x() > 400.0)
+}
+
+test "a hand that's leaning on the back wall is left there" {
+  var game = Game()
+  while game.x() > factory.back_wall + 68.0 { game.advance(player.chord_at(game.age, "_ -", 80)) }
+  leaning = copy game.crawler.hand
+  game.go_back_to(:bench)
+  expect game.crawler.hand == leaning
+}
+
 test "the hand lies still at the start of each stretch" {
   stretch = each(Stretch.all)
   var hand = Hand(stretch.start())
@@ -67,14 +103,15 @@ test "a hand that rests under a press is flattened, and starts that stretch agai
   expect game.places() == [:delivered, :delivered, :loose]
 }
 
-test "a hand that lands on its back is set down again" {
-  var hand = Hand(Stretch.parts.point(200.0) - xy(0.0, 80.0))
+test "a hand that lands on its back is set down again, and no further on" {
+  (across, set_down_at) = each((200.0, 130.0), (40.0, 40.0))
+  var hand = Hand(Stretch.parts.point(across) - xy(0.0, 80.0))
   hand.palm.angle = each(2.5, -2.5)
   var game = Game { ..Game(), crawler: Crawler(hand, Game().crawler.bolts), phase: :crawling }
   game.hold("-", 1)
   expect game.phase is :helpless(:overturned, _)
   game.hold("-", mishap_ticks)
-  expect game.phase == :crawling and game.crawler.hand == Hand(Stretch.parts.start())
+  expect game.phase == :crawling and game.crawler.hand == Hand(Stretch.parts.point(set_down_at))
 }
 
 test "whatever is pressed, and wherever, the hand stays whole and above the floor" (

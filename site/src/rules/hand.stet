@@ -13,6 +13,8 @@ pub data Hand { palm: Palm, digits: [Digit; 5] }
 
 // An open hand that lies on level ground at this point.
 pub fn Hand.new(point: Vector) -> Hand {
+  claim result.palm.velocity == Vector {} and result.palm.spin == 0.0
+
   palm = Palm { position: point - xy(0.0, pad_radius) }
   digits = [
     Digit(:little, palm),
