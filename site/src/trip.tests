@@ -1,9 +1,9 @@
 // Page tests that go a long way across the factory.
-import test_tabs { BrowserTab, becomes_true, css, wait }
+import test_tabs { BrowserTab, becomes_true, css, open_tab, wait }
 import ./driver {
   advice_of, crawl_until, drawn_x, drum, follow_advice, hand_x, hold, manifest, open_slow_tab,
 }
-import ./rules/factory { Stretch }
+import ./rules/factory { Stretch, chutes }
 import ./rules/press { presses }
 import ./views/words { clock }
 
@@ -109,6 +109,41 @@ test "a bolt is carried only while both sides pinch it" {
   expect manifest(tab)[0] == "Small bolt in hand"
   hold(tab, "F", 100ms)
   expect manifest(tab)[0] == "Small bolt missing"
+}
+
+// Carries the small bolt toward its chute at a trot, a frame at a time, until the page is as
+// wanted.
+fn trot_with_bolt(tab: BrowserTab, is_done: fn(Int) -> Bool) -> Int {
+  crawl_until(tab, () => advice_of(tab).starts_with("Pinch it!"))
+  hold(tab, "_F", 400ms)
+  tab.set_frame_rate(50)
+  for frame in 0..600 {
+    if is_done(frame) { return frame }
+    hold(tab, if frame / 13 % 2 == 0 { "_FAS" } else { "_FD" }, 20ms)
+  }
+
+  panic("the hand has got to {hand_x(tab)}, being told: {advice_of(tab)}")
+}
+
+test "letting go in the last frame that says to still sends the bolt to the wrist" {
+  set_time_limit(120s)
+  let_go = "Let go, and the chute will send it to the wrist."
+  rehearsal = open_slow_tab()
+  var last_frame = 0
+  _ = trot_with_bolt(rehearsal, frame => {
+    if advice_of(rehearsal) == let_go { last_frame = frame }
+    drawn_x(rehearsal, ".bolt.held") > chutes[0].x + 120.0
+  })
+
+  rehearsal.close()
+
+  // This tab finds the sound already off.
+  tab = open_tab("/")
+  tab.set_frame_rate(10)
+  _ = trot_with_bolt(tab, frame => frame == last_frame)
+  expect advice_of(tab) == let_go
+  hold(tab, "-", 1s)
+  expect manifest(tab)[0] == "Small bolt delivered"
 }
 
 test "Backspace just inside a stretch doesn't carry the hand forward" {

@@ -1,10 +1,15 @@
 // The one thing that the player most needs to hear just now.
 import ./bolt { Bolt }
-import ./crawler { is_over }
+import ./crawler { Crawler, chute_reach, is_over }
 import ./factory { Stretch, chutes, stretch_of }
-import ./finger { Finger, Fingers }
+import ./finger { Finger }
 import ./game { Game, Mishap }
 import ./pinch { Kind }
+import ./vector { Vector }
+
+// A bolt goes with the hand for one more tick as it's let go, which can move its landing by less
+// than this.
+const release_margin = 12.0
 
 pub type Advice =
   | begin
@@ -24,15 +29,7 @@ pub fn advice_for(game: Game) -> Advice {
   if game.phase is :waiting { return :begin }
   if game.phase is :joined { return :wave }
   if game.phase is :helpless(mishap, _) { return :recover(mishap) }
-  if game.crawler.bolt_at_hand() is some(i) {
-    bolt = game.crawler.bolts[i]
-    return if bolt.place == :held {
-      for_carrying(bolt, game.crawler.grasping)
-    } else {
-      for_reaching(bolt)
-    }
-  }
-
+  if for_bolt_at_hand(game.crawler) is some(advice) { return advice }
   if game.crawler.bolts.first_where(bolt => bolt.place == :loose and bolt.position.x < game.x())
       is some(bolt) {
     return if game.is_at_dock() { :refused(bolt.kind) } else { :left_behind(bolt.kind) }
@@ -45,15 +42,21 @@ pub fn advice_for(game: Game) -> Advice {
   }
 }
 
-// A bolt that's falling into a chute needs no more help.
-fn for_reaching(bolt: Bolt) -> Advice {
-  if chutes.any(chute => is_over(bolt, chute)) { :let_go } else { :pinch(bolt.kind) }
+fn for_bolt_at_hand(crawler: Crawler) -> Advice? {
+  bolt = crawler.bolts[try crawler.bolt_at_hand()]
+
+  // A bolt that's already falling into a chute needs no more help, so it gets this advice too.
+  if chutes.any(chute => would_drop_into(bolt, chute)) { return Advice.let_go }
+  if bolt.place != :held { return Advice.pinch(bolt.kind) }
+  if chutes.all(chute => chute.x < bolt.position.x) { return Advice.overshot(bolt.kind) }
+  Advice.carry(Finger.all.filter(finger => not crawler.grasping.has(finger)))
 }
 
-fn for_carrying(bolt: Bolt, grasping: Fingers) -> Advice {
-  if chutes.any(chute => is_over(bolt, chute)) { return :let_go }
-  if chutes.all(chute => chute.x < bolt.position.x) { return :overshot(bolt.kind) }
-  :carry(Finger.all.filter(finger => not grasping.has(finger)))
+// Being over a chute isn't enough, since a bolt that's let go keeps the hand's speed.
+fn would_drop_into(bolt: Bolt, chute: Vector) -> Bool {
+  if not is_over(bolt, chute) { return false }
+  miss = (bolt.landed(factory.floor.around(chute.x, 2.0 * chute_reach)).position.x - chute.x).abs()
+  miss < chute_reach - if bolt.place == :held { release_margin } else { 0.0 }
 }
 
 // The bolt that the player is offered a lift back to.

@@ -1,4 +1,8 @@
-import ./player { chord, next_keys, play_until }
+import ./factory { bolt_at_home }
+import ./finger { Fingers }
+import ./hand { Hand }
+import ./vector { xy }
+import ./player { chord, chord_at, next_keys, play_until }
 
 test "the advice leads through the whole trip" {
   var game = Game(), heard = List<Advice>()
@@ -34,4 +38,98 @@ test "the wrist asks first for the bolt that's furthest back" {
   var game = Game()
   play_until(edit game, it => it.is_at_dock(), fetching: [:medium])
   expect advice_for(game) == :refused(:small)
+}
+
+// A hand that has just picked up a bolt, which is first in its list, a little short of a chute.
+fn carrying(kind: Kind, pinch: Str, chute: Vector, short_by: F64) -> Crawler {
+  at = chute - xy(short_by, 0.0)
+  spare = Bolt { ..bolt_at_home(:small), place: :delivered }
+  var crawler = Crawler(Hand(at - xy(66.0, 0.0)), [Bolt.lying_at(kind, at), spare, spare])
+  for _ in 0..60 { crawler.step(chord(pinch)) }
+  expect crawler.bolts[0].place == :held
+  crawler
+}
+
+fn Crawler.step(edit self, down: Fingers) { @advance(down, factory.floor, chutes) }
+fn Crawler.bolt_x(self) -> F64 { @bolts[0].position.x }
+fn Crawler.is_told_to_let_go(self) -> Bool { for_bolt_at_hand(self) == Advice.let_go }
+
+// Whether the bolt is delivered within a second of changing to these keys.
+fn Crawler.delivers(self, down: Fingers) -> Bool {
+  var after = copy self
+  for _ in 0..240 {
+    after.step(down)
+    if after.bolts[0].place == :delivered { return true }
+  }
+
+  false
+}
+
+test "letting go delivers the bolt, at every tick when the advice says that it will" {
+  (kind, pinch, gait) = each(
+    (Kind.small, "_F", "_FAS _FD"),
+    (Kind.small, "_F", "_FASD _F"),
+    (Kind.small, "_F", "_FA _FS _FD"),
+    (Kind.medium, "_DF", "_DFA _DFS"),
+    (Kind.medium, "_DF", "_DFAS _DF"),
+    (Kind.large, "_SDF", "_SDFA _SDF"),
+  )
+
+  ticks_each = each(40, 64, 90)
+  chute = chutes[Int(kind)]
+  var crawler = carrying(kind, pinch, chute, each(110.0, 130.0)), now = 0, ticks_shown = 0
+  while crawler.bolt_x() < chute.x + 110.0 {
+    crawler.step(chord_at(now, gait, ticks_each))
+    now += 1
+    if not crawler.is_told_to_let_go() { continue }
+    ticks_shown += 1
+    for keys in ["-", "_", "ASDF"] { expect crawler.delivers(chord(keys)) }
+  }
+
+  // Even the fastest of these has half a second to read the words.
+  expect ticks_shown >= 120
+}
+
+test "the advice to let go is true however the bolt is carried, and whatever the legs do next" (
+  strokes: [(Fingers, u8); 12],
+  next: Fingers,
+) {
+  (kind, pinch) = each((Kind.small, "_F"), (Kind.medium, "_DF"), (Kind.large, "_SDF"))
+  var crawler = carrying(kind, pinch, chutes[Int(kind)], 110.0)
+  for turn, (legs, ticks) in strokes {
+    // Every other stroke is turned inside out, so that even the plainest input walks.
+    down = Fingers.matching(it => chord(pinch).has(it) or legs.has(it) == (turn % 2 == 0))
+    for now in 0..ticks / 2 + 20 {
+      crawler.step(down)
+      if now % 8 == 0 and crawler.is_told_to_let_go() {
+        expect crawler.delivers(Fingers { ..next, thumb: false })
+      }
+    }
+  }
+}
+
+test "a hand that stops with the bolt near either end of a chute is told to let go" {
+  stop_at = chutes[0].x + each(-80.0, 60.0)
+  var crawler = carrying(:small, "_F", chutes[0], 110.0), now = 0
+  while crawler.bolt_x() < stop_at {
+    crawler.step(chord_at(now, "_FA _F _F", 30))
+    now += 1
+  }
+
+  for _ in 0..240 { crawler.step(chord("_F")) }
+  expect crawler.is_told_to_let_go()
+}
+
+// The advice once stayed up for 37 ticks after the bolt would have landed past the chute.
+test "in a real trip, the words to let go are gone before it's too late" {
+  var game = Game(), ticks_shown = 0
+  play_until(edit game, it => it.crawler.bolts[0].place == :held)
+  while game.stretch() == :parts {
+    game.advance(chord_at(game.age, "_FAS _FD", 64))
+    if advice_for(game) != :let_go { continue }
+    ticks_shown += 1
+    expect game.crawler.delivers(chord("-"))
+  }
+
+  expect ticks_shown >= 120
 }

@@ -1,6 +1,6 @@
 // One of the missing bolts.
 import ./ground { Ground }
-import ./palm { Palm, gravity, tick }
+import ./palm { Palm, gravity, tick, ticks_a_second }
 import ./pinch { Kind }
 import ./vector { Vector, xy }
 
@@ -10,6 +10,9 @@ const lifting_move = 1.2
 
 // The share of its speed along the ground that a bolt loses in each tick.
 const friction = 0.08
+
+// A bolt this near to the ground is lying on it.
+const resting_gap = 0.1
 
 pub type Place = loose | held | delivered
 
@@ -40,10 +43,21 @@ pub fn Bolt.advance(edit self, before: Palm, after: Palm, ground: Ground) {
   }
 }
 
+// The bolt as it would first meet the ground, if nothing held it from now on.
+pub fn Bolt.landed(self, ground: Ground) -> Bolt {
+  var bolt = copy self
+  for _ in 0..2 * ticks_a_second {
+    bolt.fall(ground)
+    if ground.touches(bolt.position, @kind.radius + resting_gap) { break }
+  }
+
+  bolt
+}
+
 fn Bolt.fall(edit self, ground: Ground) {
   @velocity.y += gravity * tick
   @position = ground.expel(@position + @velocity * tick, @kind.radius)
-  contact = ground.contact(@position, @kind.radius + 0.1) else return
+  contact = ground.contact(@position, @kind.radius + resting_gap) else return
 
   // It lands without bouncing, and its flat sides keep it from rolling.
   motion = @velocity - contact.velocity()
