@@ -61,8 +61,21 @@ pub fn Digit.new(finger: Finger, palm: Palm) -> Digit {
   Digit { finger, tip: palm.to_world(shape.root) + shape.open }
 }
 
-// Curls or uncurls the finger for one tick, and returns what that does to the palm.
-pub fn Digit.walk(edit self, is_down: Bool, palm: Palm, ground: Ground) -> Push? {
+// The finger after curling or uncurling for one tick, and what that does to the palm.
+pub fn Digit.walked(self, is_down: Bool, palm: Palm, ground: Ground) -> (Digit, Push?) {
+  claim result.0.finger == @finger
+
+  // It pushes only with its tip, and only where that's on the ground.
+  claim if result.1 is some(push) {
+    identical(push.at, result.0.tip) and ground.touches(push.at, touch_radius)
+  }
+
+  var digit = copy self
+  push = digit.walk(is_down, palm, ground)
+  (digit, push)
+}
+
+fn Digit.walk(edit self, is_down: Bool, palm: Palm, ground: Ground) -> Push? {
   claim if result is not none { ground.touches(@tip, touch_radius) }
 
   change = if is_down { tick / curl_seconds } else { -tick / uncurl_seconds }

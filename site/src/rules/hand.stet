@@ -2,7 +2,7 @@
 import ./digit { Digit, touch_radius }
 import ./finger { Finger, Fingers }
 import ./ground { Ground }
-import ./palm { Palm, pad_radius }
+import ./palm { Palm, Push, pad_radius }
 import ./pinch { Kind, spot_on }
 import ./vector { Vector, xy }
 
@@ -33,10 +33,43 @@ spec fn is_walking_on(digit: Digit, grasping: Fingers, ground: Ground) -> Bool {
   not grasping.has(digit.finger) and ground.touches(digit.tip, touch_radius)
 }
 
+// What a finger may do to the palm. That's nothing, unless it's free and its tip ends up on the
+// ground, and then it depends on no key but its own.
+spec fn push_of(
+  digit: Digit,
+  down: Fingers,
+  grasping: Fingers,
+  palm: Palm,
+  ground: Ground,
+) -> Push? {
+  (moved, push) = digit.walked(down.has(digit.finger), palm, ground)
+  if is_walking_on(moved, grasping, ground) { push } else { none }
+}
+
+// The hand moves itself only by pushing or pulling on something, and a finger that's grasping is no
+// leg. So in every tick, all that acts on the palm is gravity, the ground that it lies on, and each
+// free fingertip that's on the ground.
+pub spec fn Hand.has_crawled_from(
+  self,
+  before: Hand,
+  down: Fingers,
+  grasping: Fingers,
+  ground: Ground,
+) -> Bool {
+  palm = before.palm
+  legs = before.digits.filter_map(digit => push_of(digit, down, grasping, palm, ground))
+  identical(@palm, palm.pushed_by(palm.support(ground) + legs).falling()) and every i in 0..5 {
+    digit = before.digits[i]
+    grasping.has(digit.finger)
+      or identical(@digits[i], digit.walked(down.has(digit.finger), palm, ground).0)
+  }
+}
+
 // Moves the palm, and the fingers that aren't grasping a bolt, on by one tick.
 pub fn Hand.advance(edit self, down: Fingers, grasping: Fingers, ground: Ground) {
-  // The hand moves itself only by pushing or pulling on something, and a finger that's grasping is
-  // no leg. So unless the palm or a free finger touches the ground, it just falls.
+  claim @has_crawled_from(old self, down, grasping, ground)
+
+  // Unless the palm or a free finger touches the ground, it just falls.
   claim if not (old @palm).touches(ground)
       and not @digits.any(it => is_walking_on(it, grasping, ground)) {
     identical(@palm, (old @palm).falling())
@@ -49,8 +82,16 @@ pub fn Hand.advance(edit self, down: Fingers, grasping: Fingers, ground: Ground)
       pushes.is_empty()
     }
 
+    invariant identical(
+      pushes,
+      @palm.support(ground)
+        + (old @digits)[..i].filter_map(it => push_of(it, down, grasping, @palm, ground)),
+    )
+
     if grasping.has(digit.finger) { continue }
-    if digit.walk(down.has(digit.finger), @palm, ground) is some(push) { pushes.push(push) }
+    (moved, push) = digit.walked(down.has(digit.finger), @palm, ground)
+    digit = moved
+    if push is some(it) { pushes.push(it) }
   }
 
   @palm.advance(pushes)

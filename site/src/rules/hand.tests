@@ -51,6 +51,27 @@ test "a ledge stops a patter, but not a heave" {
   expect distance(ledge, each("ASDF -", "AS DF"), 100) > 500.0
 }
 
+test "with nothing to grip, the fingers get almost nowhere" {
+  expect distance(floor_of(:oil), each("F -", "AS DF", "_ -")).abs() < 100.0
+}
+
+test "while the palm slides, a finger that's on a bolt changes nothing, whatever its key does" (
+  chords: List<Fingers>,
+) {
+  all_five = Fingers.of(Finger.all)
+  var busy = Hand(xy(0.0, 0.0))
+  busy.palm.velocity.x = 300.0
+  var idle = copy busy
+  for down in chords {
+    for _ in 0..10 {
+      busy.advance(down, all_five, floor_of(:steel))
+      idle.advance(Fingers {}, all_five, floor_of(:steel))
+    }
+  }
+
+  expect busy.palm == idle.palm
+}
+
 test "in the air, no keys change where the hand goes" (chords: List<Fingers>) {
   far_below = Ground.traced(xy(-3000.0, 9e6), [Run { across: 9000.0 }])
   var busy = Hand(xy(0.0, 0.0)), idle = Hand(xy(0.0, 0.0))

@@ -51,10 +51,25 @@ pub fn Palm.falling(self) -> Palm {
   }
 }
 
+// Newton's law: each push changes the palm's speed and spin, by its force and its leverage.
+pub spec fn Palm.pushed_by(self, pushes: [Push]) -> Palm {
+  push = pushes.last() else return self
+  palm = @pushed_by(pushes[..pushes.size - 1])
+  leverage = (push.at - palm.position).cross(push.force) + push.twist
+  Palm {
+    ..palm,
+    velocity: palm.velocity + push.force * tick,
+    spin: palm.spin + leverage / inertia * tick,
+  }
+}
+
 pub fn Palm.advance(edit self, pushes: [Push]) {
+  claim identical(self, (old self).pushed_by(pushes).falling())
   claim if pushes.is_empty() { identical(self, (old self).falling()) }
 
-  for push in pushes {
+  for i, push in pushes {
+    invariant identical(self, (old self).pushed_by(pushes[..i]))
+
     @velocity += push.force * tick
     @spin += ((push.at - @position).cross(push.force) + push.twist) / inertia * tick
   }
