@@ -49,7 +49,15 @@ pub fn Crawler.bolt_at_hand(self) -> Int? {
     else @bolts.find_where(bolt => bolt.is_in_reach(@hand.palm))
 }
 
+// Nothing but crawling has moved the hand in this tick, whatever became of the bolts.
+pub spec fn Crawler.has_crawled_from(self, before: Hand, down: Fingers, ground: Ground) -> Bool {
+  @hand.has_crawled_from(before, down, @grasping, ground.around(before.palm.position.x, span))
+    and @hand.falls_if_unsupported(before.palm, @grasping, ground)
+}
+
 pub fn Crawler.advance(edit self, down: Fingers, ground: Ground, chutes: [Vector]) {
+  claim @has_crawled_from(old @hand, down, ground)
+
   // A finger lets go as soon as its key does.
   claim every finger: Finger {
     if @grasping.has(finger) { down.has(finger) }
@@ -61,7 +69,10 @@ pub fn Crawler.advance(edit self, down: Fingers, ground: Ground, chutes: [Vector
   at_hand = @bolt_at_hand()
   @grasping = next_grasping(at_hand.map(i => @bolts[i]), @grasping, down)
   before = @hand.palm
-  @hand.advance(down, @grasping, ground.around(before.position.x, span))
+  near = ground.around(before.position.x, span)
+  @hand.advance(down, @grasping, near)
+  prove if before.touches(near) { before.touches(ground) }
+  prove @hand.falls_if_unsupported(before, @grasping, ground)
   var moved = copy @bolts
   for i in 0..3 {
     moved[i].advance(before, @hand.palm, ground.around(moved[i].position.x, span))

@@ -54,6 +54,16 @@ pub fn Game.ticks(self) -> Int {
 }
 
 pub fn Game.advance(edit self, down: Fingers) {
+  // The hand moves only by crawling on the factory's floor, or by being set down after a mishap.
+  spec hand = (old @crawler).hand
+  claim match old @phase {
+    :crawling => @crawler.has_crawled_from(hand, down, factory.floor)
+    :helpless(_, until) if @age >= until => is_set_down(@crawler.hand, hand, (old self).stretch())
+    else => identical(@crawler, old @crawler)
+  }
+
+  claim if old @phase != :crawling { not @x() > (old self).x() }
+
   // The wrist takes the hand just when it has come to the dock with every bolt delivered.
   claim if old @phase == :crawling { (@phase == :joined) == (@is_at_dock() and @has_every_bolt()) }
   claim if old @phase == :joined { @phase == :joined }
@@ -88,22 +98,29 @@ fn Game.mishap(self) -> Mishap? {
   if @crawler.hand.palm.angle.abs() > steepest_tilt { Mishap.overturned } else { none }
 }
 
+// A hand that's past the stretch's start is set down there. Any other is laid flat where it is, or
+// is left alone.
+spec fn is_set_down(hand: Hand, before: Hand, stretch: Stretch) -> Bool {
+  (x, start) = (before.palm.position.x, stretch.start())
+  if x >= start.x {
+    identical(hand, Hand(start))
+  } else {
+    identical(hand, Hand(xy(x, start.y))) or identical(hand, before)
+  }
+}
+
 // Sets the hand down in a stretch that it has reached, and puts any bolt that hasn't been delivered
 // back where it was found.
 pub fn Game.go_back_to(edit self, stretch: Stretch) {
   // Going back never gains any ground.
   claim not @x() > (old self).x()
 
-  // A hand that's past the stretch's start is set down there, and any other moves neither forward
-  // nor back.
   spec is_allowed = (old self).is_under_way() and Int(stretch) <= Int((old self).stretch())
-  claim if not is_allowed { identical(self, old self) }
-  claim if is_allowed { @phase == :crawling }
-  claim if is_allowed and (old self).x() >= stretch.start().x {
-    identical(@crawler.hand, Hand(stretch.start()))
+  claim if is_allowed {
+    @phase == :crawling and is_set_down(@crawler.hand, (old @crawler).hand, stretch)
+  } else {
+    identical(self, old self)
   }
-
-  claim if (old self).x() < stretch.start().x { @x() == (old self).x() }
 
   claim every i in 0..3 {
     (@crawler.bolts[i].place == :delivered) == ((old @crawler).bolts[i].place == :delivered)

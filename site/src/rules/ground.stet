@@ -42,7 +42,16 @@ pub fn Ground.traced(start: Vector, runs: [Run]) -> Ground {
   Ground { edges }
 }
 
+pub spec fn Ground.is_part_of(self, whole: Ground) -> Bool {
+  every edge in @edges {
+    any other in whole.edges { identical(edge, other) }
+  }
+}
+
 pub fn Ground.around(self, x: F64, distance: F64) -> Ground {
+  // It makes up nothing to push on.
+  claim result.is_part_of(self)
+
   Ground { edges: @edges.filter(edge => edge.to.x >= x - distance and edge.from.x <= x + distance) }
 }
 

@@ -65,15 +65,23 @@ pub spec fn Hand.has_crawled_from(
   }
 }
 
+// The harm that this rules out is flight: a palm that's touching nothing just falls, unless a free
+// finger has a hold.
+pub spec fn Hand.falls_if_unsupported(
+  self,
+  before: Palm,
+  grasping: Fingers,
+  ground: Ground,
+) -> Bool {
+  before.touches(ground)
+    or (any i in 0..5 { is_walking_on(@digits[i], grasping, ground) })
+    or identical(@palm, before.falling())
+}
+
 // Moves the palm, and the fingers that aren't grasping a bolt, on by one tick.
 pub fn Hand.advance(edit self, down: Fingers, grasping: Fingers, ground: Ground) {
   claim @has_crawled_from(old self, down, grasping, ground)
-
-  // Unless the palm or a free finger touches the ground, it just falls.
-  claim if not (old @palm).touches(ground)
-      and not @digits.any(it => is_walking_on(it, grasping, ground)) {
-    identical(@palm, (old @palm).falling())
-  }
+  claim @falls_if_unsupported(old @palm, grasping, ground)
 
   var pushes = @palm.support(ground)
   for i, edit digit in @digits {
@@ -99,6 +107,10 @@ pub fn Hand.advance(edit self, down: Fingers, grasping: Fingers, ground: Ground)
 
 pub fn Hand.close_on(edit self, kind: Kind, center: Vector, grasping: Fingers) {
   claim identical(@palm, old @palm)
+  claim every i, digit in old @digits {
+    @digits[i].finger == digit.finger
+      and (grasping.has(digit.finger) or identical(@digits[i], digit))
+  }
 
   for edit digit in @digits {
     if grasping.has(digit.finger) {
