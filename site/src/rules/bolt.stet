@@ -28,9 +28,17 @@ pub fn Bolt.is_in_reach(self, palm: Palm) -> Bool {
   @place != :delivered and -45.0 < local.x < 100.0 and -30.0 < local.y < 60.0
 }
 
+// A bolt that's loose falls or lies as if there were no hand, and one that's delivered stays put.
+pub spec fn Bolt.is_carried_only_if_held(self, before: Bolt, ground: Ground) -> Bool {
+  alone = if before.place == :loose { before.fallen(ground) } else { before }
+  before.place == :held
+    or (identical(@position, alone.position) and identical(@velocity, alone.velocity))
+}
+
 // Moves it on by a tick, in which the palm went from one pose to another.
 pub fn Bolt.advance(edit self, before: Palm, after: Palm, ground: Ground) {
   claim @kind == old @kind and @place == old @place
+  claim @is_carried_only_if_held(old self, ground)
 
   match @place {
     :held => {
@@ -38,7 +46,7 @@ pub fn Bolt.advance(edit self, before: Palm, after: Palm, ground: Ground) {
       @position = after.to_world(local + (pocket - local).limited_to(lifting_move))
       @velocity = after.velocity
     }
-    :loose => @fall(ground)
+    :loose => self = @fallen(ground)
     :delivered => {}
   }
 }
@@ -47,21 +55,22 @@ pub fn Bolt.advance(edit self, before: Palm, after: Palm, ground: Ground) {
 pub fn Bolt.landed(self, ground: Ground) -> Bolt {
   var bolt = copy self
   for _ in 0..2 * ticks_a_second {
-    bolt.fall(ground)
+    bolt = bolt.fallen(ground)
     if ground.touches(bolt.position, @kind.radius + resting_gap) { break }
   }
 
   bolt
 }
 
-fn Bolt.fall(edit self, ground: Ground) {
-  @velocity.y += gravity * tick
-  @position = ground.expel(@position + @velocity * tick, @kind.radius)
-  contact = ground.contact(@position, @kind.radius + resting_gap) else return
+fn Bolt.fallen(self, ground: Ground) -> Bolt {
+  velocity = xy(@velocity.x, @velocity.y + gravity * tick)
+  position = ground.expel(@position + velocity * tick, @kind.radius)
+  contact = ground.contact(position, @kind.radius + resting_gap)
+    else return Bolt { ..self, position, velocity }
 
   // It lands without bouncing, and its flat sides keep it from rolling.
-  motion = @velocity - contact.velocity()
+  motion = velocity - contact.velocity()
   sliding = motion - contact.normal * motion.dot(contact.normal)
-  @velocity =
-    contact.velocity() + sliding - sliding.limited_to(friction * (sliding.length() + 50.0))
+  slowing = sliding.limited_to(friction * (sliding.length() + 50.0))
+  Bolt { ..self, position, velocity: contact.velocity() + sliding - slowing }
 }

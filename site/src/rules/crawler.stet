@@ -3,6 +3,7 @@ import ./bolt { Bolt }
 import ./finger { Finger, Fingers }
 import ./ground { Ground }
 import ./hand { Hand, span }
+import ./palm { touching_part_touches_whole }
 import ./pinch { Pinch, is_touching_side }
 import ./vector { Vector }
 
@@ -17,6 +18,10 @@ pub type Crawler {
 }
   // A bolt is held only while fingertips touch it on opposite sides.
   claim every bolt in @bolts { is_pinched_if_held(bolt, @hand, @grasping) }
+
+  // The hand has one of each finger, so the tips that pinch are the ones that have left off
+  // walking.
+  claim @hand.has_each_finger()
 
 spec fn is_pinched_if_held(bolt: Bolt, hand: Hand, grasping: Fingers) -> Bool {
   if bolt.place == :held {
@@ -39,6 +44,7 @@ spec fn is_pressed_on(side: F64, bolt: Bolt, hand: Hand, grasping: Fingers) -> B
 
 pub fn Crawler.new(hand: Hand, bolts: [Bolt; 3]) -> Crawler {
   require bolts.all(bolt => bolt.place != :held)
+  proved require hand.has_each_finger()
 
   Crawler { hand, bolts, grasping: Fingers {} }
 }
@@ -55,23 +61,35 @@ pub spec fn Crawler.has_crawled_from(self, before: Hand, down: Fingers, ground: 
     and @hand.falls_if_unsupported(before.palm, @grasping, ground)
 }
 
+// In this tick, a finger has let go if its key has, and only a held bolt has been carried. A bolt
+// stays delivered, and gets that way only by lying in a chute.
+pub spec fn Crawler.has_handled_bolts_fairly(
+  self,
+  before: [Bolt; 3],
+  down: Fingers,
+  ground: Ground,
+  chutes: [Vector],
+) -> Bool {
+  (every finger: Finger {
+    if @grasping.has(finger) { down.has(finger) }
+  })
+    and every i in 0..3 {
+      @bolts[i].kind == before[i].kind
+        and @bolts[i].is_carried_only_if_held(before[i], ground.around(before[i].position.x, span))
+        and is_delivered_fairly(@bolts[i], before[i], chutes)
+    }
+}
+
 pub fn Crawler.advance(edit self, down: Fingers, ground: Ground, chutes: [Vector]) {
   claim @has_crawled_from(old @hand, down, ground)
-
-  // A finger lets go as soon as its key does.
-  claim every finger: Finger {
-    if @grasping.has(finger) { down.has(finger) }
-  }
-
-  // A bolt stays delivered, and gets that way only by lying in a chute.
-  claim every i in 0..3 { is_delivered_fairly(@bolts[i], (old @bolts)[i], chutes) }
+  claim @has_handled_bolts_fairly(old @bolts, down, ground, chutes)
 
   at_hand = @bolt_at_hand()
   @grasping = next_grasping(at_hand.map(i => @bolts[i]), @grasping, down)
   before = @hand.palm
   near = ground.around(before.position.x, span)
   @hand.advance(down, @grasping, near)
-  prove if before.touches(near) { before.touches(ground) }
+  proof touching_part_touches_whole(before, near, ground)
   prove @hand.falls_if_unsupported(before, @grasping, ground)
   var moved = copy @bolts
   for i in 0..3 {
@@ -82,6 +100,9 @@ pub fn Crawler.advance(edit self, down: Fingers, ground: Ground, chutes: [Vector
   for i in 0..3 {
     invariant every j in 0..i { is_pinched_if_held(@bolts[j], @hand, @grasping) }
     invariant every j in 0..i { is_delivered_fairly(@bolts[j], moved[j], chutes) }
+    invariant every j in 0..i {
+      identical(@bolts[j], Bolt { ..moved[j], place: @bolts[j].place })
+    }
 
     @bolts[i] = settled(moved[i], @hand, if at_hand == i { @grasping } else { Fingers {} }, chutes)
   }
@@ -99,6 +120,7 @@ fn next_grasping(at_hand: Bolt?, grasping: Fingers, down: Fingers) -> Fingers {
 // Works out afresh from the fingertips whether a bolt is held, so that nothing can stick to them.
 fn settled(bolt: Bolt, hand: Hand, grasping: Fingers, chutes: [Vector]) -> Bolt {
   claim is_pinched_if_held(result, hand, grasping) and is_delivered_fairly(result, bolt, chutes)
+  claim identical(result, Bolt { ..bolt, place: result.place })
 
   if bolt.place == :delivered { return bolt }
   pinch = Pinch.felt(bolt.kind, grasping, finger => hand.offset(finger, bolt.position))

@@ -67,3 +67,21 @@ test "a chute takes a bolt only once it has been let go" {
   crawler.play("_F")
   expect crawler.bolts[0].place == :delivered and crawler.grasping.count() == 0
 }
+
+test "a chute takes a bolt from its grating, and not from beside it or from the air" {
+  (across, is_taken) = each((-96.0, false), (-94.0, true), (94.0, true), (96.0, false))
+  var crawler = Crawler(Hand(xy(0.0, 0.0)), [Bolt.lying_at(:small, xy(600.0 + across, -30.0)); 3])
+  while crawler.bolts[0].position.y < -14.0 {
+    expect crawler.bolts[0].place == :loose
+    crawler.play("-", 1)
+  }
+
+  crawler.play("-")
+  expect (crawler.bolts[0].place == :delivered) == is_taken
+}
+
+test "a hand that crawls over a bolt without pinching it leaves it where it lies" {
+  var crawler = beside(:small)
+  crawler.play(each("AS DF", "ASDF -"), 600)
+  expect crawler.hand.palm.position.x > 200.0 and crawler.bolts[0].position.x == 40.0
+}

@@ -29,6 +29,9 @@ pub type Game {
   // The wrist never takes a hand while a bolt is missing.
   claim if @phase == :joined { @crawler.bolts.all(bolt => bolt.place == :delivered) }
 
+  // Its bolts are always the three on the robot's list.
+  claim every i in 0..3 { Int(@crawler.bolts[i].kind) == i }
+
 pub fn Game.new() -> Game {
   // Each of the listed bolts is in the factory, and none starts out delivered.
   claim every kind: Kind {
@@ -64,9 +67,19 @@ pub fn Game.advance(edit self, down: Fingers) {
 
   claim if old @phase != :crawling { not @x() > (old self).x() }
 
+  // A bolt is carried or delivered only while the hand is crawling, and stays delivered.
+  spec bolts = (old @crawler).bolts
+  claim if old @phase == :crawling {
+    @crawler.has_handled_bolts_fairly(bolts, down, factory.floor, factory.chutes)
+  } else {
+    every i in 0..3 {
+      (@crawler.bolts[i].place == :delivered) == (bolts[i].place == :delivered)
+    }
+  }
+
   // The wrist takes the hand just when it has come to the dock with every bolt delivered.
   claim if old @phase == :crawling { (@phase == :joined) == (@is_at_dock() and @has_every_bolt()) }
-  claim if old @phase == :joined { @phase == :joined }
+  claim if old @phase != :crawling { (@phase == :joined) == (old @phase == :joined) }
 
   @age += 1
   match @phase {

@@ -14,6 +14,7 @@ pub data Hand { palm: Palm, digits: [Digit; 5] }
 // An open hand that lies on level ground at this point.
 pub fn Hand.new(point: Vector) -> Hand {
   claim result.palm.velocity == Vector {} and result.palm.spin == 0.0
+  claim result.has_each_finger()
 
   palm = Palm { position: point - xy(0.0, pad_radius) }
   digits = [
@@ -25,6 +26,10 @@ pub fn Hand.new(point: Vector) -> Hand {
   ]
 
   Hand { palm, digits }
+}
+
+pub spec fn Hand.has_each_finger(self) -> Bool {
+  every i in 0..5 { Int(@digits[i].finger) == i }
 }
 
 pub fn Hand.tip(self, finger: Finger) -> Vector { @digits[Int(finger)].tip }
@@ -82,6 +87,7 @@ pub spec fn Hand.falls_if_unsupported(
 pub fn Hand.advance(edit self, down: Fingers, grasping: Fingers, ground: Ground) {
   claim @has_crawled_from(old self, down, grasping, ground)
   claim @falls_if_unsupported(old @palm, grasping, ground)
+  claim every i, digit in old @digits { @digits[i].finger == digit.finger }
 
   var pushes = @palm.support(ground)
   for i, edit digit in @digits {

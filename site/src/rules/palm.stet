@@ -89,6 +89,12 @@ spec fn Palm.bone_touches(self, back: Pad, front: Pad, ground: Ground) -> Bool {
   )
 }
 
+pub proof fn touching_part_touches_whole(palm: Palm, part: Ground, whole: Ground) {
+  require part.is_part_of(whole)
+
+  claim if palm.touches(part) { palm.touches(whole) }
+}
+
 // How the ground holds the palm up, and drags on it.
 pub fn Palm.support(self, ground: Ground) -> List<Push> {
   claim if not @touches(ground) { result.is_empty() }

@@ -35,6 +35,13 @@ pub proof fn sides_are_opposed(offset: Vector, kind: Kind) {
   claim if is_touching_side(offset, kind, 1.0) { offset.x > 0.0 }
 }
 
+// No tip holds a bolt from a distance: the gap between the two is 1 at most.
+pub proof fn touching_is_near(offset: Vector, kind: Kind, side: F64) {
+  claim if is_touching_side(offset, kind, side) {
+    offset.length() - kind.radius - tip_radius <= 1.0
+  }
+}
+
 pub fn Pinch.can_hold(self, kind: Kind) -> Bool {
   // However many fingers are on one side, they hold nothing without one on the other.
   claim if result {
