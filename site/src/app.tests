@@ -1,6 +1,8 @@
 import test_tabs { BrowserTab, css, open_blank_tab, open_tab, wait }
 
 import ./driver { drum, hand_x, hold, open_muted_tab, pressed }
+import ./rules/game { Game }
+import ./rules/player { chord }
 
 with test_tabs
 
@@ -46,6 +48,25 @@ test "drumming the fingers crawls forward, and the thumb backs up" {
 }
 
 fn clock_of(tab: BrowserTab) -> Text { tab.texts(css(".clock")).join("") }
+
+test "each key moves the hand just as far as the rules say that its finger does" {
+  keys = each("A", "S", "D", "F", "_", "-")
+  tab = open_muted_tab()
+  start = hand_x(tab)
+  hold(tab, keys, 2s)
+
+  var game = Game()
+  for _ in 0..480 { game.advance(chord(keys)) }
+  expect (hand_x(tab) - start - (game.x() - Game().x())).abs() < 0.2
+}
+
+test "the game keeps time at any frame rate of 10 or more" {
+  tab = open_muted_tab()
+  tab.set_frame_rate(each(10, 25, 144))
+  wait(1s)
+  hold(tab, "F", 3050ms)
+  expect clock_of(tab) == "0:03.0"
+}
 
 test "the clock starts with the first key, and stops for a pause" {
   tab = open_muted_tab()

@@ -65,6 +65,12 @@ pub fn Digit.new(finger: Finger, palm: Palm) -> Digit {
 pub fn Digit.walked(self, is_down: Bool, palm: Palm, ground: Ground) -> (Digit, Push?) {
   claim result.0.finger == @finger
 
+  // Its key curls it until it's shut, and otherwise it uncurls until it's open.
+  claim if 0.0 <= @curl <= 1.0 {
+    curl = result.0.curl
+    0.0 <= curl <= 1.0 and if is_down { curl > @curl or curl == 1.0 } else { curl < @curl or curl == 0.0 }
+  }
+
   // It pushes only with its tip, and only where that's on the ground.
   claim if result.1 is some(push) {
     identical(push.at, result.0.tip) and ground.touches(push.at, touch_radius)
