@@ -13,17 +13,29 @@ fn Pose.at(self, x: F64) -> Palm {
   }
 }
 
+fn level(surface: Surface) -> Ground {
+  Ground.traced(xy(-500.0, 0.0), [Run { across: 1000.0, surface }])
+}
+
 test "the ground only holds the palm up, and drags it toward the ground's own speed" (
   pose: Pose,
   surface: Surface,
 ) {
   palm = pose.at(0.0)
-  for push in palm.support(Ground.traced(xy(-500.0, 0.0), [Run { across: 1000.0, surface }])) {
+  for push in palm.support(level(surface)) {
     sliding = palm.velocity_at(push.at).x - surface.speed
     expect push.force.y <= 0.0 and push.twist == 0.0
     expect push.force.x * sliding <= 1e-6
     expect push.force.x.abs() <= -push.force.y * surface.drag + 1e-6
   }
+}
+
+test "level ground doesn't push sideways on a palm that's keeping pace with it" (
+  pose: Pose,
+  surface: Surface,
+) {
+  palm = Palm { ..pose.at(0.0), velocity: xy(surface.speed, 0.0), spin: 0.0 }
+  for push in palm.support(level(surface)) { expect push.force.x.abs() < 1e-6 }
 }
 
 fn Palm.energy(self) -> F64 {
