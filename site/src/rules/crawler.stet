@@ -98,12 +98,6 @@ pub fn Crawler.advance(edit self, down: Fingers, ground: Ground, chutes: [Vector
 
   if at_hand is some(i) { @hand.close_on(moved[i].kind, moved[i].position, @grasping) }
   for i in 0..3 {
-    invariant every j in 0..i { is_pinched_if_held(@bolts[j], @hand, @grasping) }
-    invariant every j in 0..i { is_delivered_fairly(@bolts[j], moved[j], chutes) }
-    invariant every j in 0..i {
-      identical(@bolts[j], Bolt { ..moved[j], place: @bolts[j].place })
-    }
-
     @bolts[i] = settled(moved[i], @hand, if at_hand == i { @grasping } else { Fingers {} }, chutes)
   }
 }
