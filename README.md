@@ -13,24 +13,28 @@ It's written in Stet, whose pages are experimental. It has been tried only in Ch
 Rest your left hand on **A S D F** and **Space**, or hold the keys on the screen. Each curls one finger for as long as it's held.
 
 - The fingers drag you forward and hook over edges. The thumb pushes you back.
-- To pick a bolt up, stop with it under your knuckles, and hold Space and enough fingers: one for the small bolt, two for the medium and three for the large. Walk on what's left, and let go over a chute, which sends it to the wrist.
-- **Backspace** retries a stretch, **P** pauses and **M** turns the sound off or on. A retry or a mishap keeps the clock running, and puts undelivered bolts back where they were found. A pause lets go of the keys, so a bolt drops.
+- To pick a bolt up, stop with it under your knuckles, and hold Space and enough fingers: one for the small bolt, two for the medium and three for the large. Walk on what's left, and let go over a chute, which sends it to the wrist. A bolt keeps the hand's speed as it falls, so the advice says to let go only while it would come down in the chute.
+- **Backspace** retries a stretch, **P** pauses and **M** turns the sound off or on. A retry or a mishap sets the hand down at the stretch's start, or where it is if it hasn't got that far. It keeps the clock running, and puts undelivered bolts back where they were found. A pause lets go of the keys, so a bolt drops.
 
 The large bolt takes five keys at once. If your keyboard can't report that many, hold one on the screen. Your best time and the sound setting are kept in the browser.
 
 ## The rules, and how they're checked
 
+What's proved of the hand and the bolts is proved of `Game.advance` and `Game.go_back_to`, which are the page's only ways to change a game that has begun. The proofs stop there. That the page calls them with the right keys, 240 times a second, and draws what they give, is only tested.
+
 | Rule | Proved | Only tested |
 |-|-|-|
-| Each key always controls the same finger. | A key going down or up changes whether its own finger is held, and no other. | That the page passes the keys on, and that it's that finger which curls and is drawn. |
-| The hand moves itself only by pushing or pulling on something. | In a tick when neither the palm nor a free fingertip touches the ground, the palm just falls, whatever keys are held. | That fingers do move it when they touch, and which way. Finding the ground that's near the hand. |
-| A finger that holds is no leg. | That same claim leaves out the fingers on a bolt, so they can't move a hand that has no other hold. | That a hand with every finger on a bolt can't walk, and that fewer legs are slower. |
-| A bolt stays held only while it's pinched from opposing sides. | A held bolt has a fingertip touching each side of it, and after each tick of crawling both of those fingers' keys are down. | That a pinch does pick a bolt up, and how many fingers each one takes. |
-| The wrist accepts the hand once every bolt is delivered. | It takes a crawling hand just when that's at the dock with all three delivered, and never with one missing. A bolt is delivered only by being let go in a chute, and stays delivered. | That the factory can be crossed, including after random fumbling, and where the chutes and the dock are. |
+| Each key always controls the same finger. | A key going down or up changes whether its own finger is held, and no other. A touch that begins or ends leaves what the keys and the other touches hold. A walking finger curls when its key is down and uncurls when it's up, and no other key has a say in that tick's step. | That the page passes on keys and touches, including five touches at once and ones that slide or are interrupted, and draws the right finger. Which fingers a pinch calls away from walking, and how they move then. The wave at the end. |
+| The hand moves itself only by pushing or pulling on something. | In every tick of crawling, all that acts on the palm is gravity, the ground that it lies on, and one push at most from each free fingertip that's touching the floor. The ground's part depends on no key. If nothing is touching, the palm just falls. | How hard a fingertip pushes, and which way. That the ground only holds the palm up and drags on it. Measuring what touches what, and finding all of the ground that's near the hand. |
+| A finger that holds is no leg. | The fingers that pinch a bolt give the palm no push, whether it's on the floor or in the air. | That fewer legs are slower. |
+| Going back never gains ground. | A retry, a mishap or a lift back to a bolt never moves the palm forward. A hand that's past the stretch's start is set down there, at rest, and any other moves neither forward nor back. When it isn't crawling, nothing else moves it. | That it's then upright on level floor, unless it was leaning on the back wall, where it's left. The robot's lift at the end, which only moves the picture. |
+| A bolt stays held only while it's pinched from opposing sides. | A held bolt has a fingertip touching each side of it, and after each tick of crawling both of those fingers' keys are down. From the tick after it's let go, the hand has no effect on where it goes, until it's pinched again or put back. | That a pinch does pick a bolt up, how many fingers each one takes, and how a bolt falls. |
+| The wrist accepts the hand once every bolt is delivered. | It takes the hand just when that has crawled to the dock with all three delivered, and never with one missing. The three are always the listed ones. A bolt is delivered just when it's in a chute and isn't held, and stays delivered. | That the factory can be crossed, including after random fumbling. Where the chutes and the dock are, and what counts as in a chute. |
+| "Let go, and the chute will send it to the wrist" is true whenever it shows. | Nothing. | Letting go at every tick that it shows, with each of the bolts, in six gaits at three tempos, and at sampled ticks of generated gaits. On the page, letting go in its last frame. |
 
-A retry or a mishap sets the hand down at the start of a stretch. That's the one way that it moves without crawling, until the robot lifts it.
+The proofs cover calls that return. Two things are checked at run time: that a stretch's start is on the floor, and that no bolt is held as the hand is set down.
 
-The charts, the names of the gaits, the advice, the clock and the presses are tested, and one page test plays the whole game by doing what the advice says. No test listens to the sound.
+It's also proved that the best time is replaced only by a quicker one. The charts, the names of the gaits, the rest of the advice, the clock and the presses are only tested, and one page test plays the whole game by doing what the advice says. No test listens to the sound, and the touches are Chromium's simulated ones.
 
 ## The code
 
