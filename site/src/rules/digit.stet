@@ -68,7 +68,8 @@ pub fn Digit.walked(self, is_down: Bool, palm: Palm, ground: Ground) -> (Digit, 
   // Its key curls it until it's shut, and otherwise it uncurls until it's open.
   claim if 0.0 <= @curl <= 1.0 {
     curl = result.0.curl
-    0.0 <= curl <= 1.0 and if is_down { curl > @curl or curl == 1.0 } else { curl < @curl or curl == 0.0 }
+    0.0 <= curl <= 1.0
+      and if is_down { curl > @curl or curl == 1.0 } else { curl < @curl or curl == 0.0 }
   }
 
   // It pushes only with its tip, and only where that's on the ground.
