@@ -21,6 +21,11 @@ pub data Contact { normal: Vector, depth: F64, surface: Surface }
 
 pub fn Contact.velocity(self) -> Vector { xy(@surface.speed, 0.0) }
 
+// The contact of something whose middle has sunk into the ground, so the way out is the other way.
+pub fn Contact.from_inside(self, radius: F64) -> Contact {
+  Contact { ..self, normal: -@normal, depth: 2.0 * radius - @depth }
+}
+
 pub fn Edge.contact(self, center: Vector, radius: F64) -> Contact {
   away = center - center.nearest_on(@from, @to)
   Contact { normal: away.with_length(1.0), depth: radius - away.length(), surface: @surface }
@@ -59,6 +64,10 @@ pub fn Ground.around(self, x: F64, distance: F64) -> Ground {
 pub fn Ground.level_at(self, x: F64) -> F64? {
   edge = try @edges.first_where(edge => edge.from.x <= x < edge.to.x)
   edge.from.mix(edge.to, (x - edge.from.x) / (edge.to.x - edge.from.x)).y
+}
+
+pub fn Ground.buries(self, point: Vector) -> Bool {
+  @level_at(point.x) is some(level) and level < point.y
 }
 
 pub fn Ground.touches(self, center: Vector, radius: F64) -> Bool {

@@ -111,7 +111,8 @@ fn Palm.support_of_pad(self, pad: Pad, ground: Ground) -> List<Push> {
   var pushes = List<Push>()
   for edge in ground.edges {
     if edge.distance_to(center) < pad_radius {
-      contact = edge.contact(center, pad_radius)
+      met = edge.contact(center, pad_radius)
+      contact = if ground.buries(center) { met.from_inside(pad_radius) } else { met }
       is_on_sole = contact.normal.turned(-@angle).y < -0.95
       pushes.push(
         @reaction(center, contact, if is_on_sole { pad.friction } else { steel_friction })

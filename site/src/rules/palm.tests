@@ -30,6 +30,14 @@ test "the ground only holds the palm up, and drags it toward the ground's own sp
   }
 }
 
+// The floor once pulled such a heel further down.
+test "a heel that has sunk past its middle is pushed back out" {
+  var palm = Pose { height: 0, tilt: -126, speed: (0, 0), spin: 0 }.at(0.0)
+  expect palm.pad(:heel).y > 0.0
+  for _ in 0..480 { palm.advance(palm.support(level(:steel))) }
+  expect Pad.all.all(pad => palm.pad(pad).y < -pad_radius + 2.0)
+}
+
 test "level ground doesn't push sideways on a palm that's keeping pace with it" (
   pose: Pose,
   surface: Surface,
