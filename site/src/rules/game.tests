@@ -140,6 +140,36 @@ test "whatever is pressed, and wherever, the hand stays whole and above the floo
   }
 }
 
+// A game in which the hand has just picked this bolt up from a point on level floor.
+fn holding(kind: Kind, at: Vector) -> Game {
+  var bolts = Game().crawler.bolts
+  bolts[Int(kind)] = Bolt.lying_at(kind, at)
+  var game = Game { ..Game(), crawler: Crawler(Hand(at - xy(66.0, 0.0)), bolts), phase: :crawling }
+  game.hold(pinch_for(kind), 60)
+  expect game.places()[Int(kind)] == :held
+  game
+}
+
+table pinch_for(kind: Kind) -> Str {
+  :small  => "_F"
+  :medium => "_DF"
+  :large  => "_SDF"
+}
+
+const by_the_far_wall = Stretch.home.point(2250.0)
+
+test "a bolt that's let go against the far wall falls at its foot, and the fingers stay near" {
+  var game = holding(:small, by_the_far_wall)
+  for now in 0..320 { game.advance(player.chord_at(now, "_FASD _F", 100)) }
+  for _ in 0..240 {
+    game.hold("-", 1)
+    hand = game.crawler.hand
+    expect hand.digits.all(digit => (digit.tip - hand.palm.position).length() < span)
+  }
+
+  expect game.crawler.bolts[0].position.y.is_near(by_the_far_wall.y - Kind.small.radius, 0.5)
+}
+
 test "each stretch keeps the rhythm that was played in it, and their times add up" {
   var game = Game()
   game.hold("-", 500)
