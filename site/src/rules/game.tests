@@ -170,6 +170,38 @@ test "a bolt that's let go against the far wall falls at its foot, and the finge
   expect game.crawler.bolts[0].position.y.is_near(by_the_far_wall.y - Kind.small.radius, 0.5)
 }
 
+test "wherever a bolt is carried and let go, neither it nor a fingertip leaps from the hand" (
+  kind: Kind,
+  strokes: [(Fingers, u8); 8],
+  next: Fingers,
+) {
+  // These are just short of each ledge, the slots, the top of a slide and the far wall.
+  at = each(
+    Stretch.crates.point(320.0),
+    Stretch.crates.point(620.0),
+    Stretch.crates.point(920.0),
+    Stretch.spill.point(300.0),
+    Stretch.crates.point(1200.0),
+    by_the_far_wall,
+  )
+
+  var game = holding(kind, at)
+  for turn, (legs, ticks) in strokes {
+    // Every other stroke is turned inside out, so that even the plainest input walks.
+    down = Fingers.matching(it => chord(pinch_for(kind)).has(it) or legs.has(it) == (turn % 2 == 0))
+    for now in 0..100 - Int(ticks) / 4 {
+      game.advance(down)
+      if now % 8 != 0 { continue }
+      var after = copy game.crawler
+      for _ in 0..3 {
+        after.advance(Fingers { ..next, thumb: false }, factory.floor, factory.chutes)
+        points = after.hand.digits.map(digit => digit.tip) + [after.bolts[Int(kind)].position]
+        expect points.all(point => (point - after.hand.palm.position).length() < span)
+      }
+    }
+  }
+}
+
 test "each stretch keeps the rhythm that was played in it, and their times add up" {
   var game = Game()
   game.hold("-", 500)
