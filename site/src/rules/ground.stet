@@ -79,14 +79,28 @@ pub fn Ground.contact(self, center: Vector, radius: F64) -> Contact? {
   claim (result is none) == not @touches(center, radius)
 
   if not @touches(center, radius) { return none }
-  nearest = @edges.min_by(edge => edge.distance_to(center)) else panic("an edge was touched")
-  nearest.contact(center, radius)
+  @nearest_edge(center).contact(center, radius)
 }
 
-// Moves something round out of the ground. If its middle is buried, it comes out on top.
+fn Ground.nearest_edge(self, point: Vector) -> Edge {
+  @edges.min_by(edge => edge.distance_to(point)) else panic("there's some ground here")
+}
+
+// Nothing that comes down on the ground sinks further than this in a tick.
+const deepest_landing = 16.0
+
+// Moves something round out of the ground. If its middle is just under the top, it comes out there.
+// If it's deeper, it may have been carried into a wall, so it takes the shortest way.
 pub fn Ground.expel(self, center: Vector, radius: F64) -> Vector {
   var free = center
-  if @level_at(center.x) is some(level) and level <= center.y { free.y = level - radius }
+  if @level_at(center.x) is some(level) and level <= center.y {
+    if center.y - level <= deepest_landing {
+      free.y = level - radius
+    } else {
+      way_out = @nearest_edge(center).contact(center, radius).from_inside(radius)
+      free += way_out.normal * way_out.depth
+    }
+  }
 
   // It takes a second push to get out of a corner.
   for _ in 0..2 {
