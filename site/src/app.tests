@@ -82,6 +82,20 @@ test "the clock starts with the first key, and stops for a pause" {
   expect clock_of(tab) == "0:02.0"
 }
 
+test "the game stays paused when the thumb that was holding Space lets go" {
+  tab = open_muted_tab()
+  hold(tab, "_F", 300ms)
+  tab.click("Pause")
+  tab.key_repeat("space")
+  tab.key_up("space")
+  wait(1s)
+  expect tab.is_visible("Carry on")
+
+  // A new press of Space does work the button.
+  tab.press("space")
+  expect not tab.is_visible("Carry on")
+}
+
 test "leaving the window lets go of the keys, and pauses" {
   tab = open_muted_tab()
   hold(tab, "AF", 200ms)
