@@ -1,6 +1,6 @@
 import test_tabs { BrowserTab, css, open_blank_tab, open_tab, wait }
 
-import ./driver { drum, hand_x, hold, open_muted_tab, pressed }
+import ./driver { drum, hand_x, hold, open_muted_tab, open_slow_tab, pressed }
 import ./rules/game { Game }
 import ./rules/player { chord }
 
@@ -94,6 +94,27 @@ test "the game stays paused when the thumb that was holding Space lets go" {
   // A new press of Space does work the button.
   tab.press("space")
   expect not tab.is_visible("Carry on")
+}
+
+// Whether the game is paused, whether it's muted, and where the hand is.
+fn state_of(tab: BrowserTab) -> (Int, Int, F64) {
+  (tab.count(css("dialog")), tab.count(css("[aria-label='Turn sound on']")), hand_x(tab))
+}
+
+test "a key that's held until it repeats does its job just once, wherever the focus is" {
+  set_time_limit(120s)
+  tab = open_slow_tab()
+  hold(tab, "D", 100ms)
+  tab.focus(each("Retry stretch", "Pause"))
+  key = each("f", "space", "backspace", "p", "m", "enter")
+  tab.key_down(key)
+  wait(300ms)
+  if each(false, true) and tab.count(css("dialog")) == 0 { tab.click("Pause") }
+
+  before = state_of(tab)
+  tab.key_repeat(key)
+  tab.key_up(key)
+  expect state_of(tab) == before
 }
 
 test "leaving the window lets go of the keys, and pauses" {
