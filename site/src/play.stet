@@ -48,6 +48,8 @@ pub fn press_key(event: KeyEvent) {
   if finger_for(event.code) is not none and not (event.ctrl or event.meta or event.alt) {
     event.prevent_default()
     @controls.set_key(event.code, true)
+  } else if event.repeat {
+    ignore_repeat(event)
   } else if @listener.press(event, @commands) is some(command) {
     match command {
       :retry => retry()
@@ -55,6 +57,11 @@ pub fn press_key(event: KeyEvent) {
       :mute => sound.toggle()
     }
   }
+}
+
+// A key that's only being held isn't a new press, so it mustn't work the button that has the focus.
+pub fn ignore_repeat(event: KeyEvent) {
+  if event.repeat and event.key is " " | "Enter" { event.prevent_default() }
 }
 
 pub fn release_key(event: KeyEvent) {

@@ -15,7 +15,11 @@ pub view Title(is_shown: Bool) {
 }
 
 pub view PauseMenu() {
-  <dialog.Dialog aria-label="Paused" on.close={play.resume()}>
+  <dialog.Dialog
+    aria-label="Paused"
+    on.close={play.resume()}
+    on.keydown={play.ignore_repeat(event)}
+  >
     <div class="stack">
       <h2>"Paused"</h2>
       <ul>
