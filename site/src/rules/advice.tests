@@ -120,6 +120,22 @@ test "a hand that stops with the bolt near either end of a chute is told to let 
   expect crawler.is_told_to_let_go()
 }
 
+// Taps the little finger, and comes to rest, until the bolt has got this far.
+fn Crawler.inch_to(edit self, x: F64, pinch: Str) {
+  while @bolt_x() < x {
+    for now in 0..120 {
+      @step(chord(if now < 16 { "{pinch}A" } else { pinch }))
+    }
+  }
+}
+
+test "a bolt that's still over the last chute isn't said to be past it" {
+  var crawler = carrying(:large, "_SDF", chutes[2], 110.0)
+  crawler.inch_to(chutes[2].x + 84.0, "_SDF")
+  expect crawler.delivers(chord("-"))
+  expect for_bolt_at_hand(crawler) != Advice.overshot(:large)
+}
+
 // The advice once stayed up for 37 ticks after the bolt would have landed past the chute.
 test "in a real trip, the words to let go are gone before it's too late" {
   var game = Game(), ticks_shown = 0
