@@ -26,6 +26,23 @@ pub type Advice =
   | wave
 
 pub fn advice_for(game: Game) -> Advice {
+  // A bolt is said to be past the last chute only when it's in hand, and beyond the end of each.
+  claim if result is :overshot(kind) {
+    any bolt in game.crawler.bolts {
+      bolt.kind == kind
+        and bolt.place == :held
+        and every chute in chutes { chute.x < bolt.position.x and not is_over(bolt, chute) }
+    }
+  }
+
+  // The player is never told to walk on when that would take the bolt off a chute.
+  claim if result is :carry(_) {
+    any bolt in game.crawler.bolts {
+      bolt.place == :held
+        and every chute in chutes { not (chute.x < bolt.position.x and is_over(bolt, chute)) }
+    }
+  }
+
   if game.phase is :waiting { return :begin }
   if game.phase is :joined { return :wave }
   if game.phase is :helpless(mishap, _) { return :recover(mishap) }
