@@ -18,6 +18,7 @@ pub type Advice =
   | pinch(Kind)
   | carry(legs: List<Finger>)
   | let_go
+  | stop
   | delivered(Kind)
   | overshot(Kind)
   | left_behind(Kind)
@@ -65,8 +66,13 @@ fn for_bolt_at_hand(crawler: Crawler) -> Advice? {
   // A bolt that's already falling into a chute needs no more help, so it gets this advice too.
   if chutes.any(chute => would_drop_into(bolt, chute)) { return Advice.let_go }
   if bolt.place != :held { return Advice.pinch(bolt.kind) }
+  if chutes.any(chute => is_leaving(bolt, chute)) { return Advice.stop }
   if chutes.all(chute => chute.x < bolt.position.x) { return Advice.overshot(bolt.kind) }
   Advice.carry(Finger.all.filter(finger => not crawler.grasping.has(finger)))
+}
+
+fn is_leaving(bolt: Bolt, chute: Vector) -> Bool {
+  chute.x < bolt.position.x and is_over(bolt, chute)
 }
 
 // Being over a chute isn't enough, since a bolt that's let go keeps the hand's speed.
@@ -93,6 +99,7 @@ pub fn Advice.text(self) -> Text {
     :carry(legs) =>
       "Keep pinching, and walk to the chute on {legs.map(leg => leg.cap).join(", ")} in turn."
     :let_go => "Let go, and the chute will send it to the wrist."
+    :stop => "You're at the far end of the chute. Stop, and then let go."
     :delivered(kind) => "The {kind.label()} is delivered. Crawl on!"
     :overshot(kind) => "You've carried the {kind.label()} past the last chute."
     :left_behind(kind) => "The {kind.label()} is behind you. Space backs up."

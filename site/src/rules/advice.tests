@@ -120,20 +120,24 @@ test "a hand that stops with the bolt near either end of a chute is told to let 
   expect crawler.is_told_to_let_go()
 }
 
-// Taps the little finger, and comes to rest, until the bolt has got this far.
-fn Crawler.inch_to(edit self, x: F64, pinch: Str) {
-  while @bolt_x() < x {
+test "a hand that stops anywhere over a chute's far half is told to let go, and that delivers" {
+  (kind, pinch) = each((Kind.small, "_F"), (Kind.medium, "_DF"), (Kind.large, "_SDF"))
+  chute = chutes[Int(kind)]
+  var crawler = carrying(kind, pinch, chute, 110.0), heard = List<Advice?>()
+  while crawler.bolt_x() < chute.x + chute_reach {
+    if crawler.bolt_x() > chute.x {
+      if not heard.has(for_bolt_at_hand(crawler)) { heard.push(for_bolt_at_hand(crawler)) }
+      expect crawler.delivers(chord("-"))
+    }
+
+    // A tap of the little finger inches the hand along, and it comes to rest.
     for now in 0..120 {
-      @step(chord(if now < 16 { "{pinch}A" } else { pinch }))
+      crawler.step(chord(if now < 16 { "{pinch}A" } else { pinch }))
     }
   }
-}
 
-test "a bolt that's still over the last chute isn't said to be past it" {
-  var crawler = carrying(:large, "_SDF", chutes[2], 110.0)
-  crawler.inch_to(chutes[2].x + 84.0, "_SDF")
-  expect crawler.delivers(chord("-"))
-  expect for_bolt_at_hand(crawler) != Advice.overshot(:large)
+  expect heard == [some(Advice.let_go), some(Advice.stop)]
+  expect (for_bolt_at_hand(crawler) == Advice.overshot(kind)) == (kind == :large)
 }
 
 // The advice once stayed up for 37 ticks after the bolt would have landed past the chute.
