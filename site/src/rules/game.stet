@@ -61,7 +61,9 @@ pub fn Game.advance(edit self, down: Fingers) {
   spec hand = (old @crawler).hand
   claim match old @phase {
     :crawling => @crawler.has_crawled_from(hand, down, factory.floor)
-    :helpless(_, until) if @age >= until => is_set_down(@crawler.hand, hand, (old self).stretch())
+    :helpless(_, until) if @age >= until => @phase == :crawling
+      and is_set_down(@crawler.hand, hand, (old self).stretch())
+      and are_put_back(@crawler.bolts, (old @crawler).bolts)
     else => identical(@crawler, old @crawler)
   }
 
@@ -111,14 +113,24 @@ fn Game.mishap(self) -> Mishap? {
   if @crawler.hand.palm.angle.abs() > steepest_tilt { Mishap.overturned } else { none }
 }
 
-// A hand that's past the stretch's start is set down there. Any other is laid flat where it is, or
-// is left alone.
+// A hand that's past the stretch's start is set down there. Any other is laid flat where it is,
+// unless its heel would then be in the back wall.
 spec fn is_set_down(hand: Hand, before: Hand, stretch: Stretch) -> Bool {
   (x, start) = (before.palm.position.x, stretch.start())
   if x >= start.x {
     identical(hand, Hand(start))
+  } else if x >= factory.back_wall - Pad.heel.x + pad_radius {
+    identical(hand, Hand(xy(x, start.y)))
   } else {
-    identical(hand, Hand(xy(x, start.y))) or identical(hand, before)
+    identical(hand, before)
+  }
+}
+
+// A bolt that has been delivered stays where it is, and any other is back where it was found.
+spec fn are_put_back(bolts: [Bolt; 3], before: [Bolt; 3]) -> Bool {
+  every i in 0..3 {
+    bolt = before[i]
+    identical(bolts[i], if bolt.place == :delivered { bolt } else { bolt_at_home(bolt.kind) })
   }
 }
 
@@ -130,7 +142,9 @@ pub fn Game.go_back_to(edit self, stretch: Stretch) {
 
   spec is_allowed = (old self).is_under_way() and Int(stretch) <= Int((old self).stretch())
   claim if is_allowed {
-    @phase == :crawling and is_set_down(@crawler.hand, (old @crawler).hand, stretch)
+    @phase == :crawling
+      and is_set_down(@crawler.hand, (old @crawler).hand, stretch)
+      and are_put_back(@crawler.bolts, (old @crawler).bolts)
   } else {
     identical(self, old self)
   }

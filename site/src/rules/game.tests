@@ -79,6 +79,21 @@ test "a hand that's leaning on the back wall is left there" {
   expect game.crawler.hand == leaning
 }
 
+// A hand that did overturn there would be left on its back.
+test "no keys come near to turning the hand over against the back wall" (
+  moves: [(Fingers, u8); 12],
+) {
+  hand = Hand(xy(factory.back_wall + 80.0, 0.0))
+  var game = Game { ..Game(), crawler: Crawler(hand, Game().crawler.bolts), phase: :crawling }
+  for turn, (down, ticks) in moves {
+    // The thumb pushes at least every other turn, which keeps the hand by the wall.
+    for _ in 0..100 - Int(ticks) / 3 {
+      game.advance(Fingers { ..down, thumb: down.thumb or turn % 2 == 0 })
+      expect game.crawler.hand.palm.angle.abs() < 1.2
+    }
+  }
+}
+
 test "the hand lies still at the start of each stretch" {
   stretch = each(Stretch.all)
   var hand = Hand(stretch.start())
