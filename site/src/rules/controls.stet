@@ -40,6 +40,24 @@ spec fn Controls.is_down_without(self, pointer: Int, finger: Finger) -> Bool {
   @keys.has(finger) or any touch in @touches { touch.finger == finger and touch.pointer != pointer }
 }
 
+spec fn Controls.is_touching(self, pointer: Int, finger: Finger) -> Bool {
+  any touch in @touches { touch.pointer == pointer and touch.finger == finger }
+}
+
+// This pointer holds just that finger, if any, and no key or other pointer has changed.
+spec fn Controls.has_moved_only(self, pointer: Int, to: Finger?, before: Controls) -> Bool {
+  @keys == before.keys and every any_pointer: Int {
+    every finger: Finger {
+      @is_touching(any_pointer, finger)
+        == if any_pointer == pointer {
+          to == finger
+        } else {
+          before.is_touching(any_pointer, finger)
+        }
+    }
+  }
+}
+
 pub fn Controls.touch(edit self, pointer: Int, finger: Finger) {
   claim @is_down(finger)
 
@@ -47,6 +65,8 @@ pub fn Controls.touch(edit self, pointer: Int, finger: Finger) {
   claim every other: Finger {
     other == finger or @is_down(other) == (old self).is_down_without(pointer, other)
   }
+
+  claim @has_moved_only(pointer, finger, old self)
 
   @lift(pointer)
   @touches.push(Touch { pointer, finger })
@@ -57,6 +77,8 @@ pub fn Controls.lift(edit self, pointer: Int) {
   claim every finger: Finger {
     @is_down(finger) == (old self).is_down_without(pointer, finger)
   }
+
+  claim @has_moved_only(pointer, none, old self)
 
   @touches.retain(touch => touch.pointer != pointer)
 }
