@@ -29,6 +29,14 @@ test "a bolt that's out of reach stays where it is" {
   expect crawler.bolts[0].place == :loose and crawler.bolts[0].position.x == 200.0
 }
 
+test "a pinch takes no bolt from behind the thumb, past the fingers, or far above or below" {
+  offset = each(xy(-60.0, 0.0), xy(115.0, 0.0), xy(40.0, -50.0), xy(40.0, 80.0))
+  hand = Hand(xy(0.0, -200.0))
+  var crawler = Crawler(hand, [Bolt { kind: :small, position: hand.palm.position + offset }; 3])
+  crawler.play("_F", 1)
+  expect crawler.grasping.count() == 0
+}
+
 test "a held bolt goes along with the hand, on the legs that are left" {
   var crawler = beside(:small)
   crawler.play("_F")

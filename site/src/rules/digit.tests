@@ -1,0 +1,57 @@
+// The claims say when a fingertip may push. How hard, and which way, is tested here.
+import ./finger { Fingers }
+import ./ground { Run, Surface }
+import ./hand { Hand }
+
+// A floor that runs up to a high wall, which is where an open finger meets the ground.
+fn corner_of(surface: Surface) -> Ground {
+  Ground.traced(xy(-3000.0, 0.0), [
+    Run { across: 3180.0, surface },
+    Run { rise: 300.0, surface },
+    Run { across: 3000.0, surface },
+  ])
+}
+
+// Every push that a fingertip gives while these keys are played, and whether its key was down. The
+// hand starts out reared up, since that's when a finger levers it.
+fn pushes_on(ground: Ground, moves: [(Fingers, u8)]) -> List<(Bool, Push)> {
+  var hand = Hand(xy(0.0, -30.0)), pushes = List<(Bool, Push)>()
+  hand.palm.angle = -0.6
+  for turn, (keys, ticks) in moves {
+    // Every other chord is turned inside out, so that even the plainest input walks.
+    down = Fingers.matching(it => keys.has(it) == (turn % 2 == 1))
+    for _ in 0..80 - Int(ticks) / 4 {
+      for digit in hand.digits {
+        is_down = down.has(digit.finger)
+        if digit.walked(is_down, hand.palm, ground).1 is some(push) { pushes.push((is_down, push)) }
+      }
+
+      hand.advance(down, Fingers {}, ground)
+    }
+  }
+
+  pushes
+}
+
+test "a finger that's let go only brushes the ground, and never holds on to it" (
+  surface: Surface,
+  moves: [(Fingers, u8); 8],
+) {
+  ground = corner_of(surface)
+  for (is_down, push) in pushes_on(ground, moves) {
+    if is_down { continue }
+    contact = ground.contact(push.at, touch_radius) else panic("it pushed on nothing")
+    expect push.force.dot(contact.normal) > 0.0 and push.twist == 0.0
+    expect push.force.length() < palm.gravity / 10.0
+  }
+}
+
+test "no finger pushes with three times the hand's weight, and none can lever it on oil" (
+  surface: Surface,
+  moves: [(Fingers, u8); 8],
+) {
+  for (_, push) in pushes_on(corner_of(surface), moves) {
+    expect push.force.length() < 3.0 * palm.gravity
+    expect surface != :oil or push.twist == 0.0
+  }
+}
