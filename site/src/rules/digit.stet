@@ -26,6 +26,9 @@ const hover = 22.0
 // A tip this near to the ground is resting on it.
 pub const touch_radius = tip_radius + 0.5
 
+// No tip pushes on the ground from a distance: the gap between the two is 1 at most.
+pub proof fn resting_is_near() { claim touch_radius - tip_radius <= 1.0 }
+
 // How far a tip moves in a tick. It's too little to pass through a wall, but a tip comes down fast
 // so that a quick tap still counts.
 const longest_move = tip_radius - 1.0
@@ -47,11 +50,14 @@ pub table shape_of(finger: Finger) -> Shape {
   :thumb  => Shape { root: xy(-38.0, -12.0), length: 104.0, open: xy(4.0, 10.0), shut: 92.0, depth: 44.0 }
 }
 
-// The curl runs from 0, which is open, to 1, and the grasp from 0, for a leg, to 1, on a bolt.
+// A finger is open at 0, and shut at 1.
+pub type Curl = F64 where 0.0 <= it <= 1.0
+
+// The grasp runs from 0, for a leg, to 1, on a bolt.
 pub data Digit {
   finger: Finger,
   tip: Vector,
-  curl: F64 = 0.0,
+  curl: Curl = 0.0,
   grasp: F64 = 0.0,
   is_planted: Bool = false,
 }
@@ -66,11 +72,8 @@ pub fn Digit.walked(self, is_down: Bool, palm: Palm, ground: Ground) -> (Digit, 
   claim result.0.finger == @finger
 
   // Its key curls it until it's shut, and otherwise it uncurls until it's open.
-  claim if 0.0 <= @curl <= 1.0 {
-    curl = result.0.curl
-    0.0 <= curl <= 1.0
-      and if is_down { curl > @curl or curl == 1.0 } else { curl < @curl or curl == 0.0 }
-  }
+  spec curl = result.0.curl
+  claim if is_down { curl > @curl or curl == 1.0 } else { curl < @curl or curl == 0.0 }
 
   // It pushes only with its tip, and only where that's on the ground.
   claim if result.1 is some(push) {
