@@ -12,10 +12,10 @@ fn corner_of(surface: Surface) -> Ground {
   ])
 }
 
-// Every push that a fingertip gives while these keys are played, and whether its key was down. The
-// hand starts out reared up, since that's when a finger levers it.
-fn pushes_on(ground: Ground, moves: [(Fingers, u8)]) -> List<(Bool, Push)> {
-  var hand = Hand(xy(0.0, -30.0)), pushes = List<(Bool, Push)>()
+// Every push that a fingertip gives while these keys are played, with whether its key was down and
+// the palm that it acted on. The hand starts out reared up, since that's when a finger levers it.
+fn pushes_on(ground: Ground, moves: [(Fingers, u8)]) -> List<(Bool, Push, Palm)> {
+  var hand = Hand(xy(0.0, -30.0)), pushes = List<(Bool, Push, Palm)>()
   hand.palm.angle = -0.6
   for turn, (keys, ticks) in moves {
     // Every other chord is turned inside out, so that even the plainest input walks.
@@ -23,7 +23,9 @@ fn pushes_on(ground: Ground, moves: [(Fingers, u8)]) -> List<(Bool, Push)> {
     for _ in 0..80 - Int(ticks) / 4 {
       for digit in hand.digits {
         is_down = down.has(digit.finger)
-        if digit.walked(is_down, hand.palm, ground).1 is some(push) { pushes.push((is_down, push)) }
+        if digit.walked(is_down, hand.palm, ground).1 is some(push) {
+          pushes.push((is_down, push, hand.palm))
+        }
       }
 
       hand.advance(down, Fingers {}, ground)
@@ -38,7 +40,7 @@ test "a finger that's let go only brushes the ground, and never holds on to it" 
   moves: [(Fingers, u8); 8],
 ) {
   ground = corner_of(surface)
-  for (is_down, push) in pushes_on(ground, moves) {
+  for (is_down, push, _) in pushes_on(ground, moves) {
     if is_down { continue }
     contact = ground.contact(push.at, touch_radius) else panic("it pushed on nothing")
     expect push.force.dot(contact.normal) > 0.0 and push.twist == 0.0
@@ -46,12 +48,15 @@ test "a finger that's let go only brushes the ground, and never holds on to it" 
   }
 }
 
-test "no finger pushes with three times the hand's weight, and none can lever it on oil" (
+test "no finger drives the hand with twice its weight, and none can lever it on oil" (
   surface: Surface,
   moves: [(Fingers, u8); 8],
 ) {
-  for (_, push) in pushes_on(corner_of(surface), moves) {
-    expect push.force.length() < 3.0 * palm.gravity
+  for (_, push, pushed) in pushes_on(corner_of(surface), moves) {
+    // A finger may brake harder than this, since it resists in proportion to the palm's speed.
+    heading = (pushed.velocity_at(push.at) - xy(surface.speed, 0.0)).with_length(1.0)
+    expect push.force.dot(heading) < 2.0 * palm.gravity
+    expect push.force.cross(heading).abs() < 2.0 * palm.gravity
     expect surface != :oil or push.twist == 0.0
   }
 }
