@@ -8,13 +8,25 @@ It's written in Stet, whose pages are experimental. It has been tried only in Ch
     stet test
     stet prove
 
+## Open questions
+
+The spec doesn't settle these. Each says what the game does today, and what it could do instead.
+
+1. **Should a pause drop the bolt?** It does, even if the keys stay down throughout, and so does leaving the window. The game could wait for the pinch before it carries on. P, M and Backspace also do nothing in the pause menu, which lists them.
+2. **Should a reload lose the trip?** A reload, "Start over" and "Fall off again" all discard the trip and its charts without asking. Only the best time is kept. The last charts could be saved too.
+3. **May a bolt be relayed without carrying it?** A pinch draws it forward to the knuckles, so the player can drop it, crawl past on any fingers and pinch again. Six of those deliver the large bolt. A pinch could leave it where it's gripped, but relaying is also the only way to finish on four keys at a time with no pointer.
+4. **Should "Let go" stay up once it has appeared?** It's true of the frame that it's in, with no allowance for reacting, and it can go and come back at either end of a chute as the hand surges. It could wait until the hand has stopped.
+5. **Should a hand that's against the back wall be righted?** Going back leaves it as it is, since laying it flat would gain up to about 50. One that overturned there would need "Start over", but no keys have been found that tilt it even half that far.
+6. **How solid should things be?** A held bolt and its fingers pass through the floor and walls, and come out when it's let go. A press harms the hand only as it falls. A fingertip on oil grips for the few ticks that it takes to slide.
+7. **Should the keys be named for the player's keyboard?** They go by their places, but are always called A, S, D and F, so on AZERTY "A" is the key marked Q. P and M go by their letters.
+
 ## How to play
 
 Rest your left hand on **A S D F** and **Space**, or hold the keys on the screen. Each curls one finger for as long as it's held.
 
 - The fingers drag you forward and hook over edges. The thumb pushes you back.
-- To pick a bolt up, stop with it under your knuckles, and hold Space and enough fingers: one for the small bolt, two for the medium and three for the large. Walk on what's left, and let go over a chute, which sends it to the wrist. A bolt keeps the hand's speed as it falls, so the advice says to let go only while it would come down in the chute.
-- **Backspace** retries a stretch, **P** pauses and **M** turns the sound off or on. A retry or a mishap sets the hand down at the stretch's start, or where it is if it hasn't got that far. It keeps the clock running, and puts undelivered bolts back where they were found. A pause lets go of the keys, so a bolt drops.
+- To pick a bolt up, stop with it under your knuckles, and hold Space and enough fingers: one for the small bolt, two for the medium and three for the large. Walk on what's left, and let go over a chute, which sends it to the wrist. A bolt keeps the hand's speed as it falls, so the advice says to let go only while it would come down in the chute, and at the far end it says to stop first.
+- **Backspace** retries a stretch, **P** pauses and **M** turns the sound off or on, once for each press however long it's held. A retry or a mishap sets the hand down at the stretch's start, or where it is if it hasn't got that far. It keeps the clock running, and puts undelivered bolts back where they were found. A pause lets go of the keys, so a bolt drops.
 
 The large bolt takes five keys at once. If your keyboard can't report that many, hold one on the screen. Your best time and the sound setting are kept in the browser.
 
@@ -24,15 +36,16 @@ What's proved of the hand and the bolts is proved of `Game.advance` and `Game.go
 
 | Rule | Proved | Only tested |
 |-|-|-|
-| Each key always controls the same finger. | A key going down or up changes whether its own finger is held, and no other. A touch that begins or ends leaves what the keys and the other touches hold. A walking finger curls when its key is down and uncurls when it's up, and no other key has a say in that tick's step. | That the page passes on keys and touches, including five touches at once and ones that slide or are interrupted, and draws the right finger. Which fingers a pinch calls away from walking, and how they move then. The wave at the end. |
-| The hand moves itself only by pushing or pulling on something. | In every tick of crawling, all that acts on the palm is gravity, the ground that it lies on, and one push at most from each free fingertip that's touching the floor. The ground's part depends on no key. If nothing is touching, the palm just falls. | How hard a fingertip pushes, and which way. That the ground only holds the palm up and drags on it. Measuring what touches what, and finding all of the ground that's near the hand. |
+| Each key always controls the same finger. | A key going down or up changes whether its own finger is held, and no other. A touch holds just the finger that it came down on, and its start and its end leave what the keys and the other touches hold. A walking finger curls when its key is down and uncurls when it's up, and no other key has a say in that tick's step. | That the page passes on keys and touches, including five touches at once and ones that slide or are interrupted, and draws the right finger. Which fingers a pinch calls away from walking, and how they move then. The wave at the end. |
+| The hand moves itself only by pushing or pulling on something. | In every tick of crawling, all that acts on the palm is gravity, the ground that it lies on, and one push at most from each free fingertip that's touching the floor. The ground's part depends on no key. If nothing is touching, the palm just falls. | How hard a fingertip pushes, and which way. That it stays within the hand's reach. That the ground only holds the palm up and drags on it. Measuring what touches what, and finding all of the ground that's near the hand. |
 | A finger that holds is no leg. | The fingers that pinch a bolt give the palm no push, whether it's on the floor or in the air. | That fewer legs are slower. |
-| Going back never gains ground. | A retry, a mishap or a lift back to a bolt never moves the palm forward. A hand that's past the stretch's start is set down there, at rest, and any other moves neither forward nor back. When it isn't crawling, nothing else moves it. | That it's then upright on level floor, unless it was leaning on the back wall, where it's left. The robot's lift at the end, which only moves the picture. |
-| A bolt stays held only while it's pinched from opposing sides. | A held bolt has a fingertip touching each side of it, and after each tick of crawling both of those fingers' keys are down. From the tick after it's let go, the hand has no effect on where it goes, until it's pinched again or put back. | That a pinch does pick a bolt up, how many fingers each one takes, and how a bolt falls. |
+| Going back never gains ground. | A retry, a mishap or a lift back to a bolt never moves the palm forward. A hand that's past the stretch's start is set down there, at rest, and any other is laid flat where it is, or is left if it's against the back wall. Undelivered bolts go back where they were found. When it isn't crawling, nothing else moves it. | That the floor is level there. When a mishap happens, and how long it lasts. The robot's lift at the end, which only moves the picture. |
+| A bolt stays held only while it's pinched from opposing sides. | A held bolt has a fingertip touching each side of it, and after each tick of crawling both of those fingers' keys are down. From the tick after it's let go, the hand has no effect on where it goes, until it's pinched again or put back. | That a pinch does pick a bolt up, how far it reaches, and how many fingers each one takes. That a held bolt stays by the hand, and how a loose one falls or comes out of a wall. |
 | The wrist accepts the hand once every bolt is delivered. | It takes the hand just when that has crawled to the dock with all three delivered, and never with one missing. The three are always the listed ones. A bolt is delivered just when it's in a chute and isn't held, and stays delivered. | That the factory can be crossed, including after random fumbling. Where the chutes and the dock are, and what counts as in a chute. |
 | "Let go, and the chute will send it to the wrist" is true whenever it shows. | Nothing. | Letting go at every tick that it shows, with each of the bolts, in six gaits at three tempos, and at sampled ticks of generated gaits. On the page, letting go in its last frame. |
+| The advice doesn't send a bolt away from a chute. | It says that a bolt is past the last chute only when that's held beyond the end of each. It never says to walk on while the bolt is over a chute's far half. | That it says to let go or to stop instead, and that a hand that has stopped there does deliver the bolt. |
 
-The proofs cover calls that return. Two things are checked at run time: that a stretch's start is on the floor, and that no bolt is held as the hand is set down.
+The proofs cover calls that return. Three things that they rely on are checked at run time: that a stretch's start is on the floor, that no bolt is held as the hand is set down, and that a finger is never more than shut or open.
 
 It's also proved that the best time is replaced only by a quicker one. The charts, the names of the gaits, the rest of the advice, the clock and the presses are only tested, and one page test plays the whole game by doing what the advice says. No test listens to the sound, and the touches are Chromium's simulated ones.
 
