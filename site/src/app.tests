@@ -1,6 +1,6 @@
 import test_tabs { BrowserTab, css, open_blank_tab, open_tab, wait }
 
-import ./driver { drum, hand_x, hold, open_muted_tab, open_slow_tab, pressed }
+import ./driver { clock_of, drum, hand_x, hold, open_muted_tab, open_slow_tab, pressed }
 import ./rules/game { Game }
 import ./rules/player { chord }
 
@@ -46,8 +46,6 @@ test "drumming the fingers crawls forward, and the thumb backs up" {
   drum(tab, "_ -", 3)
   expect hand_x(tab) < furthest - 100.0
 }
-
-fn clock_of(tab: BrowserTab) -> Text { tab.texts(css(".clock")).join("") }
 
 test "each key moves the hand just as far as the rules say that its finger does" {
   keys = each("A", "S", "D", "F", "_", "-")

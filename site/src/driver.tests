@@ -46,6 +46,11 @@ pub fn drawn_x(tab: BrowserTab, selector: Str) -> F64 {
 
 pub fn hand_x(tab: BrowserTab) -> F64 { drawn_x(tab, ".hand .cuff-mount") }
 
+// Where the first of the bolts that are still to be delivered is drawn.
+pub fn first_bolt_x(tab: BrowserTab) -> F64 { drawn_x(tab, ".cuff-mount + .bolt") }
+
+pub fn clock_of(tab: BrowserTab) -> Text { tab.texts(css(".clock")).join("") }
+
 pub fn manifest(tab: BrowserTab) -> List<Text> { tab.texts(css(".manifest li")) }
 
 pub fn advice_of(tab: BrowserTab) -> Text { tab.texts(css(".advice p")).join("") }

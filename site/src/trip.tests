@@ -1,7 +1,8 @@
 // Page tests that go a long way across the factory.
 import test_tabs { BrowserTab, becomes_true, css, open_tab, wait }
 import ./driver {
-  advice_of, crawl_until, drawn_x, drum, follow_advice, hand_x, hold, manifest, open_slow_tab,
+  advice_of, clock_of, crawl_until, drawn_x, drum, first_bolt_x, follow_advice, hand_x, hold,
+  manifest, open_slow_tab,
 }
 import ./rules/factory { Stretch, chutes }
 import ./rules/press { presses }
@@ -25,7 +26,7 @@ test "doing what the advice says gets the hand back on the robot" {
   expect tab.count(css(".socket.filled")) == 3 and tab.count(css(".robot.happy")) == 1
   expect tab.count(css(".finger .hold")) == 0
 
-  time = tab.texts(css(".clock")).join("")
+  time = clock_of(tab)
   hold(tab, "-", 3s)
   expect tab.texts(css(".results h2")) == ["Back on the wrist in {time}"]
   expect tab.is_visible("That's your best yet. Here's your rhythm for each stretch.")
@@ -144,6 +145,26 @@ test "letting go in the last frame that says to still sends the bolt to the wris
   expect advice_of(tab) == let_go
   hold(tab, "-", 1s)
   expect manifest(tab)[0] == "Small bolt delivered"
+}
+
+test "a bolt that's carried past its chute can be gone back for, even once it's dropped" {
+  set_time_limit(120s)
+  tab = open_slow_tab()
+  found_at = first_bolt_x(tab)
+  _ = trot_with_bolt(tab, _ => drawn_x(tab, ".bolt.held") > chutes[0].x + 130.0)
+  for keys in ["_F", "-"] {
+    hold(tab, keys, 1s)
+    expect advice_of(tab) == "You've carried the small bolt past its chute."
+    expect tab.is_visible("Go back for it")
+  }
+
+  time = clock_of(tab)
+  tab.click("Go back for it")
+  expect hand_x(tab).is_near(Stretch.parts.start().x, 5.0)
+  expect first_bolt_x(tab) == found_at
+  expect clock_of(tab) == time
+  wait(1s)
+  expect clock_of(tab) > time
 }
 
 test "Backspace just inside a stretch doesn't carry the hand forward" {

@@ -34,6 +34,46 @@ test "a bolt that's carried past the last chute can be fetched again" {
   expect advice_for(game).lost_bolt() == Kind.large
 }
 
+test "a bolt that's carried just past its chute is said to be, held or dropped, and can be fetched" {
+  (kind, pinch, gait) = each(
+    (Kind.small, "_F", "_FAS _FD"),
+    (Kind.medium, "_DF", "_DFA _DFS"),
+    (Kind.large, "_SDF", "_SDFA _SDF"),
+  )
+
+  i = Int(kind)
+  var game = Game()
+  play_until(edit game, it => it.crawler.bolts[i].place == :held)
+  while game.crawler.bolts[i].position.x < chutes[i].x + 140.0 {
+    game.advance(chord_at(game.age, gait, 64))
+  }
+
+  for keys in [pinch, "-"] {
+    for _ in 0..240 { game.advance(chord(keys)) }
+    expect advice_for(game).text() == "You've carried the {kind.name} bolt past its chute."
+    expect advice_for(game).lost_bolt() == kind
+  }
+
+  game.go_back_to(stretch_of(kind))
+  expect game.x() == stretch_of(kind).start().x and game.crawler.bolts[i] == bolt_at_home(kind)
+}
+
+test "a bolt that's carried on over the crates is past its chute until the next one takes it" {
+  var game = Game(), heard = List<Advice>()
+  play_until(edit game, it => it.crawler.bolts[0].place == :held)
+  while game.crawler.bolts[0].position.x < chutes[1].x - 40.0 {
+    game.advance(chord_at(game.age, "_FASD _F", 100))
+    if chutes[0].x + 95.0 < game.crawler.bolts[0].position.x < chutes[1].x - 95.0 {
+      if not heard.has(advice_for(game)) { heard.push(advice_for(game)) }
+    }
+  }
+
+  expect heard == [:overshot(:small)]
+  expect advice_for(game).text() == "Let go, and the chute will send it to the wrist."
+  for _ in 0..240 { game.advance(chord("-")) }
+  expect game.crawler.bolts[0].place == :delivered
+}
+
 test "the wrist asks first for the bolt that's furthest back" {
   var game = Game()
   play_until(edit game, it => it.is_at_dock(), fetching: [:medium])
