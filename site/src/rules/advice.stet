@@ -1,7 +1,7 @@
 // The one thing that the player most needs to hear just now.
 import ./bolt { Bolt }
 import ./crawler { Crawler, chute_reach, is_over }
-import ./factory { Stretch, chutes, stretch_of }
+import ./factory { Stretch, chutes, stretch_at, stretch_of }
 import ./finger { Finger }
 import ./game { Game, Mishap }
 import ./pinch { Kind }
@@ -26,19 +26,39 @@ pub type Advice =
   | recover(Mishap)
   | wave
 
+// It's beyond the far end of the chute in the stretch where it was found, and over no other.
+spec fn has_missed(bolt: Bolt) -> Bool {
+  not is_over_a_chute(bolt) and any chute in chutes {
+    stretch_at(chute.x) == stretch_of(bolt.kind) and chute.x < bolt.position.x
+  }
+}
+
 pub fn advice_for(game: Game) -> Advice {
-  // A bolt is said to be past the last chute only when it's in hand, and beyond the end of each.
+  // A bolt at hand that has missed its chute is always reported, unless another one is over a
+  // chute.
+  spec crawler = game.crawler
+  claim if game.phase == :crawling
+      and (any bolt in crawler.bolts { crawler.is_at_hand(bolt) and has_missed(bolt) })
+      and not (any bolt in crawler.bolts { crawler.is_at_hand(bolt) and is_over_a_chute(bolt) }) {
+    result is :overshot(_)
+  }
+
   claim if result is :overshot(kind) {
-    any bolt in game.crawler.bolts {
-      bolt.kind == kind
-        and bolt.place == :held
-        and every chute in chutes { chute.x < bolt.position.x and not is_over(bolt, chute) }
+    any bolt in crawler.bolts {
+      bolt.kind == kind and crawler.is_at_hand(bolt) and has_missed(bolt)
+    }
+  }
+
+  // The player is never sent back for a bolt that's over a chute, whichever chute that is.
+  claim every bolt in crawler.bolts {
+    every chute in chutes {
+      not (result == :overshot(bolt.kind) and is_over(bolt, chute))
     }
   }
 
   // The player is never told to walk on when that would take the bolt off a chute.
   claim if result is :carry(_) {
-    any bolt in game.crawler.bolts {
+    any bolt in crawler.bolts {
       bolt.place == :held
         and every chute in chutes { not (chute.x < bolt.position.x and is_over(bolt, chute)) }
     }
@@ -70,6 +90,8 @@ fn for_bolt_at_hand(crawler: Crawler) -> Advice? {
   if chutes.all(chute => chute.x < bolt.position.x) { return Advice.overshot(bolt.kind) }
   Advice.carry(Finger.all.filter(finger => not crawler.grasping.has(finger)))
 }
+
+fn is_over_a_chute(bolt: Bolt) -> Bool { chutes.any(chute => is_over(bolt, chute)) }
 
 fn is_leaving(bolt: Bolt, chute: Vector) -> Bool {
   chute.x < bolt.position.x and is_over(bolt, chute)

@@ -55,6 +55,10 @@ pub fn Crawler.bolt_at_hand(self) -> Int? {
     else @bolts.find_where(bolt => bolt.is_in_reach(@hand.palm))
 }
 
+pub fn Crawler.is_at_hand(self, bolt: Bolt) -> Bool {
+  bolt.place == :held or bolt.is_in_reach(@hand.palm)
+}
+
 // Nothing but crawling has moved the hand in this tick, whatever became of the bolts.
 pub spec fn Crawler.has_crawled_from(self, before: Hand, down: Fingers, ground: Ground) -> Bool {
   @hand.has_crawled_from(before, down, @grasping, ground.around(before.palm.position.x, span))
