@@ -26,6 +26,7 @@ Rest your left hand on **A S D F** and **Space**, or hold the keys on the screen
 
 - The fingers drag you forward and hook over edges. The thumb pushes you back.
 - To pick a bolt up, stop with it under your knuckles, and hold Space and enough fingers: one for the small bolt, two for the medium and three for the large. Walk on what's left, and let go over a chute, which sends it to the wrist. A bolt keeps the hand's speed as it falls, so the advice says to let go only while it would come down in the chute, and at the far end it says to stop first.
+- If a bolt that's held or within reach is beyond the chute of the stretch where it was found, the advice says so and offers "Go back for it". A later chute still takes it. While the bolt at hand is over any chute, the advice is about that.
 - **Backspace** retries a stretch, **P** pauses and **M** turns the sound off or on, once for each press however long it's held. A retry or a mishap sets the hand down at the stretch's start, or where it is if it hasn't got that far. It keeps the clock running, and puts undelivered bolts back where they were found. A pause lets go of the keys, so a bolt drops.
 
 The large bolt takes five keys at once. If your keyboard can't report that many, hold one on the screen. Your best time and the sound setting are kept in the browser.
@@ -43,7 +44,8 @@ What's proved of the hand and the bolts is proved of `Game.advance` and `Game.go
 | A bolt stays held only while it's pinched from opposing sides. | A held bolt has a fingertip touching each side of it, and after each tick of crawling both of those fingers' keys are down. From the tick after it's let go, the hand has no effect on where it goes, until it's pinched again or put back. | That a pinch does pick a bolt up, how far it reaches, and how many fingers each one takes. That a held bolt stays by the hand, and how a loose one falls or comes out of a wall. |
 | The wrist accepts the hand once every bolt is delivered. | It takes the hand just when that has crawled to the dock with all three delivered, and never with one missing. The three are always the listed ones. A bolt is delivered just when it's in a chute and isn't held, and stays delivered. | That the factory can be crossed, including after random fumbling. Where the chutes and the dock are, and what counts as in a chute. |
 | "Let go, and the chute will send it to the wrist" is true whenever it shows. | Nothing. | Letting go at every tick that it shows, with each of the bolts, in six gaits at three tempos, and at sampled ticks of generated gaits. On the page, letting go in its last frame. |
-| The advice doesn't send a bolt away from a chute. | It says that a bolt is past the last chute only when that's held beyond the end of each. It never says to walk on while the bolt is over a chute's far half. | That it says to let go or to stop instead, and that a hand that has stopped there does deliver the bolt. |
+| A missed chute is no dead end. | While the hand is crawling, the advice says that a bolt is past its chute whenever one that's held or within reach is beyond its own stretch's chute, so long as none of those is over a chute. It says so of no other bolt. | That "Go back for it" is offered then, and leads to that bolt's stretch. What counts as within reach, and as over a chute. |
+| The advice doesn't send a bolt away from a chute. | It never says that a bolt is past its chute while that's over any chute. It never says to walk on while the bolt is over a chute's far half. | That it says to let go or to stop instead, and that a hand that has stopped there does deliver the bolt. |
 
 The proofs cover calls that return. Three things that they rely on are checked at run time: that a stretch's start is on the floor, that no bolt is held as the hand is set down, and that a finger is never more than shut or open.
 

@@ -1,7 +1,7 @@
 // The one thing that the player most needs to hear just now.
 import ./bolt { Bolt }
 import ./crawler { Crawler, chute_reach, is_over }
-import ./factory { Stretch, chutes, stretch_at, stretch_of }
+import ./factory { Stretch, chute_of, chutes, stretch_at, stretch_of }
 import ./finger { Finger }
 import ./game { Game, Mishap }
 import ./pinch { Kind }
@@ -85,10 +85,24 @@ fn for_bolt_at_hand(crawler: Crawler) -> Advice? {
 
   // A bolt that's already falling into a chute needs no more help, so it gets this advice too.
   if chutes.any(chute => would_drop_into(bolt, chute)) { return Advice.let_go }
+  if not is_over_a_chute(bolt) and overshot_bolt(crawler) is some(kind) {
+    return Advice.overshot(kind)
+  }
+
   if bolt.place != :held { return Advice.pinch(bolt.kind) }
   if chutes.any(chute => is_leaving(bolt, chute)) { return Advice.stop }
-  if chutes.all(chute => chute.x < bolt.position.x) { return Advice.overshot(bolt.kind) }
   Advice.carry(Finger.all.filter(finger => not crawler.grasping.has(finger)))
+}
+
+// The hand may be holding one bolt as it passes another that it dropped.
+fn overshot_bolt(crawler: Crawler) -> Kind? {
+  missed = crawler.bolts.filter(
+    bolt => crawler.is_at_hand(bolt)
+      and chute_of(bolt.kind).x < bolt.position.x
+      and not is_over_a_chute(bolt)
+  )
+
+  (missed.first_where(bolt => bolt.place == :held) else try missed.first()).kind
 }
 
 fn is_over_a_chute(bolt: Bolt) -> Bool { chutes.any(chute => is_over(bolt, chute)) }
@@ -123,7 +137,7 @@ pub fn Advice.text(self) -> Text {
     :let_go => "Let go, and the chute will send it to the wrist."
     :stop => "You're at the far end of the chute. Stop, and then let go."
     :delivered(kind) => "The {kind.label()} is delivered. Crawl on!"
-    :overshot(kind) => "You've carried the {kind.label()} past the last chute."
+    :overshot(kind) => "You've carried the {kind.label()} past its chute."
     :left_behind(kind) => "The {kind.label()} is behind you. Space backs up."
     :refused(kind) => "The wrist won't take you without the {kind.label()}."
     :recover(:flattened) => "Flattened! Wait until a press has risen, and then dash."

@@ -105,6 +105,47 @@ fn Crawler.delivers(self, down: Fingers) -> Bool {
   false
 }
 
+test "a bolt is past its chute from that one's far end on, apart from over a later chute" {
+  kind = each(Kind.all)
+  (stretch, middle) =
+    each((Stretch.parts, 1340.0), (Stretch.conveyor, 1390.0), (Stretch.home, 860.0))
+  across = each(-96.0, -94.0, 94.0, 96.0)
+
+  // It's pinched in the air, since a chute would take it from the floor.
+  var crawler = carrying(kind, "_SDF", stretch.point(middle + across) - xy(0.0, 60.0), 0.0)
+  home = stretch_of(kind)
+  is_past = if stretch == home {
+    across > 95.0
+  } else {
+    Int(stretch) > Int(home) and across.abs() > 95.0
+  }
+
+  for keys in ["_SDF", "-"] {
+    crawler.step(chord(keys))
+    expect (for_bolt_at_hand(crawler) == Advice.overshot(kind)) == is_past
+  }
+}
+
+test "a dropped bolt that's past its chute is reported, unless the one in hand has more need" {
+  (across, expected) = each(
+    (-300.0, Advice.overshot(:small)),
+    (80.0, Advice.let_go),
+    (150.0, Advice.overshot(:medium)),
+  )
+
+  // Both begin in the air, since a chute would take them from the floor.
+  at = chutes[1] + xy(across, -60.0)
+  bolts = [
+    Bolt.lying_at(:medium, at),
+    Bolt.lying_at(:small, at + xy(25.0, 0.0)),
+    bolt_at_home(:large),
+  ]
+  var crawler = Crawler(Hand(at - xy(66.0, 0.0)), bolts)
+  for _ in 0..60 { crawler.step(chord("_DF")) }
+  expect crawler.bolts[0].place == :held and crawler.bolts[1].is_in_reach(crawler.hand.palm)
+  expect for_bolt_at_hand(crawler) == expected
+}
+
 test "letting go delivers the bolt, at every tick when the advice says that it will" {
   (kind, pinch, gait) = each(
     (Kind.small, "_F", "_FAS _FD"),
@@ -177,7 +218,7 @@ test "a hand that stops anywhere over a chute's far half is told to let go, and 
   }
 
   expect heard == [some(Advice.let_go), some(Advice.stop)]
-  expect (for_bolt_at_hand(crawler) == Advice.overshot(kind)) == (kind == :large)
+  expect for_bolt_at_hand(crawler) == Advice.overshot(kind)
 }
 
 // The advice once stayed up for 37 ticks after the bolt would have landed past the chute.

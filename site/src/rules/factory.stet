@@ -105,5 +105,8 @@ pub const chutes: List<Vector> = [
   Stretch.parts.point(1340.0), Stretch.conveyor.point(1390.0), Stretch.home.point(860.0),
 ]
 
+// The chute in the stretch where a bolt is found.
+pub fn chute_of(kind: Kind) -> Vector { chutes[Int(kind)] }
+
 // The robot can reach a hand whose palm has come this far.
 pub const dock = Stretch.home.point(1500.0)
