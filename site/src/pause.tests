@@ -1,0 +1,81 @@
+// Page tests of pausing.
+import test_tabs { BrowserTab, css, wait }
+import ./driver {
+  advice_of, clock_of, crawl_until, drawn_x, drum, first_bolt_x, follow_advice, hand_x, hold,
+  manifest, open_slow_tab, pressed,
+}
+import ./rules/factory { Stretch }
+import ./rules/player { chord }
+
+with test_tabs
+
+fn is_paused(tab: BrowserTab) -> Bool { tab.count(css("dialog")) == 1 }
+
+// A pause has the page forget these keys, but they're still down on the keyboard.
+fn let_go_of(tab: BrowserTab, keys: Str) {
+  for finger in chord(keys).list() { tab.key_up(finger.cap.lower_ascii()) }
+}
+
+fn pick_up_small_bolt(tab: BrowserTab, pinch: Str = "_F") {
+  crawl_until(tab, () => advice_of(tab).starts_with("Pinch it!"))
+  hold(tab, pinch, 400ms)
+  expect manifest(tab)[0] == "Small bolt in hand"
+}
+
+// Where the hand, the bolt, the camera, the belt and the presses are drawn, the clock and the roll.
+fn scene_of(tab: BrowserTab) -> List<Text> {
+  [
+    (".cuff-mount", "transform"),
+    (".bolt.held", "transform"),
+    (".stage > g:last-child", "transform"),
+    (".slats ~ .slats", "d"),
+    (".presses > :first-child", "transform"),
+    (".rhythm .paper svg", "viewBox"),
+  ].map(((selector, name)) => tab.attribute(css(selector), name) else panic("no {name} is drawn"))
+    + [clock_of(tab)]
+}
+
+test "after a pause with a bolt in hand, nothing moves until it's pinched again" {
+  set_time_limit(240s)
+  tab = open_slow_tab()
+  follow_advice(tab, () => manifest(tab)[1] == "Medium bolt in hand")
+  while drawn_x(tab, ".bolt.held") < Stretch.conveyor.left() + 800.0 { drum(tab, "_DFA _DFS", 1) }
+  before = scene_of(tab)
+  tab.press("p")
+  let_go_of(tab, "_DFS")
+  tab.click("Carry on")
+  for (keys, time) in [("-", 5s), ("A", 1s), ("_D", 1s)] {
+    hold(tab, keys, time)
+    expect manifest(tab)[1] == "Medium bolt in hand"
+    expect advice_of(tab) == "Hold Space, D and F to carry on."
+    expect scene_of(tab) == before
+  }
+
+  time = clock_of(tab)
+  hold(tab, "_DF", 500ms)
+  expect clock_of(tab) > time and manifest(tab)[1] == "Medium bolt in hand"
+  hold(tab, "DF", 100ms)
+  expect manifest(tab)[1] == "Medium bolt missing"
+}
+
+test "leaving the window keeps the bolt, through another pause too, until a retry" {
+  set_time_limit(120s)
+  tab = open_slow_tab()
+  found_at = first_bolt_x(tab)
+  pick_up_small_bolt(tab)
+  tab.hide()
+  tab.show()
+  tab.click("Carry on")
+  wait(1s)
+  expect advice_of(tab) == "Hold Space and F to carry on." and pressed(tab) == []
+  tab.press("p")
+  tab.click("Carry on")
+  wait(1s)
+  expect advice_of(tab) == "Hold Space and F to carry on."
+
+  time = clock_of(tab)
+  tab.press("backspace")
+  expect hand_x(tab).is_near(Stretch.parts.start().x, 5.0) and first_bolt_x(tab) == found_at
+  wait(1s)
+  expect clock_of(tab) > time and pressed(tab) == []
+}
