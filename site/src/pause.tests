@@ -79,3 +79,51 @@ test "leaving the window keeps the bolt, through another pause too, until a retr
   wait(1s)
   expect clock_of(tab) > time and pressed(tab) == []
 }
+
+// The Command key comes first when someone leaves a Mac's window by the keyboard.
+type Interruption = key | button | leaving | switching
+
+fn interrupt(tab: BrowserTab, interruption: Interruption) {
+  match interruption {
+    :key => tab.press("p")
+    :button => tab.click("Pause")
+    :leaving => tab.hide()
+    :switching => {
+      tab.press("meta+j")
+      wait(300ms)
+      tab.hide()
+    }
+  }
+
+  wait(300ms)
+  if interruption is :leaving | :switching { tab.show() }
+  expect is_paused(tab)
+}
+
+test "however the game is paused and carried on, that costs no bolt and no time" {
+  set_time_limit(120s)
+  (pinch, names) =
+    each(("_F", "Space and F"), ("_AD", "Space, A and D"), ("_ASDF", "Space, A, S, D and F"))
+  tab = open_slow_tab()
+  pick_up_small_bolt(tab, pinch)
+  for interruption in Interruption.all {
+    for way_out in ["click", "enter", "space", "escape"] {
+      time = clock_of(tab)
+      interrupt(tab, interruption)
+      let_go_of(tab, pinch)
+      if way_out == "click" { tab.click("Carry on") } else { tab.press(way_out) }
+      expect not is_paused(tab)
+
+      // Four keys aren't enough, if the fifth is one that was pinching.
+      for missing in pinch.chars {
+        hold(tab, "_ASDF".replace("{missing}", ""), 200ms)
+        expect advice_of(tab) == "Hold {names} to carry on."
+        expect clock_of(tab) == time and manifest(tab)[0] == "Small bolt in hand"
+        hold(tab, "-", 0ms)
+      }
+
+      hold(tab, pinch, 300ms)
+      expect clock_of(tab) > time and manifest(tab)[0] == "Small bolt in hand"
+    }
+  }
+}
