@@ -27,13 +27,14 @@ Rest your left hand on **A S D F** and **Space**, or hold the keys on the screen
 - The fingers drag you forward and hook over edges. The thumb pushes you back.
 - To pick a bolt up, stop with it under your knuckles, and hold Space and enough fingers: one for the small bolt, two for the medium and three for the large. Walk on what's left, and let go over a chute, which sends it to the wrist. A bolt keeps the hand's speed as it falls, so the advice says to let go only while it would come down in the chute, and at the far end it says to stop first.
 - If a bolt that's held or within reach is beyond the chute of the stretch where it was found, the advice says so and offers "Go back for it". A later chute still takes it. While the bolt at hand is over any chute, the advice is about that.
-- **Backspace** retries a stretch, **P** pauses and **M** turns the sound off or on, once for each press however long it's held. A retry or a mishap sets the hand down at the stretch's start, or where it is if it hasn't got that far. It keeps the clock running, and puts undelivered bolts back where they were found. A pause lets go of the keys, so a bolt drops.
+- **Backspace** retries a stretch, **P** pauses and **M** turns the sound off or on, once for each press however long it's held. A retry or a mishap sets the hand down at the stretch's start, or where it is if it hasn't got that far. It keeps the clock running, and puts undelivered bolts back where they were found.
+- A pause lets go of the keys, and so do leaving the window and pressing Command. If a bolt is in hand, the whole game then stands still, and the advice names the keys that were pinching and says nothing else. It goes on as soon as all of those are down, by key or by touch. A retry or starting over ends the wait too, and another pause keeps it. There's no wait during a mishap.
 
 The large bolt takes five keys at once. If your keyboard can't report that many, hold one on the screen. Your best time and the sound setting are kept in the browser.
 
 ## The rules, and how they're checked
 
-What's proved of the hand and the bolts is proved of `Game.advance` and `Game.go_back_to`, which are the page's only ways to change a game that has begun. The proofs stop there. That the page calls them with the right keys, 240 times a second, and draws what they give, is only tested.
+What's proved of the hand and the bolts is proved of `Game.advance`, `Game.go_back_to` and `Game.wait_for_pinch`, which are the page's only ways to change a game that has begun. The proofs stop there. That the page calls them with the right keys, 240 times a second, and draws what they give, is only tested.
 
 | Rule | Proved | Only tested |
 |-|-|-|
@@ -42,6 +43,7 @@ What's proved of the hand and the bolts is proved of `Game.advance` and `Game.go
 | A finger that holds is no leg. | The fingers that pinch a bolt give the palm no push, whether it's on the floor or in the air. | That fewer legs are slower. |
 | Going back never gains ground. | A retry, a mishap or a lift back to a bolt never moves the palm forward. A hand that's past the stretch's start is set down there, at rest, and any other is laid flat where it is, or is left if it's against the back wall. Undelivered bolts go back where they were found. When it isn't crawling, nothing else moves it. | That the floor is level there. When a mishap happens, and how long it lasts. The robot's lift at the end, which only moves the picture. |
 | A bolt stays held only while it's pinched from opposing sides. | A held bolt has a fingertip touching each side of it, and after each tick of crawling both of those fingers' keys are down. From the tick after it's let go, the hand has no effect on where it goes, until it's pinched again or put back. | That a pinch does pick a bolt up, how far it reaches, and how many fingers each one takes. That a held bolt stays by the hand, and how a loose one falls or comes out of a wall. |
+| A pause never costs a bolt or any time. | A game that's told to wait does so just when it's crawling with a bolt in hand. Nothing in it then changes until every key that was pinching is down, and in that very tick it crawls on. The advice asks for just those keys, and only then. | That each way of pausing stops the clock and tells the game to wait. That the bolt is still held when it goes on. That the picture stands still, and the advice's words. |
 | The wrist accepts the hand once every bolt is delivered. | It takes the hand just when that has crawled to the dock with all three delivered, and never with one missing. The three are always the listed ones. A bolt is delivered just when it's in a chute and isn't held, and stays delivered. | That the factory can be crossed, including after random fumbling. Where the chutes and the dock are, and what counts as in a chute. |
 | "Let go, and the chute will send it to the wrist" is true whenever it shows. | Nothing. | Letting go at every tick that it shows, with each of the bolts, in six gaits at three tempos, and at sampled ticks of generated gaits. On the page, letting go in its last frame. |
 | A missed chute is no dead end. | While the hand is crawling, the advice says that a bolt is past its chute whenever one that's held or within reach is beyond its own stretch's chute, so long as none of those is over a chute. It says so of no other bolt. | That "Go back for it" is offered then, and leads to that bolt's stretch. What counts as within reach, and as over a chute. |

@@ -80,6 +80,18 @@ test "leaving the window keeps the bolt, through another pause too, until a retr
   expect clock_of(tab) > time and pressed(tab) == []
 }
 
+test "starting over ends the wait for a pinch" {
+  set_time_limit(120s)
+  tab = open_slow_tab()
+  pick_up_small_bolt(tab)
+  tab.press("p")
+  let_go_of(tab, "_F")
+  tab.click("Start over")
+  wait(1s)
+  hold(tab, "A", 1050ms)
+  expect clock_of(tab) == "0:01.0" and advice_of(tab).starts_with("Hold A, S, D or F to pull")
+}
+
 // The Command key comes first when someone leaves a Mac's window by the keyboard.
 type Interruption = key | button | leaving | switching
 

@@ -43,7 +43,7 @@ pub live commands = [
 
 pub fn press_key(event: KeyEvent) {
   // A Mac doesn't report a key that's let go while Command is down.
-  if event.meta { @controls = Controls() }
+  if event.meta { let_go_of_keys() }
 
   if finger_for(event.code) is not none and not (event.ctrl or event.meta or event.alt) {
     event.prevent_default()
@@ -79,7 +79,13 @@ pub fn resume() { @is_paused = false }
 
 pub fn pause() {
   @is_paused = true
+  let_go_of_keys()
+}
+
+// The player hasn't chosen to drop a bolt, so the game waits for them to pinch it again.
+fn let_go_of_keys() {
   @controls = Controls()
+  @current.wait_for_pinch()
 }
 
 pub fn start_over() {
@@ -103,7 +109,7 @@ pub fn toggle_replay(stretch: Stretch) {
 task release_all {
   loop {
     await Window.wait_for(["blur"])
-    @controls = Controls()
+    let_go_of_keys()
     if @current.is_under_way() { pause() }
   }
 }
@@ -122,7 +128,9 @@ task run {
       seconds_owed -= tick
     }
 
-    @camera = @camera.mix(focus_of(@current), 1.0 - (-4.0 * seconds).exp())
+    if @current.phase != :poised {
+      @camera = @camera.mix(focus_of(@current), 1.0 - (-4.0 * seconds).exp())
+    }
   }
 }
 
@@ -165,6 +173,8 @@ fn sound_fingers() {
 }
 
 fn sound_presses() {
+  // A game that stood still just as a press landed would otherwise thud in every tick.
+  if @current.phase == :poised { return }
   for press in presses {
     loudness = 1.0 - (press.anvil.x - @current.x()).abs() / 900.0
     if loudness > 0.0 and press.lands(@current.age) { sound.thud(loudness) }

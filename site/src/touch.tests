@@ -1,6 +1,8 @@
 // Page tests of the keys on the screen, with several fingers on them at once.
 import test_tabs { BrowserTab, css, wait }
-import ./driver { advice_of, crawl_until, drawn_x, hold, manifest, open_slow_tab, pressed }
+import ./driver {
+  advice_of, clock_of, crawl_until, drawn_x, hold, manifest, open_slow_tab, pressed,
+}
 
 with test_tabs
 
@@ -74,6 +76,22 @@ test "a pause lets go of the touches" {
   expect pressed(tab) == ["Index", "Thumb"]
   tab.press("p")
   expect pressed(tab) == []
+}
+
+test "a touch and a key together end the wait after a pause" {
+  set_time_limit(120s)
+  tab = open_slow_tab()
+  crawl_until(tab, () => advice_of(tab).starts_with("Pinch it!"))
+  hold(tab, "_F", 400ms)
+  tab.press("p")
+  for key in ["space", "f"] { tab.key_up(key) }
+  tab.click("Carry on")
+  time = clock_of(tab)
+  hold(tab, "_", 500ms)
+  expect clock_of(tab) == time and advice_of(tab) == "Hold Space and F to carry on."
+  touch(tab, "Index", 1)
+  wait(500ms)
+  expect clock_of(tab) > time and manifest(tab)[0] == "Small bolt in hand"
 }
 
 test "two touches pinch a bolt while a third walks, and an interruption drops it" {

@@ -100,11 +100,8 @@ test "a bolt is carried only while both sides pinch it" {
   drum(tab, "_SD _SF", 2)
   expect drawn_x(tab, ".bolt.held") > picked_up_at + 150.0
 
-  // Pausing lets go of every key, so the bolt drops, and it can be picked up again.
-  tab.press("p")
-  for key in ["space", "s", "f"] { tab.key_up(key) }
-  tab.click("Carry on")
-  wait(500ms)
+  // Letting go of every key drops the bolt, and it can be picked up again.
+  hold(tab, "-", 500ms)
   expect manifest(tab)[0] == "Small bolt missing"
   hold(tab, "_F", 400ms)
   expect manifest(tab)[0] == "Small bolt in hand"

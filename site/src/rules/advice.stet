@@ -2,7 +2,7 @@
 import ./bolt { Bolt }
 import ./crawler { Crawler, chute_reach, is_over }
 import ./factory { Stretch, chute_of, chutes, stretch_at, stretch_of }
-import ./finger { Finger }
+import ./finger { Finger, Fingers }
 import ./game { Game, Mishap }
 import ./pinch { Kind }
 import ./vector { Vector }
@@ -16,6 +16,7 @@ pub type Advice =
   | cross(Stretch)
   | approach(Kind)
   | pinch(Kind)
+  | pinch_again(Fingers)
   | carry(legs: List<Finger>)
   | let_go
   | stop
@@ -64,6 +65,11 @@ pub fn advice_for(game: Game) -> Advice {
     }
   }
 
+  // A game that's standing still always says which keys it's waiting for.
+  claim if game.phase == :poised { result == :pinch_again(crawler.grasping) }
+  claim if result is :pinch_again(_) { game.phase == :poised }
+
+  if game.phase is :poised { return :pinch_again(game.crawler.grasping) }
   if game.phase is :waiting { return :begin }
   if game.phase is :joined { return :wave }
   if game.phase is :helpless(mishap, _) { return :recover(mishap) }
@@ -130,6 +136,7 @@ pub fn Advice.text(self) -> Text {
     :approach(kind) =>
       "Stop with the {kind.label()} under your knuckles. It takes {grip_for(kind)}."
     :pinch(kind) => "Pinch it! Hold down {grip_for(kind)}."
+    :pinch_again(fingers) => "Hold {keys_of(fingers)} to carry on."
     :carry([]) => "You have no legs left. Let go of one finger, and walk on that."
     :carry([leg]) => "Keep pinching, and hop to the chute on {leg.cap}."
     :carry(legs) =>
@@ -144,6 +151,12 @@ pub fn Advice.text(self) -> Text {
     :recover(:overturned) => "Over you go! Try this stretch again."
     :wave => "You're back on. Give us a wave!"
   }
+}
+
+// A pinch has at least two keys. Space is named first, and then the rest from left to right.
+fn keys_of(pinch: Fingers) -> Text {
+  caps = pinch.list().sorted_by(finger => finger != :thumb).map(finger => finger.cap)
+  "{caps[..caps.size - 1].join(", ")} and {caps[caps.size - 1]}"
 }
 
 table grip_for(kind: Kind) -> Str {

@@ -55,6 +55,8 @@ pub fn Crawler.bolt_at_hand(self) -> Int? {
     else @bolts.find_where(bolt => bolt.is_in_reach(@hand.palm))
 }
 
+pub fn Crawler.is_holding(self) -> Bool { @bolts.any(bolt => bolt.place == :held) }
+
 pub fn Crawler.is_at_hand(self, bolt: Bolt) -> Bool {
   bolt.place == :held or bolt.is_in_reach(@hand.palm)
 }

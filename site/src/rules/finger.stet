@@ -55,6 +55,12 @@ pub fn Fingers.has(self, finger: Finger) -> Bool {
   }
 }
 
+pub fn Fingers.has_all(self, others: Fingers) -> Bool {
+  claim result == every finger: Finger { @has(finger) or not others.has(finger) }
+
+  Fingers.matching(finger => others.has(finger) and @has(finger)) == others
+}
+
 pub fn Fingers.list(self) -> List<Finger> { Finger.all.filter(finger => @has(finger)) }
 
 pub fn Fingers.count(self) -> Int {

@@ -17,7 +17,9 @@ const mishap_ticks = 260
 const steepest_tilt = 1.8
 
 pub type Mishap = flattened | overturned
-pub type Phase = waiting | crawling | helpless(Mishap, until: Int) | joined
+
+// A poised game has a bolt in hand, and stands still until the keys that pinched it are down again.
+pub type Phase = waiting | crawling | poised | helpless(Mishap, until: Int) | joined
 
 // `age` counts every tick since the factory was switched on.
 pub type Game {
@@ -28,6 +30,9 @@ pub type Game {
 }
   // The wrist never takes a hand while a bolt is missing.
   claim if @phase == :joined { @crawler.bolts.all(bolt => bolt.place == :delivered) }
+
+  // It never waits for a pinch unless there's a bolt to keep.
+  claim if @phase == :poised { @crawler.is_holding() }
 
   // Its bolts are always the three on the robot's list.
   claim every i in 0..3 { Int(@crawler.bolts[i].kind) == i }
@@ -47,7 +52,7 @@ pub fn Game.stretch(self) -> Stretch { stretch_at(@x()) }
 pub fn Game.is_at_dock(self) -> Bool { @x() >= factory.dock.x }
 pub fn Game.has_every_bolt(self) -> Bool { @crawler.bolts.all(bolt => bolt.place == :delivered) }
 
-pub fn Game.is_under_way(self) -> Bool { @phase is :crawling | :helpless(_, _) }
+pub fn Game.is_under_way(self) -> Bool { @phase is :crawling | :poised | :helpless(_, _) }
 
 pub fn Game.track(self, stretch: Stretch) -> Track { @tracks.get(stretch) else Track() }
 
@@ -56,10 +61,28 @@ pub fn Game.ticks(self) -> Int {
   Stretch.all.sum(stretch => @tracks.get(stretch)?.ticks else 0)
 }
 
+// Keeps a bolt that's in hand from falling, when the keys are let go and the player didn't do it.
+pub fn Game.wait_for_pinch(edit self) {
+  claim (@phase == :poised) == (old @phase is :crawling | :poised and @crawler.is_holding())
+  claim @phase == :poised or @phase == old @phase
+  claim identical(@crawler, old @crawler) and @age == old @age and identical(@tracks, old @tracks)
+
+  if @phase == :crawling and @crawler.is_holding() { @phase = :poised }
+}
+
 pub fn Game.advance(edit self, down: Fingers) {
+  // A poised game doesn't change at all until every pinching key is down, and then it crawls on.
+  spec is_pinched_again = old @phase == :poised and down.has_all((old @crawler).grasping)
+  spec phase = if is_pinched_again { Phase.crawling } else { old @phase }
+  claim if phase == :poised {
+    identical(self, old self)
+  } else {
+    @phase != :poised and @age == old @age + 1
+  }
+
   // The hand moves only by crawling on the factory's floor, or by being set down after a mishap.
   spec hand = (old @crawler).hand
-  claim match old @phase {
+  claim match phase {
     :crawling => @crawler.has_crawled_from(hand, down, factory.floor)
     :helpless(_, until) if @age >= until => @phase == :crawling
       and is_set_down(@crawler.hand, hand, (old self).stretch())
@@ -67,11 +90,11 @@ pub fn Game.advance(edit self, down: Fingers) {
     else => identical(@crawler, old @crawler)
   }
 
-  claim if old @phase != :crawling { not @x() > (old self).x() }
+  claim if phase != :crawling { not @x() > (old self).x() }
 
   // A bolt is carried or delivered only while the hand is crawling, and stays delivered.
   spec bolts = (old @crawler).bolts
-  claim if old @phase == :crawling {
+  claim if phase == :crawling {
     @crawler.has_handled_bolts_fairly(bolts, down, factory.floor, factory.chutes)
   } else {
     every i in 0..3 {
@@ -80,13 +103,15 @@ pub fn Game.advance(edit self, down: Fingers) {
   }
 
   // The wrist takes the hand just when it has come to the dock with every bolt delivered.
-  claim if old @phase == :crawling { (@phase == :joined) == (@is_at_dock() and @has_every_bolt()) }
-  claim if old @phase != :crawling { (@phase == :joined) == (old @phase == :joined) }
+  claim if phase == :crawling { (@phase == :joined) == (@is_at_dock() and @has_every_bolt()) }
+  claim if phase != :crawling { (@phase == :joined) == (old @phase == :joined) }
 
+  if @phase == :poised and not down.has_all(@crawler.grasping) { return }
   @age += 1
   match @phase {
     :waiting => if down.count() > 0 { @phase = :crawling }
-    :crawling => {
+    :crawling | :poised => {
+      @phase = :crawling
       @crawler.advance(down, factory.floor, factory.chutes)
       @record(down)
       if @is_at_dock() and @has_every_bolt() {

@@ -171,6 +171,45 @@ table pinch_for(kind: Kind) -> Str {
   :large  => "_SDF"
 }
 
+test "a wait for the pinch changes nothing, and the game then goes on as if there had been none" (
+  kind: Kind,
+  strokes: [(Fingers, u8); 6],
+  fumbles: [Fingers; 4],
+) {
+  pinch = chord(pinch_for(kind))
+  var game = holding(kind, each(Stretch.conveyor.point(700.0), Stretch.crates.point(320.0)))
+  for turn, (legs, ticks) in strokes {
+    // Every other stroke is turned inside out, so that even the plainest input walks.
+    down = Fingers.matching(it => pinch.has(it) or legs.has(it) == (turn % 2 == 0))
+    var paused = copy game
+    paused.wait_for_pinch()
+    for i, keys in fumbles {
+      missing = pinch.list()[i % pinch.count()]
+      paused.advance(Fingers.matching(it => it != missing and keys.has(it)))
+      expect paused == Game { ..game, phase: :poised }
+    }
+
+    paused.advance(down)
+    game.advance(down)
+    expect paused == game and game.places()[Int(kind)] == :held
+    for _ in 0..100 - Int(ticks) / 4 { game.advance(down) }
+  }
+}
+
+test "there's no wait without a bolt in hand, or during a mishap" {
+  var game = holding(:small, presses[0].anvil)
+  if each(true, false) {
+    game.hold("-", 1)
+  } else {
+    while game.phase == :crawling { game.hold("_F", 1) }
+    expect game.phase is :helpless(:flattened, _) and game.places()[0] == :held
+  }
+
+  before = copy game
+  game.wait_for_pinch()
+  expect game == before
+}
+
 const by_the_far_wall = Stretch.home.point(2250.0)
 
 test "a bolt that's let go against the far wall falls at its foot, and the fingers stay near" {
