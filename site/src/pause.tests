@@ -43,7 +43,8 @@ test "after a pause with a bolt in hand, nothing moves until it's pinched again"
   before = scene_of(tab)
   tab.press("p")
   let_go_of(tab, "_DFS")
-  tab.click("Carry on")
+  tab.press("p")
+  expect not is_paused(tab)
   for (keys, time) in [("-", 5s), ("A", 1s), ("_D", 1s)] {
     hold(tab, keys, time)
     expect manifest(tab)[1] == "Medium bolt in hand"
@@ -69,8 +70,9 @@ test "leaving the window keeps the bolt, through another pause too, until a retr
   wait(1s)
   expect advice_of(tab) == "Hold Space and F to carry on." and pressed(tab) == []
   tab.press("p")
-  tab.click("Carry on")
+  tab.press("p")
   wait(1s)
+  expect not is_paused(tab)
   expect advice_of(tab) == "Hold Space and F to carry on."
 
   time = clock_of(tab)
@@ -119,7 +121,7 @@ test "however the game is paused and carried on, that costs no bolt and no time"
   tab = open_slow_tab()
   pick_up_small_bolt(tab, pinch)
   for interruption in Interruption.all {
-    for way_out in ["click", "enter", "space", "escape"] {
+    for way_out in ["click", "enter", "space", "escape", "p"] {
       time = clock_of(tab)
       interrupt(tab, interruption)
       let_go_of(tab, pinch)
@@ -138,4 +140,29 @@ test "however the game is paused and carried on, that costs no bolt and no time"
       expect clock_of(tab) > time and manifest(tab)[0] == "Small bolt in hand"
     }
   }
+}
+
+test "M, P and Backspace work in the menu that lists them" {
+  tab = open_slow_tab()
+  start = hand_x(tab)
+  drum(tab, "AS DF", 3)
+  hold(tab, "-", 500ms)
+  tab.press("p")
+  tab.press("m")
+  expect tab.stored(:local, "is_muted") == "false" and is_paused(tab)
+
+  time = clock_of(tab)
+  tab.key_down("p")
+  for _ in 0..3 {
+    tab.key_repeat("p")
+    expect not is_paused(tab)
+  }
+
+  tab.key_up("p")
+  wait(300ms)
+  expect clock_of(tab) > time and hand_x(tab) > start + 300.0
+
+  tab.press("p")
+  tab.press("backspace")
+  expect not is_paused(tab) and hand_x(tab) == start
 }
