@@ -166,3 +166,34 @@ test "M, P and Backspace work in the menu that lists them" {
   tab.press("backspace")
   expect not is_paused(tab) and hand_x(tab) == start
 }
+
+test "each key that the menu lists does its job there once, wherever the focus is" {
+  set_time_limit(120s)
+  tab = open_slow_tab()
+  start = hand_x(tab)
+  if each(false, true) { drum(tab, "AS DF", 1) }
+  hold(tab, "-", 500ms)
+  can_retry = tab.is_enabled("Retry stretch")
+  tab.press("p")
+  tab.focus(each("Carry on", "Start over"))
+  listed = tab.texts(css("dialog kbd kbd"))
+  expect listed == ["Backspace", "P", "M"]
+
+  key = listed[each(0..3)].lower_ascii()
+  x = hand_x(tab)
+  expected = match key {
+    "backspace" if can_retry => (false, "true", start)
+    "p" => (false, "true", x)
+    "m" => (true, "false", x)
+    else => (true, "true", x)
+  }
+
+  tab.key_down(key)
+  for _ in 0..2 {
+    expect (is_paused(tab), tab.stored(:local, "is_muted") else "", hand_x(tab)) == expected
+    tab.key_repeat(key)
+  }
+
+  tab.key_up(key)
+  expect (is_paused(tab), tab.stored(:local, "is_muted") else "", hand_x(tab)) == expected
+}
