@@ -27,7 +27,7 @@ Rest your left hand on **A S D F** and **Space**, or hold the keys on the screen
 - The fingers drag you forward and hook over edges. The thumb pushes you back.
 - To pick a bolt up, stop with it under your knuckles, and hold Space and enough fingers: one for the small bolt, two for the medium and three for the large. Walk on what's left, and let go over a chute, which sends it to the wrist. A bolt keeps the hand's speed as it falls, so the advice says to let go only while it would come down in the chute, and at the far end it says to stop first.
 - If a bolt that's held or within reach is beyond the chute of the stretch where it was found, the advice says so and offers "Go back for it". A later chute still takes it. While the bolt at hand is over any chute, the advice is about that.
-- **Backspace** retries a stretch, **P** pauses and **M** turns the sound off or on, once for each press however long it's held. A retry or a mishap sets the hand down at the stretch's start, or where it is if it hasn't got that far. It keeps the clock running, and puts undelivered bolts back where they were found.
+- **Backspace** retries a stretch, **P** pauses and **M** turns the sound off or on, once for each press however long it's held. They work in the pause menu too: P closes it, M leaves it open, and Backspace closes it if there's a trip under way to retry. A retry or a mishap sets the hand down at the stretch's start, or where it is if it hasn't got that far. It keeps the clock running, and puts undelivered bolts back where they were found.
 - A pause lets go of the keys, and so do leaving the window and pressing Command. If a bolt is in hand, the whole game then stands still, and the advice names the keys that were pinching and says nothing else. It goes on as soon as all of those are down, by key or by touch. A retry or starting over ends the wait too, and another pause keeps it. There's no wait during a mishap.
 
 The large bolt takes five keys at once. If your keyboard can't report that many, hold one on the screen. Your best time and the sound setting are kept in the browser.

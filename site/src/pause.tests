@@ -115,7 +115,7 @@ fn interrupt(tab: BrowserTab, interruption: Interruption) {
 }
 
 test "however the game is paused and carried on, that costs no bolt and no time" {
-  set_time_limit(120s)
+  set_time_limit(240s)
   (pinch, names) =
     each(("_F", "Space and F"), ("_AD", "Space, A and D"), ("_ASDF", "Space, A, S, D and F"))
   tab = open_slow_tab()

@@ -48,20 +48,23 @@ pub fn press_key(event: KeyEvent) {
   if finger_for(event.code) is not none and not (event.ctrl or event.meta or event.alt) {
     event.prevent_default()
     @controls.set_key(event.code, true)
-  } else if event.repeat {
-    ignore_repeat(event)
-  } else if @listener.press(event, @commands) is some(command) {
-    match command {
-      :retry => retry()
-      :pause => pause()
-      :mute => sound.toggle()
-    }
+  } else {
+    press_shortcut(event)
   }
 }
 
-// A key that's only being held isn't a new press, so it mustn't work the button that has the focus.
-pub fn ignore_repeat(event: KeyEvent) {
-  if event.repeat and event.key is " " | "Enter" { event.prevent_default() }
+// The pause menu calls this too, since a keydown never leaves a dialog.
+pub fn press_shortcut(event: KeyEvent) {
+  if event.repeat {
+    // A key that's only being held isn't a new press, so it mustn't work a button either.
+    if event.key is " " | "Enter" { event.prevent_default() }
+  } else if @listener.press(event, @commands) is some(command) {
+    match command {
+      :retry => retry()
+      :pause => if @is_paused { resume() } else { pause() }
+      :mute => sound.toggle()
+    }
+  }
 }
 
 pub fn release_key(event: KeyEvent) {
@@ -74,8 +77,13 @@ pub fn touch(pointer: Int, finger: Finger) { @controls.touch(pointer, finger) }
 pub fn lift(pointer: Int) { @controls.lift(pointer) }
 
 pub fn go_back_to(stretch: Stretch) { @current.go_back_to(stretch) }
-pub fn retry() { go_back_to(@current.stretch()) }
 pub fn resume() { @is_paused = false }
+
+pub fn retry() {
+  if not @current.is_under_way() { return }
+  go_back_to(@current.stretch())
+  resume()
+}
 
 pub fn pause() {
   @is_paused = true

@@ -18,7 +18,7 @@ pub view PauseMenu() {
   <dialog.Dialog
     aria-label="Paused"
     on.close={play.resume()}
-    on.keydown={play.ignore_repeat(event)}
+    on.keydown={play.press_shortcut(event)}
   >
     <div class="stack">
       <h2>"Paused"</h2>
