@@ -56,6 +56,12 @@ test "doing what the advice says gets the hand back on the robot" {
   expect tab.count(css("#chart-bench rect")) == pulls
   expect tab.texts(css("#chart-bench .figures"))
     == ["{pulls} pulls in {clock(charted_ticks(tab, :bench))}"]
+
+  // The two that were down as the hand left it are drawn in the parts bay too, but not counted.
+  expect tab.count(css("#chart-parts rect[x='0']")) == 2
+  begun = tab.count(css("#chart-parts rect")) - tab.count(css("#chart-parts rect.grasping")) - 2
+  expect tab.texts(css("#chart-parts .figures"))
+    == ["{begun} pulls in {clock(charted_ticks(tab, :parts))}"]
   expect clock(Stretch.all.sum(stretch => charted_ticks(tab, stretch))) == time
 
   // The robot drums the workbench's rhythm back, until that ends or the player takes over.

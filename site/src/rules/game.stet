@@ -3,6 +3,7 @@ import ./crawler { Crawler }
 import ./bolt { Bolt }
 import ./factory { Stretch, bolt_at_home, stretch_at }
 import ./finger { Fingers }
+import ./gait { is_stroke }
 import ./hand { Hand }
 import ./palm { Pad, pad_radius }
 import ./pinch { Kind }
@@ -55,6 +56,8 @@ pub fn Game.has_every_bolt(self) -> Bool { @crawler.bolts.all(bolt => bolt.place
 pub fn Game.is_under_way(self) -> Bool { @phase is :crawling | :poised | :helpless(_, _) }
 
 pub fn Game.track(self, stretch: Stretch) -> Track { @tracks.get(stretch) else Track() }
+
+pub fn Game.pulls_in(self, stretch: Stretch) -> Int { @track(stretch).notes.count(is_stroke) }
 
 // The clock runs from the first key until the wrist takes the hand, mishaps included.
 pub fn Game.ticks(self) -> Int {

@@ -268,6 +268,22 @@ test "each stretch keeps the rhythm that was played in it, and their times add u
     == ["Trot", "Trot", "Trot", "Walk", "Trot", "Trot", "Hop"]
 }
 
+test "two keys that are held into the next stretch count where they began, and both draw them" {
+  var game = Game()
+  play_until(edit game, it => it.stretch() == :parts)
+  (bench, parts) = (game.track(:bench), game.track(:parts))
+  held_over = parts.notes.map(note => note.finger)
+  expect held_over.size == 2
+  expect bench.notes_since(bench.ticks - 1).map(note => note.finger) == held_over
+  expect game.pulls_in(:bench) == bench.notes.size and game.pulls_in(:parts) == 0
+}
+
+test "the steady player's whole trip has 348 pulls" {
+  var game = Game()
+  play_until(edit game, it => it.phase == :joined)
+  expect Stretch.all.sum(stretch => game.pulls_in(stretch)) == 348
+}
+
 test "after any fumbling, going back for what's missing still gets the hand home" (seed: u8) {
   set_time_limit(120s)
   var rng = random.new(Int(seed)), game = Game()

@@ -2,7 +2,7 @@
 import icons { Icon }
 import ../play
 import ../rules/factory { Stretch }
-import ../rules/gait { Gait, carrying_strokes, is_stroke }
+import ../rules/gait { Gait, carrying_strokes }
 import ../rules/track { Track }
 import ./roll { GaitLabel, Roll }
 import ./top_bar { SoundButton }
@@ -36,17 +36,16 @@ pub view Results() {
     </p>
     <ol>
       for stretch in Stretch.all {
-        <Chart stretch={stretch} track={play.current.track(stretch)}/>
+        <Chart stretch={stretch} track={play.current.track(stretch)} pulls={play.current.pulls_in(stretch)}/>
       }
     </ol>
   </section>
 }
 
-view Chart(stretch: Stretch, track: Track) {
+view Chart(stretch: Stretch, track: Track, pulls: Int) {
   // Where a bolt was carried, the gait that did it is the one worth naming.
   live carrying = carrying_strokes(track.notes)
   live gait = Gait.of(if @carrying.is_empty() { track.notes } else { @carrying })
-  live strokes = track.notes.count(is_stroke)
   live playhead = if play.playback is some(playing) and playing.stretch == stretch {
     some(playing.now)
   } else {
@@ -67,7 +66,7 @@ view Chart(stretch: Stretch, track: Track) {
         <GaitLabel gait={@gait}/>
         if not @carrying.is_empty() { <span class="muted">" with the bolt"</span> }
       </p>
-      <span class="figures">"{@strokes.with_noun("pull", "pulls")} in {clock(track.ticks)}"</span>
+      <span class="figures">"{pulls.with_noun("pull", "pulls")} in {clock(track.ticks)}"</span>
     </div>
     <Roll
       notes={track.notes}
