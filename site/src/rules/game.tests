@@ -1,4 +1,5 @@
 import random
+import ./finger { Finger }
 import ./gait { Gait }
 import ./hand { span }
 import ./player { chord, play_until }
@@ -282,6 +283,52 @@ test "the steady player's whole trip has 348 pulls" {
   var game = Game()
   play_until(edit game, it => it.phase == :joined)
   expect Stretch.all.sum(stretch => game.pulls_in(stretch)) == 348
+}
+
+type Break = no_break | pause | retry | lift_back
+
+test "each pull counts once, where it began, however the hand goes to and fro over a boundary" (
+  moves: [(Fingers, u8, Break); 10],
+) {
+  // The hand begins just short of a boundary, and may have a bolt to pinch there.
+  at = Stretch.crates.point(each(-2.0, -60.0))
+  var bolts = Game().crawler.bolts
+  if each(false, true) { bolts[0] = Bolt.lying_at(:small, at + xy(66.0, 0.0)) }
+  var game = Game { ..Game(), crawler: Crawler(Hand(at), bolts), phase: :crawling }
+
+  // Where the hand was in each tick of the clock, and which fingers were pulling.
+  var history = List<(Stretch, List<Finger>)>()
+  for turn, (keys, ticks, interruption) in moves {
+    // Every other stroke is turned inside out, so that even the plainest input walks.
+    down = Fingers.matching(it => keys.has(it) == (turn % 2 == 1 or it == :thumb))
+    for now in 0..100 - Int(ticks) / 3 {
+      if now == 10 {
+        match interruption {
+          :no_break => {}
+          :pause => game.wait_for_pinch()
+          :retry => game.go_back_to(game.stretch())
+          :lift_back => game.go_back_to(:parts)
+        }
+      }
+
+      is_helpless = game.phase is :helpless(_, _)
+      game.advance(down)
+      if game.phase == :poised { continue }
+      legs = down.list().filter(it => it != :thumb and not game.crawler.grasping.has(it))
+      history.push((game.stretch(), if is_helpless { [] } else { legs }))
+    }
+  }
+
+  var began_in = List<Stretch>()
+  for now, (stretch, legs) in history {
+    for leg in legs {
+      if now == 0 or not history[now - 1].1.has(leg) { began_in.push(stretch) }
+    }
+  }
+
+  for stretch in Stretch.all {
+    expect game.pulls_in(stretch) == began_in.count(it => it == stretch)
+  }
 }
 
 test "after any fumbling, going back for what's missing still gets the hand home" (seed: u8) {
