@@ -29,6 +29,7 @@ Rest your left hand on **A S D F** and **Space**, or hold the keys on the screen
 - If a bolt that's held or within reach is beyond the chute of the stretch where it was found, the advice says so and offers "Go back for it". A later chute still takes it. While the bolt at hand is over any chute, the advice is about that.
 - **Backspace** retries a stretch, **P** pauses and **M** turns the sound off or on, once for each press however long it's held. They work in the pause menu too: P closes it, M leaves it open, and Backspace closes it if there's a trip under way to retry. A retry or a mishap sets the hand down at the stretch's start, or where it is if it hasn't got that far. It keeps the clock running, and puts undelivered bolts back where they were found.
 - A pause lets go of the keys, and so do leaving the window and pressing Command. If a bolt is in hand, the whole game then stands still, and the advice names the keys that were pinching and says nothing else. It goes on as soon as all of those are down, by key or by touch. A retry or starting over ends the wait too, and another pause keeps it. There's no wait during a mishap.
+- The finish counts each pull once, in the stretch where it began. One that's held across a boundary is drawn in both charts.
 
 The large bolt takes five keys at once. If your keyboard can't report that many, hold one on the screen. Your best time and the sound setting are kept in the browser.
 
@@ -51,7 +52,7 @@ What's proved of the hand and the bolts is proved of `Game.advance`, `Game.go_ba
 
 The proofs cover calls that return. Three things that they rely on are checked at run time: that a stretch's start is on the floor, that no bolt is held as the hand is set down, and that a finger is never more than shut or open.
 
-It's also proved that the best time is replaced only by a quicker one. The charts, the names of the gaits, the rest of the advice, the clock and the presses are only tested, and one page test plays the whole game by doing what the advice says. No test listens to the sound, and the touches are Chromium's simulated ones.
+It's also proved that the best time is replaced only by a quicker one. The charts, their counts of pulls, the names of the gaits, the rest of the advice, the clock and the presses are only tested, and one page test plays the whole game by doing what the advice says. No test listens to the sound, and the touches are Chromium's simulated ones.
 
 ## The code
 

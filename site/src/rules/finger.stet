@@ -58,7 +58,11 @@ pub fn Fingers.has(self, finger: Finger) -> Bool {
 pub fn Fingers.has_all(self, others: Fingers) -> Bool {
   claim result == every finger: Finger { @has(finger) or not others.has(finger) }
 
-  Fingers.matching(finger => others.has(finger) and @has(finger)) == others
+  others.without(self).count() == 0
+}
+
+pub fn Fingers.without(self, others: Fingers) -> Fingers {
+  Fingers.matching(finger => @has(finger) and not others.has(finger))
 }
 
 pub fn Fingers.list(self) -> List<Finger> { Finger.all.filter(finger => @has(finger)) }

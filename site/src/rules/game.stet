@@ -3,7 +3,6 @@ import ./crawler { Crawler }
 import ./bolt { Bolt }
 import ./factory { Stretch, bolt_at_home, stretch_at }
 import ./finger { Fingers }
-import ./gait { is_stroke }
 import ./hand { Hand }
 import ./palm { Pad, pad_radius }
 import ./pinch { Kind }
@@ -22,12 +21,15 @@ pub type Mishap = flattened | overturned
 // A poised game has a bolt in hand, and stands still until the keys that pinched it are down again.
 pub type Phase = waiting | crawling | poised | helpless(Mishap, until: Int) | joined
 
-// `age` counts every tick since the factory was switched on.
+// `age` counts every tick since the factory was switched on, and `pulling` has the fingers that
+// were down as legs in the last tick that was recorded.
 pub type Game {
   pub readonly crawler: Crawler,
   pub readonly phase: Phase,
   pub readonly age: Int,
   tracks: Map<Stretch, Track> = Map(),
+  pulls: Map<Stretch, Int> = Map(),
+  pulling: Fingers = Fingers {},
 }
   // The wrist never takes a hand while a bolt is missing.
   claim if @phase == :joined { @crawler.bolts.all(bolt => bolt.place == :delivered) }
@@ -57,7 +59,8 @@ pub fn Game.is_under_way(self) -> Bool { @phase is :crawling | :poised | :helple
 
 pub fn Game.track(self, stretch: Stretch) -> Track { @tracks.get(stretch) else Track() }
 
-pub fn Game.pulls_in(self, stretch: Stretch) -> Int { @track(stretch).notes.count(is_stroke) }
+// A pull counts where it began, though it may go on into another stretch's track.
+pub fn Game.pulls_in(self, stretch: Stretch) -> Int { @pulls.get(stretch) else 0 }
 
 // The clock runs from the first key until the wrist takes the hand, mishaps included.
 pub fn Game.ticks(self) -> Int {
@@ -67,8 +70,7 @@ pub fn Game.ticks(self) -> Int {
 // Keeps a bolt that's in hand from falling, when the keys are let go and the player didn't do it.
 pub fn Game.wait_for_pinch(edit self) {
   claim (@phase == :poised) == (old @phase is :crawling | :poised and @crawler.is_holding())
-  claim @phase == :poised or @phase == old @phase
-  claim identical(@crawler, old @crawler) and @age == old @age and identical(@tracks, old @tracks)
+  claim identical(self, old self) or identical(self, Game { ..old self, phase: :poised })
 
   if @phase == :crawling and @crawler.is_holding() { @phase = :poised }
 }
@@ -132,8 +134,13 @@ pub fn Game.advance(edit self, down: Fingers) {
 }
 
 fn Game.record(edit self, down: Fingers) {
-  stretch = @stretch()
-  @tracks.get_or_insert(stretch, Track()).record(down, @crawler.grasping)
+  (stretch, grasping) = (@stretch(), @crawler.grasping)
+  @tracks.get_or_insert(stretch, Track()).record(down, grasping)
+
+  // The thumb only backs up.
+  pulling = Fingers { ..down.without(grasping), thumb: false }
+  @pulls.get_or_insert(stretch, 0) += pulling.without(@pulling).count()
+  @pulling = pulling
 }
 
 fn Game.mishap(self) -> Mishap? {
