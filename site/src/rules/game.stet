@@ -111,6 +111,12 @@ pub fn Game.advance(edit self, down: Fingers) {
   claim if phase == :crawling { (@phase == :joined) == (@is_at_dock() and @has_every_bolt()) }
   claim if phase != :crawling { (@phase == :joined) == (old @phase == :joined) }
 
+  // Short of that, the hand is flattened just when a press falls on it, whichever press that is.
+  claim if phase == :crawling and @phase != :joined {
+    (@phase is :helpless(:flattened, _))
+      == any press in presses { press.flattens(@crawler.hand, @age) }
+  }
+
   if @phase == :poised and not down.has_all(@crawler.grasping) { return }
   @age += 1
   match @phase {

@@ -109,11 +109,13 @@ test "even two fingers in turn can get over the top of a slide" {
   expect game.stretch() != :bench
 }
 
-test "a hand that rests under a press is flattened, and starts that stretch again" {
+test "a hand that rests under any press is flattened as it next falls, and starts that stretch again" {
+  press = presses[each(0, 1, 2)]
   var game = Game()
-  play_until(edit game, it => it.x() > presses[0].anvil.x - 50.0)
-  while game.phase == :crawling { game.hold("-", 1) }
-  expect game.phase is :helpless(:flattened, _)
+  play_until(edit game, it => it.x() > press.anvil.x - 50.0)
+  arrived = game.age
+  while game.phase == :crawling and not press.lands(game.age) { game.hold("-", 1) }
+  expect game.phase is :helpless(:flattened, _) and game.age - arrived <= 900
   game.hold("ASDF", mishap_ticks)
   expect game.phase == :crawling and game.x() == Stretch.presses.start().x
   expect game.places() == [:delivered, :delivered, :loose]
