@@ -117,6 +117,13 @@ pub fn Game.advance(edit self, down: Fingers) {
       == any press in presses { press.flattens(@crawler.hand, @age) }
   }
 
+  // Otherwise it's overturned just when it tilts too far. The figure is written out, so that a slip
+  // in `steepest_tilt` can't change the claim too.
+  claim if phase == :crawling and @phase is not :joined | :helpless(:flattened, _) {
+    (@phase is :helpless(:overturned, _))
+      == (@crawler.hand.palm.angle > 1.8 or @crawler.hand.palm.angle < -1.8)
+  }
+
   if @phase == :poised and not down.has_all(@crawler.grasping) { return }
   @age += 1
   match @phase {

@@ -132,6 +132,16 @@ test "a hand that lands on its back is set down again, and no further on" {
   expect game.phase == :crawling and game.crawler.hand == Hand(Stretch.parts.point(set_down_at))
 }
 
+test "a hand is overturned just when it tilts more than 1.8 radians, either way" {
+  (tilt, is_overturned) = each((2.0, true), (1.81, true), (1.79, false), (1.5, false))
+  var hand = Hand(Stretch.parts.point(200.0) - xy(0.0, 80.0))
+  hand.palm.angle = each(tilt, -tilt)
+  var game = Game { ..Game(), crawler: Crawler(hand, Game().crawler.bolts), phase: :crawling }
+  game.hold("-", 1)
+  expect game.phase
+    == if is_overturned { :helpless(:overturned, 1 + mishap_ticks) } else { :crawling }
+}
+
 test "whatever is pressed, and wherever, the hand stays whole and above the floor" (
   moves: List<(Fingers, u8)>,
   across: u8,
