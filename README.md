@@ -8,18 +8,6 @@ It's written in Stet, whose pages are experimental. It has been tried only in Ch
     stet test
     stet prove
 
-## Open questions
-
-The spec doesn't settle these. Each says what the game does today, and what it could do instead.
-
-1. **Should a pause drop the bolt?** It does, even if the keys stay down throughout, and so does leaving the window. The game could wait for the pinch before it carries on. P, M and Backspace also do nothing in the pause menu, which lists them.
-2. **Should a reload lose the trip?** A reload, "Start over" and "Fall off again" all discard the trip and its charts without asking. Only the best time is kept. The last charts could be saved too.
-3. **May a bolt be relayed without carrying it?** A pinch draws it forward to the knuckles, so the player can drop it, crawl past on any fingers and pinch again. Six of those deliver the large bolt. A pinch could leave it where it's gripped, but relaying is also the only way to finish on four keys at a time with no pointer.
-4. **Should "Let go" stay up once it has appeared?** It's true of the frame that it's in, with no allowance for reacting, and it can go and come back at either end of a chute as the hand surges. It could wait until the hand has stopped.
-5. **Should a hand that's against the back wall be righted?** Going back leaves it as it is, since laying it flat would gain up to about 50. One that overturned there would need "Start over", but no keys have been found that tilt it even half that far.
-6. **How solid should things be?** A held bolt and its fingers pass through the floor and walls, and come out when it's let go. A press harms the hand only as it falls. A fingertip on oil grips for the few ticks that it takes to slide.
-7. **Should the keys be named for the player's keyboard?** They go by their places, but are always called A, S, D and F, so on AZERTY "A" is the key marked Q. P and M go by their letters.
-
 ## How to play
 
 Rest your left hand on **A S D F** and **Space**, or hold the keys on the screen. Each curls one finger for as long as it's held.
@@ -31,7 +19,15 @@ Rest your left hand on **A S D F** and **Space**, or hold the keys on the screen
 - A pause lets go of the keys, and so do leaving the window and pressing Command. If a bolt is in hand, the whole game then stands still, and the advice names the keys that were pinching and says nothing else. It goes on as soon as all of those are down, by key or by touch. A retry or starting over ends the wait too, and another pause keeps it. There's no wait during a mishap.
 - The finish counts each pull once, in the stretch where it began. One that's held across a boundary is drawn in both charts.
 
-The large bolt takes five keys at once. If your keyboard can't report that many, hold one on the screen. Your best time and the sound setting are kept in the browser.
+Carrying the large bolt takes five keys at once. If your keyboard can't report that many, hold one on the screen, or relay the bolt: pinch it, which draws it forward to the knuckles, then drop it, crawl on a little and pinch it again. That's fair play, and it's the way to finish on four keys.
+
+## Limits
+
+- A reload, "Start over" and "Fall off again" discard the trip and its charts without asking. Only your best time and the sound setting are kept in the browser.
+- "Let go" shows only while it's true, with no allowance for reacting. It can come and go at either end of a chute as the hand surges.
+- Going back leaves a hand that's against the back wall as it is, since laying it flat would gain ground. One that overturned there would need "Start over", but no keys have been found that tilt it even half that far.
+- A held bolt and its fingers pass through the floor and walls, and come out when it's let go. A press harms the hand only as it falls. A fingertip on oil grips for the few ticks that it takes to slide.
+- The finger keys go by their places, and are always called A, S, D and F, so on AZERTY "A" is the key marked Q. P and M go by their letters.
 
 ## The rules, and how they're checked
 
@@ -47,7 +43,7 @@ What's proved of the hand and the bolts is proved of `Game.advance`, `Game.go_ba
 | A pause never costs a bolt or any time. | A game that's told to wait does so just when it's crawling with a bolt in hand. Nothing in it then changes until every key that was pinching is down, and in that very tick it crawls on. The advice asks for just those keys, and only then. | That each way of pausing stops the clock and tells the game to wait. That the bolt is still held when it goes on. That the picture stands still, and the advice's words. |
 | Every press flattens a hand that it falls on. | In each tick of crawling, unless the wrist takes it, the hand is flattened just when one of the listed presses strikes it. | When a press falls, and what counts as striking. That there are three, and that each does flatten a hand that rests under it. |
 | A hand is overturned just when it tilts more than 1.8 radians, either way. | That holds after each tick of crawling, unless the hand is flattened or the wrist takes it in the same tick. | Nothing more. |
-| The wrist accepts the hand once every bolt is delivered. | It takes the hand just when that has crawled to the dock with all three delivered, and never with one missing. The three are always the listed ones. A bolt is delivered just when it's in a chute and isn't held, and stays delivered. | That the factory can be crossed, including after random fumbling. Where the chutes and the dock are, and what counts as in a chute. |
+| The wrist accepts the hand once every bolt is delivered. | It takes the hand just when that has crawled to the dock with all three delivered, and never with one missing. The three are always the listed ones. A bolt is delivered just when it's in a chute and isn't held, and stays delivered. | That the factory can be crossed, including on four keys and after random fumbling. Where the chutes and the dock are, and what counts as in a chute. |
 | "Let go, and the chute will send it to the wrist" is true whenever it shows. | Nothing. | Letting go at every tick that it shows, with each of the bolts, in six gaits at three tempos, and at sampled ticks of generated gaits. On the page, letting go in its last frame. |
 | A missed chute is no dead end. | While the hand is crawling, the advice says that a bolt is past its chute whenever one that's held or within reach is beyond its own stretch's chute, so long as none of those is over a chute. It says so of no other bolt. | That "Go back for it" is offered then, and leads to that bolt's stretch. What counts as within reach, and as over a chute. |
 | The advice doesn't send a bolt away from a chute. | It never says that a bolt is past its chute while that's over any chute. It never says to walk on while the bolt is over a chute's far half. | That it says to let go or to stop instead, and that a hand that has stopped there does deliver the bolt. |

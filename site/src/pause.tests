@@ -142,6 +142,14 @@ test "however the game is paused and carried on, that costs no bolt and no time"
   }
 }
 
+test "the menu says how to finish on four keys" {
+  tab = open_slow_tab()
+  tab.press("p")
+  expect tab.is_visible(
+    "To finish on four keys, relay the large bolt: pinch it, drop it, crawl on and pinch again."
+  )
+}
+
 test "M, P and Backspace work in the menu that lists them" {
   tab = open_slow_tab()
   start = hand_x(tab)

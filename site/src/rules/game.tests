@@ -16,6 +16,24 @@ test "the factory can be crossed, and then the wrist takes the hand" {
   expect game.phase == :joined and game.places() == [:delivered, :delivered, :delivered]
 }
 
+test "the trip can be finished on four keys at a time, by relaying the large bolt" {
+  var game = Game()
+  while game.phase is :waiting | :crawling and game.age < 40_000 {
+    // A pinch draws the bolt from under the heel to the knuckles.
+    large = game.crawler.bolts[2]
+    if large.place == :loose and large.position.x < game.x() - 15.0 {
+      game.hold("_SDF", 120)
+      game.hold("-", 60)
+    } else {
+      keys = player.next_keys(game, [:small, :medium])
+      expect keys.count() <= 4
+      game.advance(keys)
+    }
+  }
+
+  expect game.phase == :joined
+}
+
 test "the wrist refuses a hand that has left any one bolt behind, until that's been fetched" {
   skipped = each(Kind.all)
   var game = Game()

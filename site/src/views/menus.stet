@@ -31,6 +31,9 @@ pub view PauseMenu() {
           "To carry a bolt, keep it pinched between the thumb and enough fingers. Walk on the rest."
         </li>
         <li>"If your keyboard won't take five keys at once, hold one on the screen."</li>
+        <li>
+          "To finish on four keys, relay the large bolt: pinch it, drop it, crawl on and pinch again."
+        </li>
       </ul>
       <shortcuts.Sheet commands={play.commands}/>
       <div class="row">
