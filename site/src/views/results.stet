@@ -36,7 +36,11 @@ pub view Results() {
     </p>
     <ol>
       for stretch in Stretch.all {
-        <Chart stretch={stretch} track={play.current.track(stretch)} pulls={play.current.pulls_in(stretch)}/>
+        <Chart
+          stretch={stretch}
+          track={play.current.track(stretch)}
+          pulls={play.current.pulls_in(stretch)}
+        />
       }
     </ol>
   </section>
