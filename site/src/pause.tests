@@ -66,8 +66,10 @@ test "leaving the window keeps the bolt, through another pause too, until a retr
   pick_up_small_bolt(tab)
   tab.hide()
   tab.show()
+  expect tab.count(css(".advice.early")) == 1
   tab.click("Carry on")
   wait(1s)
+  expect tab.count(css(".advice.early")) == 0
   expect advice_of(tab) == "Hold Space and F to carry on." and pressed(tab) == []
   tab.press("p")
   tab.press("p")

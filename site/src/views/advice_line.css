@@ -17,6 +17,7 @@
 }
 
 .urgent { background: var(--brass); color: var(--ink) }
+.early { opacity: 0 }
 p { margin: 0 }
 button { flex: none }
 
