@@ -40,17 +40,17 @@ What's proved of the hand and the bolts is proved of `Game.advance`, `Game.go_ba
 | A finger that holds is no leg. | The fingers that pinch a bolt give the palm no push, whether it's on the floor or in the air. | That fewer legs are slower. |
 | Going back never gains ground. | A retry, a mishap or a lift back to a bolt never moves the palm forward. A hand that's past the stretch's start is set down there, at rest, and any other is laid flat where it is, or is left if it's against the back wall. Undelivered bolts go back where they were found. When it isn't crawling, nothing else moves it. | That the floor is level there. How long a mishap lasts. The robot's lift at the end, which only moves the picture. |
 | A bolt stays held only while it's pinched from opposing sides. | A held bolt has a fingertip touching each side of it, and after each tick of crawling both of those fingers' keys are down. From the tick after it's let go, the hand has no effect on where it goes, until it's pinched again or put back. | That a pinch does pick a bolt up, how far it reaches, and how many fingers each one takes. That a held bolt stays by the hand, and how a loose one falls or comes out of a wall. |
-| A pause never costs a bolt or any time. | A game that's told to wait does so just when it's crawling with a bolt in hand. Nothing in it then changes until every key that was pinching is down, and in that very tick it crawls on. The advice asks for just those keys, and only then. | That each way of pausing stops the clock and tells the game to wait. That the bolt is still held when it goes on. That the picture stands still, and the advice's words. |
-| Every press flattens a hand that it falls on. | In each tick of crawling, unless the wrist takes it, the hand is flattened just when one of the listed presses strikes it. | When a press falls, and what counts as striking. That there are three, and that each does flatten a hand that rests under it. |
+| A pause never costs a bolt or any time. | A game that's told to wait does so just when it's crawling with a bolt in hand. Short of going back, nothing in it then changes until every key that was pinching is down, and in that very tick it crawls on. The advice asks for just those keys, and only then. | That each way of pausing stops the clock and tells the game to wait. That the bolt is still held when it goes on. That the camera and the drawings stand still, and the advice's words. |
+| Every press flattens a hand that it falls on. | In each tick of crawling, unless the wrist takes it, the hand is flattened just when one of the listed presses strikes it. | When a press falls, and what counts as striking. That each of the three does flatten a hand that rests under it. |
 | A hand is overturned just when it tilts more than 1.8 radians, either way. | That holds after each tick of crawling, unless the hand is flattened or the wrist takes it in the same tick. | Nothing more. |
 | The wrist accepts the hand once every bolt is delivered. | It takes the hand just when that has crawled to the dock with all three delivered, and never with one missing. The three are always the listed ones. A bolt is delivered just when it's in a chute and isn't held, and stays delivered. | That the factory can be crossed, including on four keys and after random fumbling. Where the chutes and the dock are, and what counts as in a chute. |
 | "Let go, and the chute will send it to the wrist" is true whenever it shows. | Nothing. | Letting go at every tick that it shows, with each of the bolts, in six gaits at three tempos, and at sampled ticks of generated gaits. On the page, letting go in its last frame. |
-| A missed chute is no dead end. | While the hand is crawling, the advice says that a bolt is past its chute whenever one that's held or within reach is beyond its own stretch's chute, so long as none of those is over a chute. It says so of no other bolt. | That "Go back for it" is offered then, and leads to that bolt's stretch. What counts as within reach, and as over a chute. |
+| A missed chute is no dead end. | While the hand is crawling, the advice says that a bolt is past its chute whenever one that's held or within reach is beyond its own stretch's chute, so long as none of those is over a chute. The bolt that it names is always one that's held or within reach, and beyond its chute. | That "Go back for it" is offered then, and leads to that bolt's stretch. What counts as within reach, and as over a chute. |
 | The advice doesn't send a bolt away from a chute. | It never says that a bolt is past its chute while that's over any chute. It never says to walk on while the bolt is over a chute's far half. | That it says to let go or to stop instead, and that a hand that has stopped there does deliver the bolt. |
 
 The proofs cover calls that return. Three things that they rely on are checked at run time: that a stretch's start is on the floor, that no bolt is held as the hand is set down, and that a finger is never more than shut or open.
 
-It's also proved that the best time is replaced only by a quicker one. The charts, their counts of pulls, the names of the gaits, the rest of the advice, the clock and the presses are only tested, and one page test plays the whole game by doing what the advice says. No test listens to the sound, and the touches are Chromium's simulated ones.
+It's also proved that the best time is replaced only by a quicker one. The charts, their counts of pulls, the names of the gaits, the rest of the advice, the clock and the presses' timing are only tested, and one page test plays the whole game by doing what the advice says. No test listens to the sound, and the touches are Chromium's simulated ones.
 
 ## The code
 

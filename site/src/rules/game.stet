@@ -69,7 +69,8 @@ pub fn Game.ticks(self) -> Int {
 
 // Keeps a bolt that's in hand from falling, when the keys are let go and the player didn't do it.
 pub fn Game.wait_for_pinch(edit self) {
-  claim (@phase == :poised) == (old @phase is :crawling | :poised and @crawler.is_holding())
+  spec has_bolt = any bolt in (old @crawler).bolts { bolt.place == :held }
+  claim (@phase == :poised) == (old @phase is :crawling | :poised and has_bolt)
   claim identical(self, old self) or identical(self, Game { ..old self, phase: :poised })
 
   if @phase == :crawling and @crawler.is_holding() { @phase = :poised }
