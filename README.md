@@ -21,9 +21,21 @@ Rest your left hand on **A S D F** and **Space**, or hold the keys on the screen
 
 Carrying the large bolt takes five keys at once. If your keyboard can't report that many, hold one on the screen, or relay the bolt: pinch it, which draws it forward to the knuckles, then drop it, crawl on a little and pinch it again. That's fair play, and it's the way to finish on four keys.
 
+## Practice
+
+"Practice", on the title, in the pause menu and at the finish, lists the seven stretches with your best time, gait and chart for each. The game stands still while the list is open, and of the three shortcuts only M works there.
+
+- An attempt begins at rest at the stretch's start, with only that stretch's bolt. The clock, the belt and the presses wait for a finger key, and one that's still held from before counts.
+- It ends when the palm reaches the line at the far end, which in the Last Yard is the dock. It gets a time only if its bolt has been delivered by then. Wherever the hand wanders, it's all one stretch with one chart.
+- "Try again", Backspace, "Retry stretch", "Go back for it", "Start over" and the end of a mishap each begin a fresh attempt, and the old one counts for nothing. Pausing works as on a trip.
+- The finger keys never work the result's buttons, and the keys on the screen stay where they were. Use Tab and Enter, a click or a tap.
+- A best is replaced only by a finished attempt of fewer ticks, of which there are 240 in a second, so a new best may show the same time as the old. Each is saved by itself, and one that has been garbled counts as none.
+- A faint, silent ghost performs the best beside you, with its own bolt. It moves only while your clock does, so it goes on through your mishap, and stops short if you finish first. An arrow points to it while it's out of view.
+- "Leave practice" returns to the title, the finish or the paused trip, as it was. Practice never changes a trip or the best trip time, and a trip sets no stretch's best.
+
 ## Limits
 
-- A reload, "Start over" and "Fall off again" discard the trip and its charts without asking. Only your best time and the sound setting are kept in the browser.
+- A reload, "Start over" and "Fall off again" discard the trip and its charts without asking. Only your best trip time, your practice bests and the sound setting are kept in the browser.
 - "Let go" shows only while it's true, with no allowance for reacting. It can come and go at either end of a chute as the hand surges.
 - Going back leaves a hand that's against the back wall as it is, since laying it flat would gain ground. One that overturned there would need "Start over", but no keys have been found that tilt it even half that far.
 - A held bolt and its fingers pass through the floor and walls, and come out when it's let go. A press harms the hand only as it falls. A fingertip on oil grips for the few ticks that it takes to slide.
