@@ -14,7 +14,8 @@ const friction = 0.08
 // A bolt this near to the ground is lying on it.
 const resting_gap = 0.1
 
-pub type Place = loose | held | delivered
+// In practice, the bolts of the other stretches are absent.
+pub type Place = loose | held | delivered | absent
 
 pub data Bolt { kind: Kind, position: Vector, velocity: Vector = Vector {}, place: Place = :loose }
 
@@ -22,10 +23,12 @@ pub fn Bolt.lying_at(kind: Kind, point: Vector) -> Bolt {
   Bolt { kind, position: point - xy(0.0, kind.radius) }
 }
 
+pub fn Bolt.is_in_play(self) -> Bool { @place is :loose | :held }
+
 // Whether it's between the thumb and the fingers, where both can get to it.
 pub fn Bolt.is_in_reach(self, palm: Palm) -> Bool {
   local = palm.to_local(@position)
-  @place != :delivered and -45.0 < local.x < 100.0 and -30.0 < local.y < 60.0
+  @is_in_play() and -45.0 < local.x < 100.0 and -30.0 < local.y < 60.0
 }
 
 // A bolt that's loose falls or lies as if there were no hand, and one that's delivered stays put.
@@ -47,7 +50,7 @@ pub fn Bolt.advance(edit self, before: Palm, after: Palm, ground: Ground) {
       @velocity = after.velocity
     }
     :loose => self = @fallen(ground)
-    :delivered => {}
+    :delivered | :absent => {}
   }
 }
 

@@ -32,8 +32,10 @@ spec fn is_pinched_if_held(bolt: Bolt, hand: Hand, grasping: Fingers) -> Bool {
 }
 
 spec fn is_delivered_fairly(bolt: Bolt, before: Bolt, chutes: [Vector]) -> Bool {
-  (bolt.place == :delivered)
-    == (before.place == :delivered or (bolt.place != :held and is_in_chute(bolt, chutes)))
+  if before.place == :absent { return bolt.place == :absent }
+  bolt.place != :absent
+    and (bolt.place == :delivered)
+      == (before.place == :delivered or (bolt.place != :held and is_in_chute(bolt, chutes)))
 }
 
 spec fn is_pressed_on(side: F64, bolt: Bolt, hand: Hand, grasping: Fingers) -> Bool {
@@ -122,7 +124,7 @@ fn settled(bolt: Bolt, hand: Hand, grasping: Fingers, chutes: [Vector]) -> Bolt 
   claim is_pinched_if_held(result, hand, grasping) and is_delivered_fairly(result, bolt, chutes)
   claim identical(result, Bolt { ..bolt, place: result.place })
 
-  if bolt.place == :delivered { return bolt }
+  if not bolt.is_in_play() { return bolt }
   pinch = Pinch.felt(bolt.kind, grasping, finger => hand.offset(finger, bolt.position))
   if pinch.can_hold(bolt.kind) { return Bolt { ..bolt, place: :held } }
   Bolt { ..bolt, place: if is_in_chute(bolt, chutes) { :delivered } else { :loose } }

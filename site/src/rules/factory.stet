@@ -110,3 +110,6 @@ pub fn chute_of(kind: Kind) -> Vector { chutes[Int(kind)] }
 
 // The robot can reach a hand whose palm has come this far.
 pub const dock = Stretch.home.point(1500.0)
+
+// Where a practice attempt ends.
+pub fn Stretch.line(self) -> F64 { min(@right(), dock.x) }

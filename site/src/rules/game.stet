@@ -1,7 +1,7 @@
-// One trip across the factory, from the workbench to the wrist.
+// One trip across the factory, from the workbench to the wrist, or one stretch of it for practice.
 import ./crawler { Crawler }
 import ./bolt { Bolt }
-import ./factory { Stretch, bolt_at_home, stretch_at }
+import ./factory { Stretch, bolt_at_home, stretch_at, stretch_of }
 import ./finger { Fingers }
 import ./hand { Hand }
 import ./palm { Pad, pad_radius }
@@ -27,6 +27,7 @@ pub type Game {
   pub readonly crawler: Crawler,
   pub readonly phase: Phase,
   pub readonly age: Int,
+  pub readonly practiced: Stretch? = none,
   tracks: Map<Stretch, Track> = Map(),
   pulls: Map<Stretch, Int> = Map(),
   pulling: Fingers = Fingers {},
@@ -40,6 +41,11 @@ pub type Game {
   // Its bolts are always the three on the robot's list.
   claim every i in 0..3 { Int(@crawler.bolts[i].kind) == i }
 
+  // A trip has all of them, and practice has only its stretch's own.
+  claim every bolt in @crawler.bolts {
+    (bolt.place == :absent) == (@practiced is some(stretch) and stretch != stretch_of(bolt.kind))
+  }
+
 pub fn Game.new() -> Game {
   // Each of the listed bolts is in the factory, and none starts out delivered.
   claim every kind: Kind {
@@ -50,8 +56,24 @@ pub fn Game.new() -> Game {
   Game { crawler: Crawler(Hand(Stretch.bench.start()), bolts), phase: :waiting, age: 0 }
 }
 
+pub fn Game.practicing(stretch: Stretch) -> Game {
+  Game { crawler: set_out_for(stretch), phase: :waiting, age: 0, practiced: stretch }
+}
+
+// The hand and the bolts, as each attempt at a stretch finds them.
+pub fn set_out_for(stretch: Stretch) -> Crawler {
+  bolts = [bolt_for(stretch, :small), bolt_for(stretch, :medium), bolt_for(stretch, :large)]
+  Crawler(Hand(stretch.start()), bolts)
+}
+
+fn bolt_for(stretch: Stretch, kind: Kind) -> Bolt {
+  Bolt { ..bolt_at_home(kind), place: if stretch_of(kind) == stretch { :loose } else { :absent } }
+}
+
+// Practice is all one stretch, wherever the hand wanders.
+pub fn Game.stretch(self) -> Stretch { @practiced else stretch_at(@x()) }
+
 pub fn Game.x(self) -> F64 { @crawler.hand.palm.position.x }
-pub fn Game.stretch(self) -> Stretch { stretch_at(@x()) }
 pub fn Game.is_at_dock(self) -> Bool { @x() >= factory.dock.x }
 pub fn Game.has_every_bolt(self) -> Bool { @crawler.bolts.all(bolt => bolt.place == :delivered) }
 
@@ -175,11 +197,14 @@ spec fn is_set_down(hand: Hand, before: Hand, stretch: Stretch) -> Bool {
   }
 }
 
-// A bolt that has been delivered stays where it is, and any other is back where it was found.
+// A bolt that's delivered or absent stays that way, and any other is back where it was found.
 spec fn are_put_back(bolts: [Bolt; 3], before: [Bolt; 3]) -> Bool {
   every i in 0..3 {
     bolt = before[i]
-    identical(bolts[i], if bolt.place == :delivered { bolt } else { bolt_at_home(bolt.kind) })
+    identical(
+      bolts[i],
+      if bolt.place is :delivered | :absent { bolt } else { bolt_at_home(bolt.kind) },
+    )
   }
 }
 
@@ -218,5 +243,5 @@ fn set_down(hand: Hand, start: Vector) -> Hand {
 }
 
 fn put_back(bolt: Bolt) -> Bolt {
-  if bolt.place == :delivered { bolt } else { bolt_at_home(bolt.kind) }
+  if bolt.is_in_play() { bolt_at_home(bolt.kind) } else { bolt }
 }

@@ -1,5 +1,6 @@
 // Helpers that play the keys in time, and a player who can finish the game.
-import ./factory
+import ./attempt { Attempt }
+import ./factory { Stretch }
 import ./finger { Finger, Fingers }
 import ./game { Game }
 import ./palm { ticks_a_second }
@@ -51,4 +52,20 @@ pub fn play_until(edit game: Game, is_done: fn(Game) -> Bool, fetching: [Kind] =
   }
 
   panic("the player is stuck at {game.x()}, in {game.stretch().title}")
+}
+
+// Plays an attempt to the line, with the keys that it chooses for the game in each tick.
+pub fn attempted(stretch: Stretch, keys_for: fn(Game) -> Fingers) -> Attempt {
+  var attempt = Attempt(stretch)
+  for _ in 0..120 * ticks_a_second {
+    if attempt.is_over() { return attempt }
+    attempt.advance(keys_for(attempt.game))
+  }
+
+  panic("the player is stuck at {attempt.game.x()}, in {stretch.title}")
+}
+
+// Chords such as "AS DF", each for 300 ms, from the start to the line.
+pub fn drummed(stretch: Stretch, pattern: Str) -> Attempt {
+  attempted(stretch, game => chord_at(game.age, pattern, 72))
 }

@@ -47,7 +47,7 @@ pub view Stage(game: Game, finale: Finale?, camera: Vector) {
           is_torn={not (finale?.is_attached() else false)}
         >
           for bolt in game.crawler.bolts key bolt.kind {
-            if bolt.place != :delivered { <BoltPicture bolt={bolt}/> }
+            if bolt.is_in_play() { <BoltPicture bolt={bolt}/> }
           }
         </HandPicture>
       </g>

@@ -2,7 +2,7 @@
 import icons { Icon }
 import ../play
 import ../rules/bolt { Place }
-import ../rules/factory { Stretch, dock }
+import ../rules/factory { Stretch }
 import ../rules/game { Game }
 import ../sound
 import ./bolt_picture { BoltShape }
@@ -57,7 +57,7 @@ pub view SoundButton() {
 }
 
 fn percent_crossed(stretch: Stretch, x: F64) -> Int {
-  width = min(stretch.right(), dock.x) - stretch.left()
+  width = stretch.line() - stretch.left()
   ((x - stretch.left()) / width * 100.0).to_int_clamped(0, 100)
 }
 
@@ -65,4 +65,5 @@ table status_of(place: Place) -> Str {
   :loose     => "missing"
   :held      => "in hand"
   :delivered => "delivered"
+  :absent    => "not here"
 }
