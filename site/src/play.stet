@@ -11,13 +11,14 @@ import ./rules/palm { tick }
 import ./rules/press { presses }
 import ./rules/record { Record }
 import ./rules/replay { Replay }
+import ./rules/session { Session }
 import ./rules/vector { Vector, xy }
 import ./sound
 
 // After a longer gap between frames, the game slows down rather than jumping.
 const longest_frame = 0.1
 
-pub var current = Game()
+pub var session = Session()
 pub var ending: Finale? = none
 pub var playback: Replay? = none
 pub var camera = focus_of(Game())
@@ -28,6 +29,7 @@ var sounded = Fingers {}
 
 live saved = storage.slot("record", Record {})
 
+pub live current = @session.game()
 pub live best_ticks = @saved.value.best_ticks
 pub live down = @playback?.down() else @controls.fingers()
 pub live is_over = @ending?.is_over() else false
@@ -76,11 +78,11 @@ pub fn release_key(event: KeyEvent) {
 pub fn touch(pointer: Int, finger: Finger) { @controls.touch(pointer, finger) }
 pub fn lift(pointer: Int) { @controls.lift(pointer) }
 
-pub fn go_back_to(stretch: Stretch) { @current.go_back_to(stretch) }
+pub fn go_back_to(stretch: Stretch) { @session.go_back_to(stretch) }
 pub fn resume() { @is_paused = false }
 
 pub fn retry() {
-  if not @current.is_under_way() { return }
+  if not @session.can_retry() { return }
   go_back_to(@current.stretch())
   resume()
 }
@@ -93,11 +95,11 @@ pub fn pause() {
 // The player hasn't chosen to drop a bolt, so the game waits for them to pinch it again.
 fn let_go_of_keys() {
   @controls = Controls()
-  @current.wait_for_pinch()
+  @session.wait_for_pinch()
 }
 
 pub fn start_over() {
-  @current = Game()
+  @session.start_over()
   @ending = none
   @playback = none
   @camera = focus_of(@current)
@@ -144,7 +146,7 @@ task run {
 
 fn advance() {
   (held, delivered) = (count_bolts(:held), count_bolts(:delivered))
-  @current.advance(@down)
+  @session.advance(@down)
   if count_bolts(:held) > held { sound.clink() }
   if count_bolts(:delivered) > delivered { sound.chime() }
   sound_fingers()
