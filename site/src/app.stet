@@ -5,6 +5,7 @@ import ./views/menus { PauseMenu, Title }
 import ./views/results { Results }
 import ./views/rhythm { Rhythm }
 import ./views/stage { Stage }
+import ./views/stretch_list { StretchList }
 import ./views/top_bar { TopBar }
 
 view Page() {
@@ -17,7 +18,7 @@ view Page() {
     if not play.is_over { <TopBar game={play.current}/> }
     <div class="scene">
       <Stage game={play.current} finale={play.ending} camera={play.camera}/>
-      <Title is_shown={play.current.phase == :waiting}/>
+      if not play.is_practicing { <Title is_shown={play.current.phase == :waiting}/> }
       <AdviceLine/>
     </div>
     <footer class="console">
@@ -27,6 +28,6 @@ view Page() {
       }
     </footer>
     if play.is_over { <Results/> }
-    if play.is_paused { <PauseMenu/> }
+    if play.is_choosing { <StretchList/> } else if play.is_paused { <PauseMenu/> }
   </main>
 }

@@ -1,5 +1,6 @@
 // Plays the page through its keyboard.
 import test_tabs { BrowserTab, css, open_tab, wait }
+import ./rules/factory { Stretch }
 import ./rules/finger { Finger }
 import ./rules/player { chord }
 import ./rules/press { presses }
@@ -29,6 +30,18 @@ pub fn hold(tab: BrowserTab, keys: Str, time: Duration) {
   }
 
   wait(time)
+}
+
+pub fn is_paused(tab: BrowserTab) -> Bool { tab.count(css("dialog[aria-label=Paused]")) == 1 }
+
+// A pause has the page forget these keys, but they're still down on the keyboard.
+pub fn let_go_of(tab: BrowserTab, keys: Str) {
+  for finger in chord(keys).list() { tab.key_up(finger.cap.lower_ascii()) }
+}
+
+pub fn practice(tab: BrowserTab, stretch: Stretch) {
+  tab.click("Practice")
+  tab.click(stretch.title)
 }
 
 pub fn drum(tab: BrowserTab, pattern: Str, rounds: Int, time: Duration = 300ms) {

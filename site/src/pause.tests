@@ -2,19 +2,11 @@
 import test_tabs { BrowserTab, css, wait }
 import ./driver {
   advice_of, clock_of, crawl_until, drawn_x, drum, first_bolt_x, follow_advice, hand_x, hold,
-  manifest, open_slow_tab, pressed,
+  is_paused, let_go_of, manifest, open_slow_tab, pressed,
 }
 import ./rules/factory { Stretch }
-import ./rules/player { chord }
 
 with test_tabs
-
-fn is_paused(tab: BrowserTab) -> Bool { tab.count(css("dialog")) == 1 }
-
-// A pause has the page forget these keys, but they're still down on the keyboard.
-fn let_go_of(tab: BrowserTab, keys: Str) {
-  for finger in chord(keys).list() { tab.key_up(finger.cap.lower_ascii()) }
-}
 
 fn pick_up_small_bolt(tab: BrowserTab, pinch: Str = "_F") {
   crawl_until(tab, () => advice_of(tab).starts_with("Pinch it!"))

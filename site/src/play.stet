@@ -18,11 +18,16 @@ import ./sound
 // After a longer gap between frames, the game slows down rather than jumping.
 const longest_frame = 0.1
 
+// All that the page shows of a trip, apart from the game. It's set aside during practice.
+data Scene { ending: Finale?, playback: Replay?, camera: Vector, is_paused: Bool }
+
 pub var session = Session()
 pub var ending: Finale? = none
 pub var playback: Replay? = none
 pub var camera = focus_of(Game())
 pub var is_paused = false
+pub var is_choosing = false
+var set_aside: Scene? = none
 var controls = Controls()
 var listener = shortcuts.Listener()
 var sounded = Fingers {}
@@ -30,6 +35,8 @@ var sounded = Fingers {}
 live saved = storage.slot("record", Record {})
 
 pub live current = @session.game()
+pub live is_practicing = @session.attempt is not none
+live is_in_menu = @is_paused or @is_choosing
 pub live best_ticks = @saved.value.best_ticks
 pub live down = @playback?.down() else @controls.fingers()
 pub live is_over = @ending?.is_over() else false
@@ -55,13 +62,14 @@ pub fn press_key(event: KeyEvent) {
   }
 }
 
-// The pause menu calls this too, since a keydown never leaves a dialog.
+// The menus call this too, since a keydown never leaves a dialog.
 pub fn press_shortcut(event: KeyEvent) {
   if event.repeat {
     // A key that's only being held isn't a new press, so it mustn't work a button either.
     if event.key is " " | "Enter" { event.prevent_default() }
   } else if @listener.press(event, @commands) is some(command) {
     match command {
+      :retry | :pause if @is_choosing => {}
       :retry => retry()
       :pause => if @is_paused { resume() } else { pause() }
       :mute => sound.toggle()
@@ -71,7 +79,7 @@ pub fn press_shortcut(event: KeyEvent) {
 
 pub fn release_key(event: KeyEvent) {
   // Some browsers click the focused button when Space comes up, but here Space is the thumb.
-  if event.code == Finger.thumb.code and not @is_paused { event.prevent_default() }
+  if event.code == Finger.thumb.code and not @is_in_menu { event.prevent_default() }
   @controls.set_key(event.code, false)
 }
 
@@ -100,10 +108,45 @@ fn let_go_of_keys() {
 
 pub fn start_over() {
   @session.start_over()
-  @ending = none
-  @playback = none
-  @camera = focus_of(@current)
-  resume()
+  show(fresh_scene())
+}
+
+pub fn open_list() {
+  @is_choosing = true
+  let_go_of_keys()
+}
+
+pub fn close_list() { @is_choosing = false }
+
+pub fn practice(stretch: Stretch) {
+  if not @is_practicing {
+    @set_aside =
+      Scene { ending: @ending, playback: @playback, camera: @camera, is_paused: @is_paused }
+  }
+
+  @session.practice(stretch)
+  show(fresh_scene())
+  close_list()
+}
+
+pub fn leave_practice() {
+  scene = @set_aside.take() else return
+  @session.leave_practice()
+  show(scene)
+
+  // A finger that's still drumming mustn't begin the trip.
+  @controls = Controls()
+}
+
+fn fresh_scene() -> Scene {
+  Scene { ending: none, playback: none, camera: focus_of(@current), is_paused: false }
+}
+
+fn show(scene: Scene) {
+  @ending = scene.ending
+  @playback = scene.playback
+  @camera = scene.camera
+  @is_paused = scene.is_paused
 }
 
 // Has the robot drum a stretch's rhythm, or stop drumming it.
@@ -125,7 +168,7 @@ task release_all {
 }
 
 task run {
-  run while not @is_paused
+  run while not @is_in_menu
 
   var last_frame = await Window.next_frame(), seconds_owed = 0.0
   loop {
@@ -145,12 +188,15 @@ task run {
 }
 
 fn advance() {
+  age = @current.age
   (held, delivered) = (count_bolts(:held), count_bolts(:delivered))
   @session.advance(@down)
   if count_bolts(:held) > held { sound.clink() }
   if count_bolts(:delivered) > delivered { sound.chime() }
   sound_fingers()
-  sound_presses()
+
+  // A game that stood still just as a press landed would otherwise thud in every tick.
+  if @current.age > age { sound_presses() }
 
   if edit @ending is some(ending) {
     ending.advance(@down)
@@ -183,8 +229,6 @@ fn sound_fingers() {
 }
 
 fn sound_presses() {
-  // A game that stood still just as a press landed would otherwise thud in every tick.
-  if @current.phase == :poised { return }
   for press in presses {
     loudness = 1.0 - (press.anvil.x - @current.x()).abs() / 900.0
     if loudness > 0.0 and press.lands(@current.age) { sound.thud(loudness) }

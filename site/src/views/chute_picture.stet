@@ -23,7 +23,10 @@ pub view Chute(point: Vector, bolts: [Bolt]) {
       }
     }
     <path class="collar" d="M -44 0 l 16 -34 h 56 l 16 34 Z"/>
-    <rect class="collar" x="-58" y="-140" width="116" height="30" rx="5"/>
-    <text y="-124">"Bolt chute"</text>
+    // Nothing speaks of a bolt in an attempt that has none.
+    if bolts.any(bolt => bolt.place != :absent) {
+      <rect class="collar" x="-58" y="-140" width="116" height="30" rx="5"/>
+      <text y="-124">"Bolt chute"</text>
+    }
   </g>
 }

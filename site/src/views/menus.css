@@ -13,3 +13,4 @@ h1 { color: var(--enamel); font-size: clamp(1.6rem, min(7.6vw, 9vh), 4.6rem); fo
 h1 span { color: var(--brass) }
 .title p { margin: 0.6rem auto 0; color: var(--enamel); font-size: clamp(0.85rem, 2.6vh, 1.15rem) }
 .title .best { margin-top: 0.1rem; color: var(--brass) }
+.title button { margin-top: 0.7rem; pointer-events: auto }

@@ -11,6 +11,7 @@ pub view Title(is_shown: Bool) {
       "You've fallen off your robot. Crawl home to the wrist, and bring the three missing bolts."
     </p>
     if play.best_ticks is some(best) { <p class="best">"Your best trip took {clock(best)}."</p> }
+    if is_shown { <button on.click={play.open_list()}>"Practice"</button> }
   </hgroup>
 }
 
@@ -39,6 +40,8 @@ pub view PauseMenu() {
       <div class="row">
         <button class="primary" autofocus on.click={play.resume()}>"Carry on"</button>
         <button on.click={play.start_over()}>"Start over"</button>
+        <button on.click={play.open_list()}>"Practice"</button>
+        if play.is_practicing { <button on.click={play.leave_practice()}>"Leave practice"</button> }
       </div>
     </div>
   </dialog.Dialog>

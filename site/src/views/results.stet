@@ -26,6 +26,7 @@ pub view Results() {
       </hgroup>
       <div class="row">
         <button class="primary" on.click={play.start_over()}>"Fall off again"</button>
+        <button on.click={play.open_list()}>"Practice"</button>
         <SoundButton/>
       </div>
     </header>

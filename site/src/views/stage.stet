@@ -10,6 +10,7 @@ import ./backdrop { Backdrop }
 import ./bolt_picture { BoltPicture }
 import ./chute_picture { Chute }
 import ./depth { placed }
+import ./finish_line { FinishLine }
 import ./floor_picture { Belts, FloorPicture }
 import ./hand_picture { HandPicture }
 import ./press_picture { Anvil, PressFront, PressSide }
@@ -39,6 +40,7 @@ pub view Stage(game: Game, finale: Finale?, camera: Vector) {
         <PressSide press={press} age={game.age}/>
       }
       <RobotArm bolts={game.crawler.bolts} finale={finale}/>
+      if game.practiced is some(stretch) { <FinishLine stretch={stretch}/> }
       <g transform={swing(finale)}>
         <HandPicture
           hand={finale?.hand else game.crawler.hand}

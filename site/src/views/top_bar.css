@@ -31,3 +31,7 @@ li svg { width: 1.5rem }
   .clock { min-width: 0; font-size: 1.1rem }
   .buttons button { padding-inline: 0.5rem }
 }
+
+@media (max-width: 28rem) {
+  .practice span { display: block; font-size: 0.75rem; line-height: 1.1 }
+}

@@ -9,31 +9,39 @@ import ./bolt_picture { BoltShape }
 import ./words { clock }
 
 pub view TopBar(game: Game) {
+  live is_trip = game.practiced is none
+  live bolts = game.crawler.bolts.filter(bolt => bolt.place != :absent)
+
   <header>
     <div class="route">
-      <p class="place">
-        <span>"{game.stretch().number()} of {Stretch.all.size}"</span>" {game.stretch().title}"
+      <p class="place" class.practice={not @is_trip}>
+        <span>
+          if @is_trip { "{game.stretch().number()} of {Stretch.all.size}" } else { "Practice" }
+        </span>
+        " {game.stretch().title}"
       </p>
       <div class="legs" aria-hidden="true">
-        for stretch in Stretch.all {
+        for stretch in Stretch.all.filter(it => @is_trip or it == game.stretch()) {
           <div class="leg"><div style.width="{percent_crossed(stretch, game.x())}%"></div></div>
         }
       </div>
     </div>
-    <ul class="manifest" aria-label="The missing bolts">
-      for bolt in game.crawler.bolts key bolt.kind {
-        <li class={bolt.place.name}>
-          <svg viewBox="-20 -40 40 58" aria-hidden="true"><BoltShape kind={bolt.kind}/></svg>
-          <span><b>"{bolt.kind.title} "</b>{status_of(bolt.place)}</span>
-        </li>
-      }
-    </ul>
+    if not @bolts.is_empty() {
+      <ul class="manifest" aria-label="The missing bolts">
+        for bolt in @bolts key bolt.kind {
+          <li class={bolt.place.name}>
+            <svg viewBox="-20 -40 40 58" aria-hidden="true"><BoltShape kind={bolt.kind}/></svg>
+            <span><b>"{bolt.kind.title} "</b>{status_of(bolt.place)}</span>
+          </li>
+        }
+      </ul>
+    }
     <p class="clock" role="timer">{clock(game.ticks())}</p>
     <div class="buttons">
       <button
         class="ghost"
         aria-label="Retry stretch"
-        disabled={not game.is_under_way()}
+        disabled={not play.session.can_retry()}
         on.click={play.retry()}
       >
         <Icon name={icons.rotate_ccw}/><span class="wide-only">"Retry stretch"</span>
