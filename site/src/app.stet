@@ -1,5 +1,6 @@
 import ./play
 import ./views/advice_line { AdviceLine }
+import ./views/attempt_result { AttemptResult }
 import ./views/keypad { Keypad }
 import ./views/menus { PauseMenu, Title }
 import ./views/results { Results }
@@ -19,7 +20,11 @@ view Page() {
     <div class="scene">
       <Stage game={play.current} finale={play.ending} camera={play.camera}/>
       if not play.is_practicing { <Title is_shown={play.current.phase == :waiting}/> }
-      <AdviceLine/>
+      if play.session.attempt is some(attempt) and attempt.is_over() {
+        <AttemptResult attempt={attempt}/>
+      } else {
+        <AdviceLine/>
+      }
     </div>
     <footer class="console">
       <Keypad/>

@@ -6,14 +6,14 @@ import ./rules/player { chord }
 import ./rules/press { presses }
 
 // Sound would move a test to Chromium, which is several times slower.
-pub fn open_muted_tab() -> BrowserTab {
-  tab = open_tab("/")
+pub fn open_muted_tab(browser: Str = "tab") -> BrowserTab {
+  tab = open_tab("/", browser: browser)
   tab.press("m")
   tab
 }
 
-pub fn open_slow_tab() -> BrowserTab {
-  tab = open_muted_tab()
+pub fn open_slow_tab(browser: Str = "tab") -> BrowserTab {
+  tab = open_muted_tab(browser: browser)
   tab.set_frame_rate(10)
   tab
 }
@@ -65,6 +65,22 @@ pub fn first_bolt_x(tab: BrowserTab) -> F64 { drawn_x(tab, ".cuff-mount + .bolt"
 pub fn clock_of(tab: BrowserTab) -> Text { tab.texts(css(".clock")).join("") }
 
 pub fn manifest(tab: BrowserTab) -> List<Text> { tab.texts(css(".manifest li")) }
+
+pub fn has_result(tab: BrowserTab) -> Bool { tab.count(css(".result")) == 1 }
+
+// The heading of a practice attempt's result, and what's said beside it.
+pub fn result_of(tab: BrowserTab) -> List<Text> { tab.texts(css(".result h2, .result hgroup p")) }
+
+// Plays a pattern until the attempt is over, and lets go.
+pub fn drum_to_line(tab: BrowserTab, pattern: Str) {
+  chords = pattern.split(' ').list()
+  for beat in 0..200 {
+    if has_result(tab) { return hold(tab, "-", 0ms) }
+    hold(tab, chords[beat % chords.size], 300ms)
+  }
+
+  panic("the hand is stuck at {hand_x(tab)}")
+}
 
 pub fn advice_of(tab: BrowserTab) -> Text { tab.texts(css(".advice p")).join("") }
 

@@ -36,6 +36,7 @@ live saved = storage.slot("record", Record {})
 
 pub live current = @session.game()
 pub live is_practicing = @session.attempt is not none
+live is_attempt_over = @session.attempt?.is_over() else false
 live is_in_menu = @is_paused or @is_choosing
 pub live best_ticks = @saved.value.best_ticks
 pub live down = @playback?.down() else @controls.fingers()
@@ -163,7 +164,7 @@ task release_all {
   loop {
     await Window.wait_for(["blur"])
     let_go_of_keys()
-    if @current.is_under_way() { pause() }
+    if @current.is_under_way() and not @is_attempt_over { pause() }
   }
 }
 

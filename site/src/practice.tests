@@ -1,8 +1,8 @@
 // Page tests of choosing a stretch, making attempts at it, and leaving.
 import test_tabs { BrowserTab, becomes_true, css, wait }
 import ./driver {
-  advice_of, clock_of, crawl_until, drawn_x, drum, follow_advice, hand_x, hold, is_paused,
-  let_go_of, manifest, open_slow_tab, practice, pressed,
+  advice_of, clock_of, crawl_until, drawn_x, drum, drum_to_line, has_result, result_of,
+  follow_advice, hand_x, hold, is_paused, let_go_of, manifest, open_slow_tab, practice, pressed,
 }
 import ./rules/factory { Stretch, dock }
 import ./rules/press { presses }
@@ -175,4 +175,151 @@ test "leaving returns to the title, however many stretches were tried" {
 
   tab.click("Leave practice")
   expect (tab.screen(), hand_x(tab), machines_of(tab)) == before
+}
+
+test "the result gives the time, the chart, the gait and the pulls, and no finger key dismisses it" {
+  set_time_limit(120s)
+  tab = open_slow_tab()
+  practice(tab, :bench)
+  wait(2s)
+  drum_to_line(tab, "A S D F")
+  time = clock_of(tab)
+  expect "0:07.7" <= time <= "0:08.3" and result_of(tab)[0] == "The Workbench in {time}"
+  expect tab.texts(css(".result .gait")) == ["Ripple A › S › D › F"]
+  expect tab.texts(css(".result .figures")) == ["{tab.count(css(".result rect"))} pulls in {time}"]
+
+  before = (tab.screen(), hand_x(tab))
+  for label in ["Try again", "Stretches", "Leave practice"] {
+    tab.focus(label)
+    for key in ["space", "a", "s", "d", "f"] {
+      tab.key_down(key)
+      wait(200ms)
+      tab.key_up(key)
+    }
+
+    tab.press("shift+space")
+  }
+
+  tab.hide()
+  tab.show()
+  wait(1s)
+  expect (tab.screen(), hand_x(tab)) == before
+}
+
+test "a result leads to another attempt, to the list or out of practice, by the keyboard" {
+  tab = open_slow_tab()
+  practice(tab, :parts)
+  drum_to_line(tab, "AS DF")
+  expect result_of(tab) == ["No time: the small bolt wasn't delivered."]
+  expect tab.count(css(".result .roll")) == 0 and tab.is_focused("Try again")
+  match each("again", "backspace", "list", "leave") {
+    "list" => {
+      for key in ["tab", "enter", "escape"] { tab.press(key) }
+      expect has_result(tab) and tab.is_focused("Stretches")
+      for key in ["enter", "tab", "enter"] { tab.press(key) }
+      expect_fresh_attempt(tab, :crates)
+    }
+    "leave" => {
+      for key in ["tab", "tab", "enter"] { tab.press(key) }
+      expect place_of(tab) == "1 of 7 The Workbench" and tab.count(css(".title.gone")) == 0
+    }
+    way => {
+      tab.press(if way == "again" { "enter" } else { "backspace" })
+      expect_fresh_attempt(tab, :parts)
+    }
+  }
+
+  expect not has_result(tab)
+}
+
+test "an attempt that backed out of its stretch has one chart, which begins with the thumb" {
+  tab = open_slow_tab()
+  practice(tab, :crates)
+  drum(tab, "_ -", 5)
+  drum_to_line(tab, "AS DF")
+  expect tab.count(css(".result .roll")) == 1 and tab.count(css(".result rect.thumb")) == 5
+  expect tab.count(css(".result rect.thumb:nth-of-type(-n + 5)")) == 5
+  expect not tab.has_text(css("main"), "olt")
+}
+
+test "the robot doesn't take a hand that practices the last yard" {
+  set_time_limit(120s)
+  tab = open_slow_tab()
+  tab.store(:local, "record", `{"best_ticks":19200}`)
+  practice(tab, :home)
+  follow_advice(tab, () => has_result(tab))
+  hold(tab, "-", 4s)
+  expect result_of(tab)[0] == "The Last Yard in {clock_of(tab)}"
+  expect tab.count(css(".robot.happy, .results")) == 0 and tab.count(css(".socket.filled")) == 1
+  tab.click("Leave practice")
+  expect tab.is_visible("Your best trip took 1:20.0.")
+  expect tab.stored(:local, "record") == `{"best_ticks":19200}`
+}
+
+// The finish's words, and where each bar of its charts is drawn.
+fn charts_of(tab: BrowserTab) -> List<Text> {
+  var drawn = tab.texts(css(".results h2, .chart"))
+  for stretch in Stretch.all {
+    chart = "#chart-{stretch.name} .paper"
+    drawn.push(tab.attribute(css("{chart} svg"), "viewBox") else panic("there's no chart"))
+    for bar in 1..=tab.count(css("{chart} rect")) {
+      for name in ["x", "y", "width"] {
+        drawn.push(tab.attribute(css("{chart} rect:nth-of-type({bar})"), name) else panic("no bar"))
+      }
+    }
+  }
+
+  drawn
+}
+
+// Plays a whole trip, with one pause as the medium bolt is carried along the belt.
+fn play_trip(tab: BrowserTab, in_the_pause: fn()) {
+  follow_advice(tab, () => manifest(tab)[1] == "Medium bolt in hand")
+  while drawn_x(tab, ".bolt.held") < Stretch.conveyor.left() + 800.0 { drum(tab, "_DFA _DFS", 1) }
+  tab.press("p")
+  let_go_of(tab, "_DFS")
+  before = (tab.screen(), hand_x(tab), machines_of(tab), drawn_x(tab, ".stage > g:last-child"))
+  in_the_pause()
+  expect is_paused(tab)
+  expect (tab.screen(), hand_x(tab), machines_of(tab), drawn_x(tab, ".stage > g:last-child"))
+    == before
+  tab.click("Carry on")
+  wait(1s)
+  expect advice_of(tab) == "Hold Space, D and F to carry on."
+  hold(tab, "_DF", 100ms)
+  while not advice_of(tab).starts_with("Let go") { drum(tab, "_DFA _DFS", 1) }
+  follow_advice(tab, () => advice_of(tab) == "You're back on. Give us a wave!")
+  hold(tab, "-", 4s)
+}
+
+test "practice from a pause or from the finish leaves the trip just as it was" {
+  set_time_limit(480s)
+  plain = open_slow_tab()
+  play_trip(plain, () => {})
+  expected = charts_of(plain)
+  plain.click("Practice")
+  expect plain.texts(css("dialog .figures")) == List.filled(7, "No time yet")
+  plain.close()
+
+  tab = open_slow_tab(browser: "another")
+  play_trip(tab, () => {
+    practice(tab, :parts)
+    drum_to_line(tab, "AS DF")
+    tab.click("Leave practice")
+  })
+
+  expect charts_of(tab) == expected
+
+  // A rhythm that the robot is drumming waits too, and plays no part in the attempt.
+  tab.click("Play The Crates")
+  wait(500ms)
+  before = (tab.screen(), tab.attribute(css(".playhead"), "d"), tab.stored(:local, "record"))
+  practice(tab, :bench)
+  expect_fresh_attempt(tab, :bench)
+  expect pressed(tab) == [] and tab.count(css(".robot.happy, .results")) == 0
+  drum_to_line(tab, "AS DF")
+  tab.click("Leave practice")
+  expect (tab.screen(), tab.attribute(css(".playhead"), "d"), tab.stored(:local, "record"))
+    == before
+  expect charts_of(tab) == expected and tab.count(css(".robot.happy")) == 1
 }

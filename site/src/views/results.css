@@ -11,14 +11,10 @@ hgroup p { margin: 0.15rem 0 0; color: var(--dim) }
 
 ol { display: grid; grid-template-columns: minmax(0, 1fr); gap: 0.4rem; margin: 0.9rem 0 0; padding: 0; list-style: none }
 li { margin: 0 }
-.caption { display: flex; flex-wrap: wrap; align-items: center; gap: 0 0.5rem; margin-bottom: 0.1rem; font-size: 0.9rem }
-.caption p { margin: 0 }
 h3 { min-width: 10.5rem; margin: 0; font-size: 0.95rem }
 h3 span { margin-right: 0.2rem; color: var(--brass) }
-.figures { margin-left: auto; color: var(--dim); font-variant-numeric: tabular-nums }
 
 @media (max-width: 46rem) and (orientation: portrait) {
-  .caption p { order: 1; width: 100% }
   .results { padding: 1rem; border-top: 1px solid var(--line); border-left: none }
 }
 

@@ -2,9 +2,8 @@
 import icons { Icon }
 import ../play
 import ../rules/factory { Stretch }
-import ../rules/gait { Gait, carrying_strokes }
 import ../rules/track { Track }
-import ./roll { GaitLabel, Roll }
+import ./chart { Chart }
 import ./top_bar { SoundButton }
 import ./words { clock }
 
@@ -37,7 +36,7 @@ pub view Results() {
     </p>
     <ol>
       for stretch in Stretch.all {
-        <Chart
+        <StretchChart
           stretch={stretch}
           track={play.current.track(stretch)}
           pulls={play.current.pulls_in(stretch)}
@@ -47,10 +46,7 @@ pub view Results() {
   </section>
 }
 
-view Chart(stretch: Stretch, track: Track, pulls: Int) {
-  // Where a bolt was carried, the gait that did it is the one worth naming.
-  live carrying = carrying_strokes(track.notes)
-  live gait = Gait.of(if @carrying.is_empty() { track.notes } else { @carrying })
+view StretchChart(stretch: Stretch, track: Track, pulls: Int) {
   live playhead = if play.playback is some(playing) and playing.stretch == stretch {
     some(playing.now)
   } else {
@@ -58,7 +54,7 @@ view Chart(stretch: Stretch, track: Track, pulls: Int) {
   }
 
   <li class="chart" id="chart-{stretch.name}">
-    <div class="caption">
+    <Chart stretch={stretch} track={track} pulls={pulls} playhead={@playhead}>
       <button
         class="ghost icon small"
         aria-label="{if @playhead is none { "Play" } else { "Stop" }} {stretch.title}"
@@ -67,18 +63,6 @@ view Chart(stretch: Stretch, track: Track, pulls: Int) {
         <Icon name={if @playhead is none { icons.play } else { icons.square }}/>
       </button>
       <h3><span>"{stretch.number()} "</span>{stretch.title}</h3>
-      <p>
-        <GaitLabel gait={@gait}/>
-        if not @carrying.is_empty() { <span class="muted">" with the bolt"</span> }
-      </p>
-      <span class="figures">"{pulls.with_noun("pull", "pulls")} in {clock(track.ticks)}"</span>
-    </div>
-    <Roll
-      notes={track.notes}
-      start={0}
-      end={track.ticks}
-      playhead={@playhead}
-      label="The keys that you held in {stretch.title}"
-    />
+    </Chart>
   </li>
 }

@@ -1,0 +1,30 @@
+// How a practice attempt ended. It lies over the picture and isn't a dialog, so that fingers which
+// are still drumming, on the keyboard or on the screen, go on meeting only their own keys.
+import ../play
+import ../rules/attempt { Attempt }
+import ./chart { Chart }
+import ./words { clock }
+
+pub view AttemptResult(attempt: Attempt) {
+  <section class="result" aria-labelledby="result-title">
+    if attempt.missing_bolt() is some(kind) {
+      <h2 id="result-title">"No time: the {kind.label()} wasn't delivered."</h2>
+    } else {
+      <hgroup id="result-title">
+        <h2>"{attempt.stretch.title} in {clock(attempt.game.ticks())}"</h2>
+      </hgroup>
+      <div>
+        <Chart
+          stretch={attempt.stretch}
+          track={attempt.track()}
+          pulls={attempt.game.pulls_in(attempt.stretch)}
+        />
+      </div>
+    }
+    <div class="row">
+      <button class="primary" autofocus on.click={play.start_over()}>"Try again"</button>
+      <button on.click={play.open_list()}>"Stretches"</button>
+      <button on.click={play.leave_practice()}>"Leave practice"</button>
+    </div>
+  </section>
+}
