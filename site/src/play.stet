@@ -1,6 +1,7 @@
 // The game that's being played, and the loop that runs it.
 import storage
 import widgets/shortcuts
+import ./bests
 import ./rules/bolt { Place }
 import ./rules/controls { Controls }
 import ./rules/factory { Stretch, dock }
@@ -27,6 +28,7 @@ pub var playback: Replay? = none
 pub var camera = focus_of(Game())
 pub var is_paused = false
 pub var is_choosing = false
+pub var is_new_best = false
 var set_aside: Scene? = none
 var controls = Controls()
 var listener = shortcuts.Listener()
@@ -189,7 +191,7 @@ task run {
 }
 
 fn advance() {
-  age = @current.age
+  (age, was_over) = (@current.age, @is_attempt_over)
   (held, delivered) = (count_bolts(:held), count_bolts(:delivered))
   @session.advance(@down)
   if count_bolts(:held) > held { sound.clink() }
@@ -198,6 +200,10 @@ fn advance() {
 
   // A game that stood still just as a press landed would otherwise thud in every tick.
   if @current.age > age { sound_presses() }
+
+  if @session.attempt is some(attempt) and attempt.is_over() and not was_over {
+    @is_new_best = bests.add(attempt)
+  }
 
   if edit @ending is some(ending) {
     ending.advance(@down)

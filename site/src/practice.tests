@@ -109,6 +109,7 @@ test "the presses wait for the first key, and being flattened begins a fresh att
   expect becomes_true(4s, () => advice_of(tab).starts_with("Flattened!"))
   wait(1500ms)
   expect_fresh_attempt(tab, :presses)
+  expect tab.stored_keys(:local) == ["is_muted"]
 }
 
 test "a hand that backs out of the crates is still practicing them, and a retry goes back there" {
@@ -184,7 +185,8 @@ test "the result gives the time, the chart, the gait and the pulls, and no finge
   wait(2s)
   drum_to_line(tab, "A S D F")
   time = clock_of(tab)
-  expect "0:07.7" <= time <= "0:08.3" and result_of(tab)[0] == "The Workbench in {time}"
+  expect "0:07.7" <= time <= "0:08.3"
+    and result_of(tab) == ["The Workbench in {time}", "That's your best yet."]
   expect tab.texts(css(".result .gait")) == ["Ripple A › S › D › F"]
   expect tab.texts(css(".result .figures")) == ["{tab.count(css(".result rect"))} pulls in {time}"]
 

@@ -1,4 +1,5 @@
 // A record of the keys that were held during one stretch, for the charts.
+import json { Json }
 import ./finger { Finger, Fingers }
 
 // A finger was down from one tick up to another, doing the same job throughout.
@@ -7,6 +8,8 @@ pub data Note { finger: Finger, is_grasping: Bool, start: Int, end: Int }
 // The notes are in the order that they started.
 pub type Track { pub readonly ticks: Int, pub readonly notes: List<Note> }
   claim @ticks >= 0 and @notes.all(note => 0 <= note.start < note.end <= @ticks)
+
+pub Track is Json
 
 pub fn Track.new() -> Track { Track { ticks: 0, notes: [] } }
 

@@ -15,6 +15,7 @@
 }
 
 hgroup { display: flex; flex-wrap: wrap; align-items: baseline; justify-content: space-between; gap: 0 1rem }
+hgroup p { margin: 0; color: var(--enamel) }
 h2 { margin: 0; color: var(--brass); font-size: 1.3rem; font-weight: 900 }
 
 @media (max-width: 30rem), (max-height: 30rem) {

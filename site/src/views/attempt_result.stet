@@ -1,5 +1,6 @@
 // How a practice attempt ended. It lies over the picture and isn't a dialog, so that fingers which
 // are still drumming, on the keyboard or on the screen, go on meeting only their own keys.
+import ../bests
 import ../play
 import ../rules/attempt { Attempt }
 import ./chart { Chart }
@@ -12,6 +13,11 @@ pub view AttemptResult(attempt: Attempt) {
     } else {
       <hgroup id="result-title">
         <h2>"{attempt.stretch.title} in {clock(attempt.game.ticks())}"</h2>
+        if not play.is_new_best and bests.track_of(attempt.stretch) is some(best) {
+          <p>"Your best is {clock(best.ticks)}."</p>
+        } else {
+          <p>"That's your best yet."</p>
+        }
       </hgroup>
       <div>
         <Chart

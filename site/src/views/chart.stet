@@ -9,7 +9,7 @@ import ./words { clock }
 pub view Chart(
   stretch: Stretch,
   track: Track,
-  pulls: Int,
+  pulls: Int? = none,
   playhead: Int? = none,
   children: view(),
 ) {
@@ -23,7 +23,13 @@ pub view Chart(
       <GaitLabel gait={@gait}/>
       if not @carrying.is_empty() { <span class="muted">" with the bolt"</span> }
     </p>
-    <span class="figures">"{pulls.with_noun("pull", "pulls")} in {clock(track.ticks)}"</span>
+    <span class="figures">
+      if pulls is some(count) {
+        "{count.with_noun("pull", "pulls")} in {clock(track.ticks)}"
+      } else {
+        <b>{clock(track.ticks)}</b>
+      }
+    </span>
   </div>
   <Roll
     notes={track.notes}

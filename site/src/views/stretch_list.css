@@ -2,6 +2,7 @@
 header { display: flex; align-items: center; justify-content: space-between }
 h2 { margin: 0 }
 ol { display: grid; grid-template-columns: minmax(0, 1fr); gap: 0.6rem; margin: 0.9rem 0 0; padding: 0; list-style: none }
-li { display: flex; align-items: center; justify-content: space-between; margin: 0 }
-li button { min-width: 10.5rem }
+li { margin: 0 }
+.untried { display: flex; align-items: center; justify-content: space-between }
+.choice { min-width: 10.5rem; margin-block: 0.15rem }
 .figures { color: var(--dim) }

@@ -1,8 +1,10 @@
 // The list from which the player chooses a stretch to practice.
 import icons { Icon }
 import widgets/dialog
+import ../bests
 import ../play
 import ../rules/factory { Stretch }
+import ./chart { Chart }
 
 pub view StretchList() {
   <dialog.Dialog
@@ -20,15 +22,23 @@ pub view StretchList() {
     <ol>
       for stretch in Stretch.all {
         <li id="best-{stretch.name}">
-          <button
-            autofocus={stretch == (play.current.practiced else :bench)}
-            on.click={play.practice(stretch)}
-          >
-            {stretch.title}
-          </button>
-          <span class="figures">"No time yet"</span>
+          if bests.track_of(stretch) is some(track) {
+            <Chart stretch={stretch} track={track}><Choice stretch={stretch}/></Chart>
+          } else {
+            <div class="untried"><Choice stretch={stretch}/><span class="figures">"No time yet"</span></div>
+          }
         </li>
       }
     </ol>
   </dialog.Dialog>
+}
+
+view Choice(stretch: Stretch) {
+  <button
+    class="choice"
+    autofocus={stretch == (play.current.practiced else :bench)}
+    on.click={play.practice(stretch)}
+  >
+    {stretch.title}
+  </button>
 }

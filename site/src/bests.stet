@@ -1,0 +1,53 @@
+// The best attempt at each stretch, as the browser keeps it.
+import storage
+import ./rules/attempt { Attempt }
+import ./rules/best { Best, best_from, text_of }
+import ./rules/factory { Stretch }
+import ./rules/track { Track }
+
+// Each has a key of its own, so that one that can't be read costs no other.
+helper shelf(stretch: Stretch) {
+  live slot = storage.slot(
+    "best/{stretch.name}",
+    Best {},
+    from_text: text => best_from(stretch, text),
+    to_text: best => text_of(stretch, best),
+  )
+
+  pub live track = @slot.value.track
+
+  pub fn add(attempt: Attempt) -> Bool { @slot.change(best => best.add(attempt)) }
+}
+
+live bench = shelf(:bench)
+live parts = shelf(:parts)
+live crates = shelf(:crates)
+live conveyor = shelf(:conveyor)
+live spill = shelf(:spill)
+live presses = shelf(:presses)
+live home = shelf(:home)
+
+pub fn track_of(stretch: Stretch) -> Track? {
+  match stretch {
+    :bench => @bench.track
+    :parts => @parts.track
+    :crates => @crates.track
+    :conveyor => @conveyor.track
+    :spill => @spill.track
+    :presses => @presses.track
+    :home => @home.track
+  }
+}
+
+// Returns whether the attempt is its stretch's new best.
+pub fn add(attempt: Attempt) -> Bool {
+  match attempt.stretch {
+    :bench => @bench.add(attempt)
+    :parts => @parts.add(attempt)
+    :crates => @crates.add(attempt)
+    :conveyor => @conveyor.add(attempt)
+    :spill => @spill.add(attempt)
+    :presses => @presses.add(attempt)
+    :home => @home.add(attempt)
+  }
+}

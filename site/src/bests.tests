@@ -1,0 +1,103 @@
+// Page tests of setting, showing and keeping bests.
+import test_tabs { BrowserTab, css, open_tab }
+import ./driver {
+  clock_of, drum_to_line, follow_advice, has_result, hold, open_slow_tab, practice, result_of,
+}
+import ./rules/pinch { Kind }
+import ./rules/player { attempted, next_keys }
+import ./views/words { clock }
+
+with test_tabs
+
+const no_time: Text = "No time yet"
+
+// What the list says of each stretch's time. It's left open.
+fn listed_times(tab: BrowserTab) -> List<Text> {
+  tab.click(if has_result(tab) { "Stretches" } else { "Practice" })
+  tab.texts(css("dialog .figures"))
+}
+
+fn steady_attempt(stretch: Stretch) -> Attempt {
+  attempted(stretch, game => next_keys(game, Kind.all))
+}
+
+test "a quicker attempt is the new best, a slower or equal one isn't, and a reload keeps it" {
+  set_time_limit(240s)
+  tab = open_slow_tab()
+  practice(tab, :bench)
+  hold(tab, "-", 1s)
+  drum_to_line(tab, "A S D F")
+  expect result_of(tab)[1] == "That's your best yet."
+
+  tab.click("Try again")
+  drum_to_line(tab, "AS DF")
+  best = clock_of(tab)
+  bars = tab.count(css(".result rect"))
+  expect "0:06.3" <= best <= "0:06.9" and result_of(tab)[1] == "That's your best yet."
+  for pattern in ["A S D F", "AS DF"] {
+    tab.press("backspace")
+    drum_to_line(tab, pattern)
+    expect result_of(tab)[1] == "Your best is {best}."
+  }
+
+  expect clock_of(tab) == best
+  tab.reload()
+  expect listed_times(tab) == [best] + List.filled(6, no_time)
+  expect tab.texts(css("dialog .gait")) == ["Trot AS › DF"]
+  expect tab.count(css("#best-bench .roll rect")) == bars
+}
+
+test "a stretch with a bolt has no time until that's delivered" {
+  set_time_limit(240s)
+  tab = open_slow_tab()
+  practice(tab, :parts)
+  drum_to_line(tab, "AS DF")
+  expect listed_times(tab) == List.filled(7, no_time)
+  tab.click("The Parts Bay")
+  follow_advice(tab, () => has_result(tab))
+  expect result_of(tab)[1] == "That's your best yet."
+  expect listed_times(tab) == [no_time, clock_of(tab)] + List.filled(5, no_time)
+  expect tab.texts(css("#best-parts .caption p")) == ["Walk A › S with the bolt"]
+}
+
+test "each stretch shows its own best, and a garbled one costs no other record" {
+  set_time_limit(240s)
+  tab = open_slow_tab()
+  tab.store(:local, "record", `{"best_ticks":19200}`)
+  var times = List<Text>()
+  for stretch in Stretch.all {
+    track = steady_attempt(stretch).track()
+    tab.store(:local, "best/{stretch.name}", text_of(stretch, Best { track }))
+    times.push(clock(track.ticks))
+  }
+
+  expect listed_times(tab) == times
+  saved = tab.stored(:local, "best/home") else panic("it wasn't saved")
+  for garbled in [
+    "nonsense",
+    "",
+    saved[..saved.size / 2],
+    saved.replace(`"ticks":`, `"ticks":99999`),
+  ] {
+    tab.store(:local, "best/home", garbled)
+    tab.reload()
+    expect tab.is_visible("Your best trip took 1:20.0.")
+    expect listed_times(tab) == times[..6] + [no_time]
+  }
+}
+
+test "an attempt replaces a garbled best, but not a quicker one that another tab has just set" {
+  set_time_limit(240s)
+  tab = open_slow_tab()
+  practice(tab, :bench)
+  quicker = steady_attempt(:bench).track()
+  is_garbled = each(true, false)
+  text = if is_garbled { "nonsense" } else { text_of(:bench, Best { track: quicker }) }
+  tab.store(:local, "best/bench", text, is_heard: false)
+  drum_to_line(tab, "A S D F")
+  best = if is_garbled { clock_of(tab) } else { clock(quicker.ticks) }
+  expect result_of(tab)[1]
+    == if is_garbled { "That's your best yet." } else { "Your best is {best}." }
+  tab.reload()
+  expect listed_times(tab)[0] == best
+}
