@@ -57,7 +57,7 @@ pub fn drawn_x(tab: BrowserTab, selector: Str) -> F64 {
   x.to_float() else panic("its transform has another form")
 }
 
-pub fn hand_x(tab: BrowserTab) -> F64 { drawn_x(tab, ".hand .cuff-mount") }
+pub fn hand_x(tab: BrowserTab) -> F64 { drawn_x(tab, ".player .cuff-mount") }
 
 // Where the first of the bolts that are still to be delivered is drawn.
 pub fn first_bolt_x(tab: BrowserTab) -> F64 { drawn_x(tab, ".cuff-mount + .bolt") }

@@ -8,6 +8,7 @@ import ./rules/factory { Stretch, dock }
 import ./rules/finale { Finale }
 import ./rules/finger { Finger, Fingers, finger_for }
 import ./rules/game { Game }
+import ./rules/ghost { Ghost }
 import ./rules/palm { tick }
 import ./rules/press { presses }
 import ./rules/record { Record }
@@ -23,6 +24,7 @@ const longest_frame = 0.1
 data Scene { ending: Finale?, playback: Replay?, camera: Vector, is_paused: Bool }
 
 pub var session = Session()
+pub var ghost: Ghost? = none
 pub var ending: Finale? = none
 pub var playback: Replay? = none
 pub var camera = focus_of(Game())
@@ -89,7 +91,11 @@ pub fn release_key(event: KeyEvent) {
 pub fn touch(pointer: Int, finger: Finger) { @controls.touch(pointer, finger) }
 pub fn lift(pointer: Int) { @controls.lift(pointer) }
 
-pub fn go_back_to(stretch: Stretch) { @session.go_back_to(stretch) }
+pub fn go_back_to(stretch: Stretch) {
+  @session.go_back_to(stretch)
+  move_ghost()
+}
+
 pub fn resume() { @is_paused = false }
 
 pub fn retry() {
@@ -150,6 +156,7 @@ fn show(scene: Scene) {
   @playback = scene.playback
   @camera = scene.camera
   @is_paused = scene.is_paused
+  move_ghost()
 }
 
 // Has the robot drum a stretch's rhythm, or stop drumming it.
@@ -194,6 +201,7 @@ fn advance() {
   (age, was_over) = (@current.age, @is_attempt_over)
   (held, delivered) = (count_bolts(:held), count_bolts(:delivered))
   @session.advance(@down)
+  move_ghost()
   if count_bolts(:held) > held { sound.clink() }
   if count_bolts(:delivered) > delivered { sound.chime() }
   sound_fingers()
@@ -215,6 +223,18 @@ fn advance() {
   if edit @playback is some(playing) {
     playing.now += 1
     if playing.is_over() or @controls.fingers().count() > 0 { @playback = none }
+  }
+}
+
+// Until an attempt's clock starts, its ghost is that of the newest best. From then on it follows that
+// clock. The session never hears of it.
+fn move_ghost() {
+  if @current.practiced is some(stretch) and @current.ticks() == 0 {
+    @ghost = bests.track_of(stretch).map(best => Ghost(stretch, best))
+  } else if not @is_practicing {
+    @ghost = none
+  } else if edit @ghost is some(ghost) {
+    ghost.keep_up_with(@current.ticks())
   }
 }
 

@@ -51,7 +51,7 @@ test "each stretch can be chosen, and has only its own bolt, and a line at its f
   expect_fresh_attempt(tab, stretch)
   expect machines_of(tab) == machines
   expect manifest(tab) == bolts and tab.count(css(".stage .bolt")) == bolts.size
-  expect tab.count(css(".socket.filled")) == 0 and tab.count(css(".title")) == 0
+  expect tab.count(css(".socket.filled, .ghostly")) == 0 and tab.count(css(".title")) == 0
   expect drawn_x(tab, ".finish-line") == if stretch == :home { dock.x } else { stretch.right() }
 }
 

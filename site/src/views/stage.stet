@@ -12,6 +12,7 @@ import ./chute_picture { Chute }
 import ./depth { placed }
 import ./finish_line { FinishLine }
 import ./floor_picture { Belts, FloorPicture }
+import ./ghost_picture { GhostPicture }
 import ./hand_picture { HandPicture }
 import ./press_picture { Anvil, PressFront, PressSide }
 import ./props { BackProps, CrateFronts }
@@ -41,7 +42,8 @@ pub view Stage(game: Game, finale: Finale?, camera: Vector) {
       }
       <RobotArm bolts={game.crawler.bolts} finale={finale}/>
       if game.practiced is some(stretch) { <FinishLine stretch={stretch}/> }
-      <g transform={swing(finale)}>
+      if play.ghost is some(ghost) { <GhostPicture ghost={ghost}/> }
+      <g class="player" transform={swing(finale)}>
         <HandPicture
           hand={finale?.hand else game.crawler.hand}
           down={play.down}

@@ -1,0 +1,117 @@
+// Page tests of the ghost.
+import test_tabs { BrowserTab, css, wait }
+import ./driver {
+  advice_of, clock_of, drawn_x, drum, drum_to_line, hand_x, has_result, hold, let_go_of, manifest,
+  open_slow_tab, practice, result_of,
+}
+import ./rules/factory { Stretch }
+
+with test_tabs
+
+fn ghost_x(tab: BrowserTab) -> F64 { drawn_x(tab, ".ghostly .cuff-mount") }
+
+// Where the palm, each finger and any bolt are drawn, of the "player" or the "ghostly" hand.
+fn pose_of(tab: BrowserTab, whose: Str) -> List<Text?> {
+  [tab.attribute(css(".{whose} .cuff-mount"), "transform")]
+    + ["little", "ring", "middle", "index", "thumb"].map(
+      finger => tab.attribute(css(".{whose} .finger.{finger} .bone"), "points")
+    )
+    + List.filled_by(
+      tab.count(css(".{whose} .bolt")),
+      _ => tab.attribute(css(".{whose} .bolt"), "transform"),
+    )
+}
+
+fn is_with_ghost(tab: BrowserTab) -> Bool { pose_of(tab, "player") == pose_of(tab, "ghostly") }
+
+test "a trot leaves a ripple's ghost behind, and its own ghost reaches the line at its time" {
+  set_time_limit(480s)
+  tab = open_slow_tab()
+  practice(tab, :bench)
+  wait(1s)
+  drum_to_line(tab, "A S D F")
+  expect tab.count(css(".ghostly")) == 0
+
+  tab.click("Try again")
+  expect is_with_ghost(tab) and tab.count(css(".ghostly ~ .player")) == 1
+  drum_to_line(tab, "AS DF")
+  (best, at_line, left_at) = (clock_of(tab), pose_of(tab, "player"), ghost_x(tab))
+  wait(2s)
+  expect left_at < hand_x(tab) - 150.0 and ghost_x(tab) == left_at
+
+  tab.press("backspace")
+  for frame in 0..75 {
+    hold(tab, ["A", "S", "D", "F"][frame / 3 % 4], 100ms)
+    if clock_of(tab) != best {
+      expect (pose_of(tab, "ghostly") == at_line) == (clock_of(tab) > best)
+    }
+  }
+
+  hold(tab, "-", 0ms)
+  tab.reload()
+  tab.set_frame_rate(10)
+  expect tab.count(css(".ghostly")) == 0
+  practice(tab, :bench)
+  wait(1s)
+  hold(tab, "A", 200ms)
+  expect tab.texts(css(".ghostly .finger.down")) == ["A", "S"]
+  wait(300ms)
+  expect tab.texts(css(".ghostly .finger.down")) == ["D", "F"]
+  tab.press("p")
+  tab.click("Leave practice")
+  expect tab.count(css(".ghostly")) == 0
+}
+
+// The keys for the next tenth of a second on the conveyor, for someone who follows the advice.
+fn conveyor_keys(tab: BrowserTab, frame: Int) -> Str {
+  (advice, is_first) = (advice_of(tab), frame / 3 % 2 == 0)
+  if advice.starts_with("Pinch it!") or advice.starts_with("Hold Space") { return "_DF" }
+  if advice.starts_with("Keep pinching") {
+    return if is_first { "_DFA" } else { "_DFS" }
+  }
+
+  if advice.starts_with("Let go") { "-" } else if is_first { "AS" } else { "DF" }
+}
+
+fn pause_and_carry_on(tab: BrowserTab, keys: Str) {
+  tab.press("p")
+  let_go_of(tab, keys)
+  tab.click("Carry on")
+  wait(5s)
+}
+
+test "the same keys keep the hand on its ghost, which waits for the pinch as the hand does" {
+  set_time_limit(480s)
+  tab = open_slow_tab()
+  practice(tab, :conveyor)
+  wait(1s)
+  var played = List<Text>()
+  while not has_result(tab) {
+    keys = conveyor_keys(tab, played.size)
+    hold(tab, keys, 100ms)
+    played.push(keys)
+    if played.size == 40 {
+      pause_and_carry_on(tab, keys)
+      expect advice_of(tab) == "Hold Space, D and F to carry on."
+    }
+  }
+
+  best = clock_of(tab)
+  expect result_of(tab)[1] == "That's your best yet."
+  for pause_after in [-1, 30] {
+    hold(tab, "-", 0ms)
+    tab.click("Try again")
+    wait(1s)
+    for frame, keys in played {
+      hold(tab, keys, 100ms)
+      if frame == pause_after {
+        pause_and_carry_on(tab, keys)
+        expect advice_of(tab) == "Hold Space, D and F to carry on."
+      }
+
+      expect is_with_ghost(tab)
+    }
+
+    expect result_of(tab) == ["The Conveyor in {best}", "Your best is {best}."]
+  }
+}

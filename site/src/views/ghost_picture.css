@@ -1,0 +1,1 @@
+.ghostly { opacity: 0.35 }
