@@ -1,6 +1,7 @@
 import ./play
 import ./views/advice_line { AdviceLine }
 import ./views/attempt_result { AttemptResult }
+import ./views/ghost_arrow { GhostArrow }
 import ./views/keypad { Keypad }
 import ./views/menus { PauseMenu, Title }
 import ./views/results { Results }
@@ -19,6 +20,7 @@ view Page() {
     if not play.is_over { <TopBar game={play.current}/> }
     <div class="scene">
       <Stage game={play.current} finale={play.ending} camera={play.camera}/>
+      if play.ghost is some(ghost) { <GhostArrow hand={ghost.crawler.hand} camera={play.camera}/> }
       if not play.is_practicing { <Title is_shown={play.current.phase == :waiting}/> }
       if play.session.attempt is some(attempt) and attempt.is_over() {
         <AttemptResult attempt={attempt}/>

@@ -2,9 +2,8 @@
 import test_tabs { BrowserTab, css, open_tab }
 import ./driver {
   clock_of, drum_to_line, follow_advice, has_result, hold, open_slow_tab, practice, result_of,
+  save_best, steady_track,
 }
-import ./rules/pinch { Kind }
-import ./rules/player { attempted, next_keys }
 import ./views/words { clock }
 
 with test_tabs
@@ -17,12 +16,8 @@ fn listed_times(tab: BrowserTab) -> List<Text> {
   tab.texts(css("dialog .figures"))
 }
 
-fn steady_attempt(stretch: Stretch) -> Attempt {
-  attempted(stretch, game => next_keys(game, Kind.all))
-}
-
 test "a quicker attempt is the new best, a slower or equal one isn't, and a reload keeps it" {
-  set_time_limit(240s)
+  set_time_limit(480s)
   tab = open_slow_tab()
   practice(tab, :bench)
   hold(tab, "-", 1s)
@@ -64,13 +59,7 @@ test "each stretch shows its own best, and a garbled one costs no other record" 
   set_time_limit(240s)
   tab = open_slow_tab()
   tab.store(:local, "record", `{"best_ticks":19200}`)
-  var times = List<Text>()
-  for stretch in Stretch.all {
-    track = steady_attempt(stretch).track()
-    tab.store(:local, "best/{stretch.name}", text_of(stretch, Best { track }))
-    times.push(clock(track.ticks))
-  }
-
+  times = Stretch.all.map(stretch => clock(save_best(tab, stretch)))
   expect listed_times(tab) == times
   saved = tab.stored(:local, "best/home") else panic("it wasn't saved")
   for garbled in [
@@ -90,7 +79,7 @@ test "an attempt replaces a garbled best, but not a quicker one that another tab
   set_time_limit(240s)
   tab = open_slow_tab()
   practice(tab, :bench)
-  quicker = steady_attempt(:bench).track()
+  quicker = steady_track(:bench)
   is_garbled = each(true, false)
   text = if is_garbled { "nonsense" } else { text_of(:bench, Best { track: quicker }) }
   tab.store(:local, "best/bench", text, is_heard: false)

@@ -1,9 +1,12 @@
 // Plays the page through its keyboard.
 import test_tabs { BrowserTab, css, open_tab, wait }
+import ./rules/best { Best, text_of }
 import ./rules/factory { Stretch }
 import ./rules/finger { Finger }
-import ./rules/player { chord }
+import ./rules/pinch { Kind }
+import ./rules/player { attempted, chord, next_keys }
 import ./rules/press { presses }
+import ./rules/track { Track }
 
 // Sound would move a test to Chromium, which is several times slower.
 pub fn open_muted_tab(browser: Str = "tab") -> BrowserTab {
@@ -42,6 +45,17 @@ pub fn let_go_of(tab: BrowserTab, keys: Str) {
 pub fn practice(tab: BrowserTab, stretch: Stretch) {
   tab.click("Practice")
   tab.click(stretch.title)
+}
+
+pub fn steady_track(stretch: Stretch) -> Track {
+  attempted(stretch, game => next_keys(game, Kind.all)).track()
+}
+
+// Saves the steady player's attempt as a stretch's best, and returns its ticks.
+pub fn save_best(tab: BrowserTab, stretch: Stretch) -> Int {
+  track = steady_track(stretch)
+  tab.store(:local, "best/{stretch.name}", text_of(stretch, Best { track }))
+  track.ticks
 }
 
 pub fn drum(tab: BrowserTab, pattern: Str, rounds: Int, time: Duration = 300ms) {

@@ -1,8 +1,8 @@
 // Page tests of the ghost.
-import test_tabs { BrowserTab, css, wait }
+import test_tabs { BrowserTab, css, role, wait }
 import ./driver {
   advice_of, clock_of, drawn_x, drum, drum_to_line, hand_x, has_result, hold, let_go_of, manifest,
-  open_slow_tab, practice, result_of,
+  open_slow_tab, practice, result_of, save_best,
 }
 import ./rules/factory { Stretch }
 
@@ -114,4 +114,40 @@ test "the same keys keep the hand on its ghost, which waits for the pinch as the
 
     expect result_of(tab) == ["The Conveyor in {best}", "Your best is {best}."]
   }
+}
+
+test "the ghost delivers its own bolt, and an arrow points to it once it's out of view" {
+  set_time_limit(480s)
+  tab = open_slow_tab()
+  (width, height) = each((1280, 720), (360, 700))
+  tab.resize(width, height)
+  _ = save_best(tab, :parts)
+  practice(tab, :parts)
+  found_at = drawn_x(tab, ".player .bolt")
+  wait(1s)
+  hold(tab, "A", 100ms)
+  hold(tab, "-", 0ms)
+
+  var has_carried = false
+  for _ in 0..36 {
+    wait(300ms)
+    has_carried = has_carried or tab.count(css(".ghostly .bolt.held")) == 1
+
+    // The cuff is the last of the hand to leave, but for its wires.
+    past_edge = tab.bounding_box(css(".ghostly .cuff")).x - F64(width)
+    if past_edge.abs() > 8.0 {
+      expect tab.is_visible(role(:img, "The ghost is ahead")) == (past_edge > 0.0)
+    }
+  }
+
+  expect has_carried and tab.count(css(".ghostly .bolt")) == 0
+  expect drawn_x(tab, ".player .bolt") == found_at and manifest(tab) == ["Small bolt missing"]
+  expect tab.count(css(".rising, .socket.filled")) == 0
+
+  arrow = tab.bounding_box(css(".arrow"))
+  expect F64(width - 20) < arrow.x + arrow.width <= F64(width)
+  expect (tab.attribute(css(".arrow"), "style") else "").contains("rotate: 0deg")
+  tab.press("backspace")
+  wait(1s)
+  expect tab.count(css(".arrow")) == 0
 }

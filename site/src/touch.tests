@@ -1,7 +1,7 @@
 // Page tests of the keys on the screen, with several fingers on them at once.
-import test_tabs { BrowserTab, css, wait }
+import test_tabs { BrowserTab, css, open_blank_tab, wait }
 import ./driver {
-  advice_of, clock_of, crawl_until, drawn_x, hold, manifest, open_slow_tab, pressed,
+  advice_of, clock_of, crawl_until, drawn_x, hold, manifest, open_slow_tab, pressed, result_of,
 }
 
 with test_tabs
@@ -115,4 +115,53 @@ test "two touches pinch a bolt while a third walks, and an interruption drops it
   tab.cancel_touch()
   wait(100ms)
   expect manifest(tab)[0] == "Small bolt missing"
+}
+
+fn is_on_screen(tab: BrowserTab, target: Str, width: Int, height: Int) -> Bool {
+  box = tab.bounding_box(target)
+  0.0 <= box.x
+    and box.x + box.width <= F64(width)
+    and 0.0 <= box.y
+    and box.y + box.height <= F64(height)
+}
+
+test "practice fits a phone and works by touch, and its result keeps clear of the keys" {
+  set_time_limit(480s)
+  (width, height) = each((360, 640), (740, 360))
+  tab = open_blank_tab()
+  tab.add_touch_screen()
+  tab.resize(width, height)
+  tab.visit("/")
+  tab.set_frame_rate(10)
+  tab.tap("Turn sound off")
+  tab.tap("Practice")
+  tab.tap("The Workbench")
+  keys = tab.bounding_box(css(".keypad"))
+
+  // The last few beats come after the line.
+  for beat in 0..26 {
+    for i, key in if beat % 2 == 0 { ["Little", "Ring"] } else { ["Middle", "Index"] } {
+      touch(tab, key, i + 1)
+    }
+
+    wait(300ms)
+    for finger in 1..=2 { tab.finger_up(finger: finger) }
+  }
+
+  expect result_of(tab)[1] == "That's your best yet." and tab.bounding_box(css(".keypad")) == keys
+  expect not tab.bounding_box(css(".result")).overlaps(keys)
+  expect not tab.overflows_horizontally(css("html"))
+    and not tab.overflows_horizontally(css(".result"))
+  for label in ["Try again", "Stretches", "Leave practice"] {
+    expect is_on_screen(tab, label, width, height) and not tab.bounding_box(label).overlaps(keys)
+  }
+
+  tab.tap("Stretches")
+  expect is_on_screen(tab, css("dialog"), width, height)
+  expect not tab.overflows_horizontally(css("dialog"))
+  tab.tap("The Stamping Line")
+  expect not tab.overflows_horizontally(css(".place"))
+  tab.tap("Pause")
+  tab.tap("Leave practice")
+  expect tab.texts(css(".place")) == ["1 of 7 The Workbench"]
 }

@@ -4,5 +4,5 @@ p { margin: 0 }
 .figures b { color: var(--brass); font-size: 1.1rem }
 
 @media (max-width: 46rem) and (orientation: portrait) {
-  p { order: 1; width: 100% }
+  p:not(:first-child) { order: 1; width: 100% }
 }

@@ -5,11 +5,11 @@ import ../rules/finale { Finale }
 import ../rules/game { Game }
 import ../rules/palm { tick }
 import ../rules/press { presses }
-import ../rules/vector { Vector }
+import ../rules/vector { Vector, xy }
 import ./backdrop { Backdrop }
 import ./bolt_picture { BoltPicture }
 import ./chute_picture { Chute }
-import ./depth { placed }
+import ./depth { coordinates, placed }
 import ./finish_line { FinishLine }
 import ./floor_picture { Belts, FloorPicture }
 import ./ghost_picture { GhostPicture }
@@ -18,10 +18,13 @@ import ./press_picture { Anvil, PressFront, PressSide }
 import ./props { BackProps, CrateFronts }
 import ./robot { RobotArm, RobotBody, swing }
 
+// Every window shows at least this far from the camera, to either side, above and below.
+pub const always_seen = xy(310.0, 240.0)
+
 pub view Stage(game: Game, finale: Finale?, camera: Vector) {
   <svg
     class="stage"
-    viewBox="-310 -240 620 480"
+    viewBox="{coordinates(-always_seen)} {coordinates(always_seen * 2.0)}"
     role="img"
     aria-label="The hand, in {game.stretch().title}"
   >
