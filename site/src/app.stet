@@ -20,7 +20,9 @@ view Page() {
     if not play.is_over { <TopBar game={play.current}/> }
     <div class="scene">
       <Stage game={play.current} finale={play.ending} camera={play.camera}/>
-      if play.ghost is some(ghost) { <GhostArrow hand={ghost.crawler.hand} camera={play.camera}/> }
+      if play.ghost is some(ghost) {
+        <GhostArrow hand={ghost.crawler.hand} camera={play.camera}/>
+      }
       if not play.is_practicing { <Title is_shown={play.current.phase == :waiting}/> }
       if play.session.attempt is some(attempt) and attempt.is_over() {
         <AttemptResult attempt={attempt}/>

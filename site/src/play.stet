@@ -40,7 +40,6 @@ live saved = storage.slot("record", Record {})
 
 pub live current = @session.game()
 pub live is_practicing = @session.attempt is not none
-live is_attempt_over = @session.attempt?.is_over() else false
 live is_in_menu = @is_paused or @is_choosing
 pub live best_ticks = @saved.value.best_ticks
 pub live down = @playback?.down() else @controls.fingers()
@@ -129,8 +128,12 @@ pub fn close_list() { @is_choosing = false }
 
 pub fn practice(stretch: Stretch) {
   if not @is_practicing {
-    @set_aside =
-      Scene { ending: @ending, playback: @playback, camera: @camera, is_paused: @is_paused }
+    @set_aside = Scene {
+      ending: @ending,
+      playback: @playback,
+      camera: @camera,
+      is_paused: @is_paused,
+    }
   }
 
   @session.practice(stretch)
@@ -141,6 +144,7 @@ pub fn practice(stretch: Stretch) {
 pub fn leave_practice() {
   scene = @set_aside.take() else return
   @session.leave_practice()
+  @ghost = none
   show(scene)
 
   // A finger that's still drumming mustn't begin the trip.
@@ -173,7 +177,7 @@ task release_all {
   loop {
     await Window.wait_for(["blur"])
     let_go_of_keys()
-    if @current.is_under_way() and not @is_attempt_over { pause() }
+    if @current.is_under_way() and not @session.has_result() { pause() }
   }
 }
 
@@ -197,8 +201,9 @@ task run {
   }
 }
 
+// This runs several times a frame, so it reads the session, which is quicker than a live value.
 fn advance() {
-  (age, was_over) = (@current.age, @is_attempt_over)
+  (age, was_over) = (@session.game().age, @session.has_result())
   (held, delivered) = (count_bolts(:held), count_bolts(:delivered))
   @session.advance(@down)
   move_ghost()
@@ -207,7 +212,7 @@ fn advance() {
   sound_fingers()
 
   // A game that stood still just as a press landed would otherwise thud in every tick.
-  if @current.age > age { sound_presses() }
+  if @session.game().age > age { sound_presses() }
 
   if @session.attempt is some(attempt) and attempt.is_over() and not was_over {
     @is_new_best = bests.add(attempt)
@@ -215,7 +220,7 @@ fn advance() {
 
   if edit @ending is some(ending) {
     ending.advance(@down)
-  } else if @current.phase == :joined {
+  } else if @session.game().phase == :joined {
     finish()
   }
 
@@ -226,15 +231,14 @@ fn advance() {
   }
 }
 
-// Until an attempt's clock starts, its ghost is that of the newest best. From then on it follows that
-// clock. The session never hears of it.
+// Until an attempt's clock starts, its ghost is that of the newest best. From then on it follows
+// that clock. The session never hears of it.
 fn move_ghost() {
-  if @current.practiced is some(stretch) and @current.ticks() == 0 {
-    @ghost = bests.track_of(stretch).map(best => Ghost(stretch, best))
-  } else if not @is_practicing {
-    @ghost = none
+  attempt = @session.attempt else return
+  if attempt.game.ticks() == 0 {
+    @ghost = bests.track_of(attempt.stretch).map(best => Ghost(attempt.stretch, best))
   } else if edit @ghost is some(ghost) {
-    ghost.keep_up_with(@current.ticks())
+    ghost.keep_up_with(attempt.game.ticks())
   }
 }
 
@@ -245,7 +249,9 @@ fn finish() {
   sound.fanfare()
 }
 
-fn count_bolts(place: Place) -> Int { @current.crawler.bolts.count(bolt => bolt.place == place) }
+fn count_bolts(place: Place) -> Int {
+  @session.game().crawler.bolts.count(bolt => bolt.place == place)
+}
 
 fn sound_fingers() {
   for finger in @down.list() {
@@ -256,9 +262,10 @@ fn sound_fingers() {
 }
 
 fn sound_presses() {
+  game = @session.game()
   for press in presses {
-    loudness = 1.0 - (press.anvil.x - @current.x()).abs() / 900.0
-    if loudness > 0.0 and press.lands(@current.age) { sound.thud(loudness) }
+    loudness = 1.0 - (press.anvil.x - game.x()).abs() / 900.0
+    if loudness > 0.0 and press.lands(game.age) { sound.thud(loudness) }
   }
 }
 

@@ -47,6 +47,7 @@ pub fn Session.wait_for_pinch(edit self) {
   if edit @attempt is some(attempt) { attempt.wait_for_pinch() } else { @trip.wait_for_pinch() }
 }
 
+pub fn Session.has_result(self) -> Bool { @attempt?.is_over() else false }
 pub fn Session.can_retry(self) -> Bool { @attempt is not none or @trip.is_under_way() }
 
 pub fn Session.go_back_to(edit self, stretch: Stretch) {

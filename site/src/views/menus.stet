@@ -41,7 +41,9 @@ pub view PauseMenu() {
         <button class="primary" autofocus on.click={play.resume()}>"Carry on"</button>
         <button on.click={play.start_over()}>"Start over"</button>
         <button on.click={play.open_list()}>"Practice"</button>
-        if play.is_practicing { <button on.click={play.leave_practice()}>"Leave practice"</button> }
+        if play.is_practicing {
+          <button on.click={play.leave_practice()}>"Leave practice"</button>
+        }
       </div>
     </div>
   </dialog.Dialog>

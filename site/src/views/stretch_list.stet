@@ -25,7 +25,9 @@ pub view StretchList() {
           if bests.track_of(stretch) is some(track) {
             <Chart stretch={stretch} track={track}><Choice stretch={stretch}/></Chart>
           } else {
-            <div class="untried"><Choice stretch={stretch}/><span class="figures">"No time yet"</span></div>
+            <div class="untried">
+              <Choice stretch={stretch}/><span class="figures">"No time yet"</span>
+            </div>
           }
         </li>
       }
