@@ -90,3 +90,17 @@ test "an attempt replaces a garbled best, but not a quicker one that another tab
   tab.reload()
   expect listed_times(tab)[0] == best
 }
+
+test "a best that the browser has no room for still has its result, and costs no other record" {
+  set_time_limit(240s)
+  tab = open_slow_tab()
+  kept = clock(save_best(tab, :parts))
+  tab.set_storage_full(true)
+  practice(tab, :bench)
+  drum_to_line(tab, "AS DF")
+  expect result_of(tab)[1] == "That's your best yet."
+  expect tab.is_visible("Your changes couldn't be saved on this device.")
+  expect listed_times(tab)[..2] == [clock_of(tab), kept]
+  tab.reload()
+  expect listed_times(tab)[..2] == [no_time, kept]
+}

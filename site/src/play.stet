@@ -2,7 +2,7 @@
 import storage
 import widgets/shortcuts
 import ./bests
-import ./rules/bolt { Place }
+import ./rules/bolt { Bolt, Place }
 import ./rules/controls { Controls }
 import ./rules/factory { Stretch, dock }
 import ./rules/finale { Finale }
@@ -31,6 +31,10 @@ pub var camera = focus_of(Game())
 pub var is_paused = false
 pub var is_choosing = false
 pub var is_new_best = false
+
+// The bolts that had gone up their chutes before the scene was shown, and mustn't rise again.
+pub var already_sent = List<Bolt>()
+
 var set_aside: Scene? = none
 var controls = Controls()
 var listener = shortcuts.Listener()
@@ -160,6 +164,7 @@ fn show(scene: Scene) {
   @playback = scene.playback
   @camera = scene.camera
   @is_paused = scene.is_paused
+  @already_sent = @current.crawler.bolts.filter(bolt => bolt.place == :delivered)
   move_ghost()
 }
 

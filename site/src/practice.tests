@@ -308,9 +308,12 @@ test "practice from a pause or from the finish leaves the trip just as it was" {
     practice(tab, :parts)
     drum_to_line(tab, "AS DF")
     tab.click("Leave practice")
+
+    // The small bolt went up its chute long ago, and isn't seen to do so again.
+    expect tab.count(css(".rising")) == 0
   })
 
-  expect charts_of(tab) == expected
+  expect charts_of(tab) == expected and tab.count(css(".rising")) == 2
 
   // A rhythm that the robot is drumming waits too, and plays no part in the attempt.
   tab.click("Play The Crates")
