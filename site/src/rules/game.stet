@@ -62,6 +62,11 @@ pub fn Game.practicing(stretch: Stretch) -> Game {
 
 // The hand and the bolts, as each attempt at a stretch finds them.
 pub fn set_out_for(stretch: Stretch) -> Crawler {
+  claim identical(result.hand, Hand(stretch.start()))
+  claim every bolt in result.bolts {
+    if stretch_of(bolt.kind) == stretch { identical(bolt, bolt_at_home(bolt.kind)) }
+  }
+
   bolts = [bolt_for(stretch, :small), bolt_for(stretch, :medium), bolt_for(stretch, :large)]
   Crawler(Hand(stretch.start()), bolts)
 }
@@ -98,6 +103,13 @@ pub fn Game.wait_for_pinch(edit self) {
   if @phase == :crawling and @crawler.is_holding() { @phase = :poised }
 }
 
+// The hand and the bolts after one more tick of crawling in the factory.
+pub fn crawled(crawler: Crawler, down: Fingers) -> Crawler {
+  var next = copy crawler
+  next.advance(down, factory.floor, factory.chutes)
+  next
+}
+
 pub fn Game.advance(edit self, down: Fingers) {
   // A poised game doesn't change at all until every pinching key is down, and then it crawls on.
   spec is_pinched_again = old @phase == :poised and down.has_all((old @crawler).grasping)
@@ -119,6 +131,15 @@ pub fn Game.advance(edit self, down: Fingers) {
   }
 
   claim if phase != :crawling { not @x() > (old self).x() }
+
+  // What a tick of crawling does depends on its keys alone, on a trip and in practice. Those keys
+  // go into the chart of the stretch that the hand is then in.
+  claim if phase == :crawling {
+    (track, before) = (@track(@stretch()), (old self).track(@stretch()))
+    identical(@crawler, crawled(old @crawler, down))
+      and track.ticks == before.ticks + 1
+      and track.down_at(before.ticks) == down
+  }
 
   // A bolt is carried or delivered only while the hand is crawling, and stays delivered.
   spec bolts = (old @crawler).bolts

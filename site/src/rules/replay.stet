@@ -7,11 +7,7 @@ pub data Replay { stretch: Stretch, track: Track, now: Int = 0 }
 
 pub fn Replay.is_over(self) -> Bool { @now >= @track.ticks }
 
-pub fn Replay.down(self) -> Fingers {
-  Fingers.matching(
-    finger => @track.notes.any(note => note.finger == finger and note.start <= @now < note.end)
-  )
-}
+pub fn Replay.down(self) -> Fingers { @track.down_at(@now) }
 
 test "it plays back just what was held" (held: List<Fingers>) {
   var track = Track()

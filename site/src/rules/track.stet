@@ -13,17 +13,47 @@ pub Track is Json
 
 pub fn Track.new() -> Track { Track { ticks: 0, notes: [] } }
 
+// The keys that were held in this tick, where the first is 0.
+pub fn Track.down_at(self, tick: Int) -> Fingers {
+  Fingers.matching(finger => @is_down_at(finger, tick))
+}
+
+fn Track.is_down_at(self, finger: Finger, tick: Int) -> Bool {
+  @notes.any(note => note.finger == finger and note.start <= tick < note.end)
+}
+
 pub fn Track.record(edit self, down: Fingers, grasping: Fingers) {
   claim @ticks == old @ticks + 1
 
+  // It has just these keys for the new tick, and what it had for each earlier one.
+  claim @down_at(old @ticks) == down
+  claim every tick in 0..old @ticks { @down_at(tick) == (old self).down_at(tick) }
+
   @ticks += 1
-  for finger in down.list() { @sound(finger, grasping.has(finger)) }
+  fingers = down.list()
+  for i, finger in fingers {
+    invariant @ticks == old @ticks + 1 and every tick: Int {
+      every other: Finger {
+        @is_down_at(other, tick)
+          == ((old self).is_down_at(other, tick)
+            or (fingers[..i].has(other) and tick == old @ticks))
+      }
+    }
+
+    @sound(finger, grasping.has(finger))
+  }
 }
 
 // Lengthens the finger's last note to cover the latest tick, or else starts a new one.
 fn Track.sound(edit self, finger: Finger, is_grasping: Bool) {
   require @ticks > 0
   claim @ticks == old @ticks
+  claim every tick: Int {
+    every other: Finger {
+      @is_down_at(other, tick)
+        == ((old self).is_down_at(other, tick) or (other == finger and tick == @ticks - 1))
+    }
+  }
 
   if @notes.find_last_where(note => note.finger == finger) is some(i)
       and @notes[i].end == @ticks - 1
