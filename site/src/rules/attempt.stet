@@ -102,6 +102,7 @@ pub fn Attempt.advance(edit self, down: Fingers) {
       later_keys_change_nothing(@stretch, earlier, track, ticks)
     }
 
+    // A helpless hand stays doomed. Any other has either stood still, or crawled on the new keys.
     prove if before.phase is :helpless(_, _) {
       @game.phase is :helpless(_, _) and not @game.x() >= @stretch.line()
     }

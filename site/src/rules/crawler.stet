@@ -98,6 +98,8 @@ pub fn Crawler.advance(edit self, down: Fingers, ground: Ground, chutes: [Vector
   near = ground.around(before.position.x, span)
   @hand.advance(down, @grasping, near)
   proof touching_part_touches_whole(before, near, ground)
+
+  // A palm that touches none of the whole ground touches none of the part that was near.
   prove @hand.falls_if_unsupported(before, @grasping, ground)
   var moved = copy @bolts
   for i in 0..3 {
