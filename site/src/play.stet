@@ -96,7 +96,7 @@ pub fn lift(pointer: Int) { @controls.lift(pointer) }
 
 pub fn go_back_to(stretch: Stretch) {
   @session.go_back_to(stretch)
-  move_ghost()
+  if @is_practicing { show(fresh_scene()) }
 }
 
 pub fn resume() { @is_paused = false }

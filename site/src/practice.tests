@@ -135,7 +135,9 @@ test "going back for a bolt begins a fresh attempt" {
   crawl_until(tab, () => advice_of(tab) == "The medium bolt is behind you. Space backs up.")
   hold(tab, "-", 100ms)
   tab.click("Go back for it")
+  camera = drawn_x(tab, ".stage > g:last-child")
   expect_fresh_attempt(tab, :conveyor)
+  expect drawn_x(tab, ".stage > g:last-child") == camera
 }
 
 test "a pause in practice waits for the pinch, however it came about" {
@@ -158,6 +160,25 @@ test "a pause in practice waits for the pinch, however it came about" {
   expect advice_of(tab) == "Hold Space and F to carry on." and clock_of(tab) == time
   hold(tab, "_F", 500ms)
   expect clock_of(tab) > time and manifest(tab) == ["Small bolt in hand"]
+}
+
+test "leaving by the menu opens the trip's own, ready to carry on" {
+  tab = open_slow_tab()
+  drum(tab, "AS DF", 2)
+  hold(tab, "-", 100ms)
+  tab.press("p")
+  time = clock_of(tab)
+  practice(tab, :spill)
+  drum(tab, "AS DF", 1)
+  hold(tab, "-", 100ms)
+  tab.press("p")
+  tab.focus("Leave practice")
+  tab.press("space")
+  wait(1s)
+  expect is_paused(tab) and tab.is_focused("Carry on") and clock_of(tab) == time
+  tab.press("enter")
+  wait(1s)
+  expect clock_of(tab) > time and place_of(tab) == "1 of 7 The Workbench"
 }
 
 test "leaving returns to the title, however many stretches were tried" {
