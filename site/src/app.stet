@@ -37,6 +37,10 @@ view Page() {
       }
     </footer>
     if play.is_over { <Results/> }
-    if play.is_choosing { <StretchList/> } else if play.is_paused { <PauseMenu key={play.is_practicing}/> }
+    if play.is_choosing {
+      <StretchList/>
+    } else if play.is_paused {
+      <PauseMenu key={play.is_practicing}/>
+    }
   </main>
 }
