@@ -60,7 +60,7 @@ What's proved of the hand and the bolts is proved of `Game.advance`, `Game.go_ba
 | "Let go, and the chute will send it to the wrist" is true whenever it shows. | Nothing. | Letting go at every tick that it shows, with each of the bolts, in six gaits at three tempos, and at sampled ticks of generated gaits. On the page, letting go in its last frame. |
 | A missed chute is no dead end. | While the hand is crawling, the advice says that a bolt is past its chute whenever one that's held or within reach is beyond its own stretch's chute, so long as none of those is over a chute. The bolt that it names is always one that's held or within reach, and beyond its chute. | That "Go back for it" is offered then, and leads to that bolt's stretch. What counts as within reach, and as over a chute. |
 | The advice doesn't send a bolt away from a chute. | It never says that a bolt is past its chute while that's over any chute. It never says to walk on while the bolt is over a chute's far half. | That it says to let go or to stop instead, and that a hand that has stopped there does deliver the bolt. |
-| Practice obeys a trip's rules. | An attempt begins with the hand at rest at its stretch's start, and never has any bolt but that stretch's own. Nothing in it changes before the first key, or in any tick once the palm is at the line. The tick that would end a mishap begins a fresh attempt, as going back and starting over do, and every other tick is a tick of the trip's own code. The presses' and the belt's time is the same at each reading of the clock. The wrist never takes the hand. | That the page's buttons and keys lead there, and that a pause waits for the pinch. What the top bar, the advice and the result say. That no finger key works the result's buttons. |
+| Practice obeys a trip's rules. | An attempt begins with the hand at rest at its stretch's start, and never has any bolt but that stretch's own. Nothing in it changes before the first key, or in any tick once the palm is at the line. The tick that would end a mishap begins a fresh attempt, as going back and starting over do, and every other tick is a tick of the trip's own code. The presses' and the belt's time is the same at each reading of the clock. All of it goes into one chart, and the wrist never takes the hand. | That the page's buttons and keys lead there, and that a pause waits for the pinch. What the top bar, the advice and the result say. That no finger key works the result's buttons. |
 | The ghost does just what the best attempt did, and has no effect on the player's. | Short of a mishap, an attempt's hand and bolts are just where the keys in its chart lead, at every tick so far, however it was paused. A ghost's are just where its best's keys lead. It goes as far as the clock that it's given, or to the end of those keys. | That a best reads back as it was saved. That the page gives the ghost the right best and the player's clock, and draws it behind the hand. The arrow. That it has no effect: no rule of the attempt is given the ghost, and the same keys take the same time with one or without. |
 | A best is replaced only by a finished attempt of fewer ticks. | An attempt becomes the best just when it's at the line, its bolt is delivered, and there's no best of as few ticks. Otherwise the best stays as it was. | That it's saved under its own stretch, and that trips set none. That a garbled one counts as none, which a checksum finds, and costs no other record. |
 | Practice never changes a trip or the best trip time. | Choosing a stretch, playing, pausing, going back, starting over and leaving all keep the trip's game exactly as it was. | That the title, the finish, the camera and the pause menu come back as they were. That the best trip time is saved only when the wrist takes the hand. |

@@ -32,6 +32,9 @@ pub type Attempt { pub readonly stretch: Stretch, pub readonly game: Game }
   // The wrist never takes the hand.
   claim @game.phase != :joined
 
+  // It has one chart, wherever the hand wanders, and so the clock is that chart's length.
+  claim every other: Stretch { other == @stretch or @game.track(other).ticks == 0 }
+
   // The belt and the presses go by the game's age, so they're the same at each reading of the
   // clock.
   claim @game.age == if @game.phase == :waiting { 0 } else { @game.track(@stretch).ticks + 1 }
