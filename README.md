@@ -8,6 +8,10 @@ It's written in Stet, whose pages are experimental. It has been tried only in Ch
     stet test
     stet prove
 
+## An open question
+
+Should a rest mat ever carry the hand forward? The mats were asked for with the hand set down on the *nearest* one, but going back never gains ground, and the two clash whenever the nearest mat is ahead. A hand that's flattened at 1000, under the second press, would be lifted past it to 1180. The older rule has been kept, so that hand goes to 680. "Rest mats", below, has the details.
+
 ## How to play
 
 Rest your left hand on **A S D F** and **Space**, or hold the keys on the screen. Each curls one finger for as long as it's held.
@@ -15,11 +19,19 @@ Rest your left hand on **A S D F** and **Space**, or hold the keys on the screen
 - The fingers drag you forward and hook over edges. The thumb pushes you back.
 - To pick a bolt up, stop with it under your knuckles, and hold Space and enough fingers: one for the small bolt, two for the medium and three for the large. Walk on what's left, and let go over a chute, which sends it to the wrist. A bolt keeps the hand's speed as it falls, so the advice says to let go only while it would come down in the chute, and at the far end it says to stop first.
 - If a bolt that's held or within reach is beyond the chute of the stretch where it was found, the advice says so and offers "Go back for it". A later chute still takes it. While the bolt at hand is over any chute, the advice is about that.
-- **Backspace** retries a stretch, **P** pauses and **M** turns the sound off or on, once for each press however long it's held. They work in the pause menu too: P closes it, M leaves it open, and Backspace closes it if there's a trip under way to retry. A retry or a mishap sets the hand down at the stretch's start, or where it is if it hasn't got that far. It keeps the clock running, and puts undelivered bolts back where they were found.
+- **Backspace** retries a stretch, **P** pauses and **M** turns the sound off or on, once for each press however long it's held. They work in the pause menu too: P closes it, M leaves it open, and Backspace closes it if there's a trip under way to retry. A retry or a mishap sets the hand down at the stretch's start, or where it is if it hasn't got that far, but in the Stamping Line it uses the rest mats. It keeps the clock running, and puts undelivered bolts back where they were found.
 - A pause lets go of the keys, and so do leaving the window and pressing Command. If a bolt is in hand, the whole game then stands still, and the advice names the keys that were pinching and says nothing else. It goes on as soon as all of those are down, by key or by touch. A retry or starting over ends the wait too, and another pause keeps it. There's no wait during a mishap.
 - The finish counts each pull once, in the stretch where it began. One that's held across a boundary is drawn in both charts.
 
 Carrying the large bolt takes five keys at once. If your keyboard can't report that many, hold one on the screen, or relay the bolt: pinch it, which draws it forward to the knuckles, then drop it, crawl on a little and pinch it again. That's fair play, and it's the way to finish on four keys.
+
+## Rest mats
+
+On a trip, three mats show where it's safe to wait in the Stamping Line. Measured from its left edge, their middles are at 130, 680 and 1180, and each reaches 50 to either side. The presses are at 480, 980 and 1480. A mat is only paint, and no press touches a hand that's set down on one and left to rest.
+
+- A mishap or a retry there sets the hand down at rest, with its palm over the middle of the nearest mat, or the earlier of two that are equally near.
+- It never moves the hand forward, though. If the nearest mat's middle is ahead, a palm that's already over that mat is laid flat where it is, and so is one that's short of the first. Any other goes back to the mat behind it.
+- No other stretch has mats, and practice has none.
 
 ## Practice
 
