@@ -2,7 +2,7 @@ import random
 import ./attempt { Attempt }
 import ./best { Best, best_from, text_of }
 import ./pinch { Kind }
-import ./player { chord, next_keys }
+import ./player { best_before_mats, chord, next_keys }
 
 test "the ghost of a saved best does just what that did in every tick, and stops at the line" {
   set_time_limit(120s)
@@ -38,6 +38,16 @@ test "the ghost of a saved best does just what that did in every tick, and stops
 
   ghost.keep_up_with(history.size + 1000)
   expect ghost.crawler == attempt.game.crawler
+}
+
+test "a best from before the rest mats keeps its time, and its keys reach the line just then" {
+  track = best_from(:presses, best_before_mats)?.track else panic("it didn't read back")
+  expect track.ticks == 2131
+  var ghost = Ghost(:presses, track)
+  ghost.keep_up_with(2130)
+  expect ghost.crawler.hand.palm.position.x < Stretch.presses.line()
+  ghost.keep_up_with(2131)
+  expect (ghost.crawler.hand.palm.position.x - Stretch.presses.left()).is_near(1800.1467, 0.001)
 }
 
 // The history has the hand and the bolts after each tick of the clock.

@@ -7,6 +7,10 @@ import ./palm { ticks_a_second }
 import ./pinch { Kind }
 import ./press { Press, full_height, presses }
 
+// The steady player's best for the Stamping Line, as it was saved before there were rest mats. It
+// took 2,131 ticks.
+pub const best_before_mats: Str = embed "best_before_mats.txt"
+
 // Reads keys such as "AS", where "_" is the space bar and "-" is none.
 pub fn chord(keys: Str) -> Fingers {
   Fingers.matching(finger => keys.contains(if finger == :thumb { "_" } else { finger.cap }))
