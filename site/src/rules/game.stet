@@ -4,6 +4,7 @@ import ./bolt { Bolt }
 import ./factory { Stretch, bolt_at_home, stretch_at, stretch_of }
 import ./finger { Fingers }
 import ./hand { Hand }
+import ./mat { mat_for, mats }
 import ./palm { Pad, pad_radius }
 import ./pinch { Kind }
 import ./press { presses }
@@ -205,14 +206,22 @@ fn Game.mishap(self) -> Mishap? {
   if @crawler.hand.palm.angle.abs() > steepest_tilt { Mishap.overturned } else { none }
 }
 
-// A hand that's past the stretch's start is set down there. Any other is laid flat where it is,
-// unless its heel would then be in the back wall.
+// A hand goes back to the stretch's start, or in the Stamping Line to the last mat that it has
+// reached. The mats' reach is written out, so that a slip in `mat_reach` can't change this too.
+spec fn spot_for(x: F64, stretch: Stretch) -> Vector {
+  if stretch != :presses { return stretch.start() }
+  if x >= mats[2].x - 50.0 { mats[2] } else if x >= mats[1].x - 50.0 { mats[1] } else { mats[0] }
+}
+
+// A hand that's past its spot is set down there. Any other is laid flat where it is, unless its
+// heel would then be in the back wall.
 spec fn is_set_down(hand: Hand, before: Hand, stretch: Stretch) -> Bool {
-  (x, start) = (before.palm.position.x, stretch.start())
-  if x >= start.x {
-    identical(hand, Hand(start))
+  x = before.palm.position.x
+  spot = spot_for(x, stretch)
+  if x >= spot.x {
+    identical(hand, Hand(spot))
   } else if x >= factory.back_wall - Pad.heel.x + pad_radius {
-    identical(hand, Hand(xy(x, start.y)))
+    identical(hand, Hand(xy(x, spot.y)))
   } else {
     identical(hand, before)
   }
@@ -250,17 +259,17 @@ pub fn Game.go_back_to(edit self, stretch: Stretch) {
 
   if not @is_under_way() or Int(stretch) > Int(@stretch()) { return }
   [small, medium, large] = @crawler.bolts
-  hand = set_down(@crawler.hand, stretch.start())
+  hand = set_down(@crawler.hand, if stretch == :presses { mat_for(@x()) } else { stretch.start() })
   @crawler = Crawler(hand, [put_back(small), put_back(medium), put_back(large)])
   @phase = :crawling
 }
 
-// The floor is level all the way up to a stretch's start. But a hand that's leaning on the back
-// wall has no room to lie flat without moving forward, so it's left as it is.
-fn set_down(hand: Hand, start: Vector) -> Hand {
+// The floor is level all the way up to a stretch's start, or to a mat. But a hand that's leaning on
+// the back wall has no room to lie flat without moving forward, so it's left as it is.
+fn set_down(hand: Hand, spot: Vector) -> Hand {
   x = hand.palm.position.x
-  if x >= start.x { return Hand(start) }
-  if x >= factory.back_wall - Pad.heel.x + pad_radius { Hand(xy(x, start.y)) } else { hand }
+  if x >= spot.x { return Hand(spot) }
+  if x >= factory.back_wall - Pad.heel.x + pad_radius { Hand(xy(x, spot.y)) } else { hand }
 }
 
 fn put_back(bolt: Bolt) -> Bolt {

@@ -2,6 +2,7 @@ import random
 import ./finger { Finger }
 import ./gait { Gait }
 import ./hand { span }
+import ./mat { mat_reach }
 import ./player { chord, play_until }
 
 fn Game.hold(edit self, keys: Str, ticks: Int) {
@@ -127,16 +128,93 @@ test "even two fingers in turn can get over the top of a slide" {
   expect game.stretch() != :bench
 }
 
-test "a hand that rests under any press is flattened as it next falls, and starts that stretch again" {
-  press = presses[each(0, 1, 2)]
+test "a hand that rests under any press is flattened as it next falls, and goes to the mat before it" {
+  (press, mat) = each((presses[0], 130.0), (presses[1], 680.0), (presses[2], 1180.0))
   var game = Game()
   play_until(edit game, it => it.x() > press.anvil.x - 50.0)
   arrived = game.age
   while game.phase == :crawling and not press.lands(game.age) { game.hold("-", 1) }
   expect game.phase is :helpless(:flattened, _) and game.age - arrived <= 900
   game.hold("ASDF", mishap_ticks)
-  expect game.phase == :crawling and game.x() == Stretch.presses.start().x
+  expect game.phase == :crawling and game.crawler.hand == Hand(Stretch.presses.point(mat))
   expect game.places() == [:delivered, :delivered, :loose]
+}
+
+// A trip on which the hand lies this far into the Stamping Line.
+fn among_the_presses(across: Int) -> Game {
+  hand = Hand(Stretch.presses.point(F64(across)))
+  Game { ..Game(), crawler: Crawler(hand, Game().crawler.bolts), phase: :crawling }
+}
+
+test "a retry or a mishap goes to the nearest mat, or the earlier of two, if that isn't ahead" {
+  is_retry = each(true, false)
+  for across in 0..1800 by 5 {
+    nearest = [130, 680, 1180].min_by(it => ((it - across).abs(), it)) else panic("there's no mat")
+    var game = among_the_presses(across)
+    x = game.x()
+    if is_retry {
+      game.go_back_to(game.stretch())
+    } else {
+      game.phase = :helpless(:overturned, mishap_ticks)
+      game.hold("-", mishap_ticks)
+    }
+
+    expect game.phase == :crawling and game.x() <= x
+    if nearest <= across { expect game.crawler == among_the_presses(nearest).crawler }
+  }
+}
+
+test "if the nearest mat is ahead, a palm that's over it stays, and any other goes to the one behind" {
+  (across, set_down_at) = each(
+    (60, 60),
+    (100, 100),
+    (406, 130),
+    (629, 130),
+    (630, 630),
+    (679, 679),
+    (931, 680),
+    (1129, 680),
+    (1130, 1130),
+    (1179, 1179),
+  )
+
+  var game = among_the_presses(across)
+  game.go_back_to(:presses)
+  expect game.crawler == among_the_presses(set_down_at).crawler
+}
+
+test "a hand that's set down on a mat rests there clear of every press, whenever that falls" {
+  set_time_limit(120s)
+  var game = among_the_presses(each(80, 480, 630, 980, 1130, 1480))
+  game.go_back_to(:presses)
+  x = game.x()
+
+  // In every tick, the hand is also tried against each press at the moment of its landing.
+  landings = List.filled_by(900, age => age).filter(age => presses.any(press => press.lands(age)))
+  expect landings.size == 3
+  for _ in 0..60 * 240 {
+    expect not landings.any(age => presses.any(press => press.flattens(game.crawler.hand, age)))
+    game.hold("-", 1)
+    expect game.phase == :crawling and (game.x() - x).abs() < 0.5
+  }
+
+  // Another retry leaves it on the same mat.
+  game.go_back_to(:presses)
+  expect (game.x() - x).abs() < 0.5
+}
+
+test "a hand that lies open at either end of a mat is clear of every press" {
+  hand = Hand(each(mats) + xy(each(-mat_reach, mat_reach), 0.0))
+  for age in 0..900 { expect not presses.any(press => press.flattens(hand, age)) }
+}
+
+test "going back to a mat keeps the clock and the chart, and puts a carried bolt back" {
+  var game = holding(:small, Stretch.presses.point(1300.0))
+  before = copy game
+  game.go_back_to(:presses)
+  expect game.crawler.hand == Hand(Stretch.presses.point(1180.0))
+  expect game.crawler.bolts == Game().crawler.bolts
+  expect game.age == before.age and game.tracks == before.tracks
 }
 
 test "a hand that lands on its back is set down again, and no further on" {
