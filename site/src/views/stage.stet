@@ -3,6 +3,7 @@ import ../play
 import ../rules/factory { chutes }
 import ../rules/finale { Finale }
 import ../rules/game { Game }
+import ../rules/mat { mats }
 import ../rules/palm { tick }
 import ../rules/press { presses }
 import ../rules/vector { Vector, xy }
@@ -14,6 +15,7 @@ import ./finish_line { FinishLine }
 import ./floor_picture { Belts, FloorPicture }
 import ./ghost_picture { GhostPicture }
 import ./hand_picture { HandPicture }
+import ./mat_picture { MatPicture }
 import ./press_picture { Anvil, PressFront, PressSide }
 import ./props { BackProps, CrateFronts }
 import ./robot { RobotArm, RobotBody, swing }
@@ -37,6 +39,11 @@ pub view Stage(game: Game, finale: Finale?, camera: Vector) {
       />
       <FloorPicture/>
       <CrateFronts/>
+      if game.practiced is none {
+        <g class="mats">
+          for i, middle in mats key i { <MatPicture middle={middle}/> }
+        </g>
+      }
       for i, point in chutes key i { <Chute point={point} bolts={game.crawler.bolts}/> }
       <Belts seconds={F64(game.age) * tick} camera_x={camera.x}/>
       for i, press in presses key i {
