@@ -80,6 +80,12 @@ pub fn clock_of(tab: BrowserTab) -> Text { tab.texts(css(".clock")).join("") }
 
 pub fn manifest(tab: BrowserTab) -> List<Text> { tab.texts(css(".manifest li")) }
 
+// A chart's viewBox is "0 0 TICKS 50".
+pub fn charted_ticks(tab: BrowserTab, stretch: Stretch) -> Int {
+  view_box = tab.attribute(css("#chart-{stretch.name} .paper svg"), "viewBox") else ""
+  view_box.split(' ').list()[2].to_int() else panic("the chart has no width")
+}
+
 pub fn has_result(tab: BrowserTab) -> Bool { tab.count(css(".result")) == 1 }
 
 // The heading of a practice attempt's result, and what's said beside it.

@@ -1,7 +1,7 @@
 // Page tests that go a long way across the factory.
 import test_tabs { BrowserTab, becomes_true, css, open_tab, wait }
 import ./driver {
-  advice_of, clock_of, crawl_until, drawn_x, drum, first_bolt_x, follow_advice, hand_x, hold,
+  advice_of, charted_ticks, clock_of, crawl_until, drawn_x, drum, first_bolt_x, follow_advice, hand_x, hold,
   manifest, open_slow_tab,
 }
 import ./rules/factory { Stretch, chutes }
@@ -9,12 +9,6 @@ import ./rules/press { presses }
 import ./views/words { clock }
 
 with test_tabs
-
-// A chart's viewBox is "0 0 TICKS 50".
-fn charted_ticks(tab: BrowserTab, stretch: Stretch) -> Int {
-  view_box = tab.attribute(css("#chart-{stretch.name} .paper svg"), "viewBox") else ""
-  view_box.split(' ').list()[2].to_int() else panic("the chart has no width")
-}
 
 test "doing what the advice says gets the hand back on the robot" {
   set_time_limit(240s)
