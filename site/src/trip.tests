@@ -1,8 +1,8 @@
 // Page tests that go a long way across the factory.
 import test_tabs { BrowserTab, becomes_true, css, open_tab, wait }
 import ./driver {
-  advice_of, charted_ticks, clock_of, crawl_until, drawn_x, drum, first_bolt_x, follow_advice, hand_x, hold,
-  manifest, open_slow_tab,
+  advice_of, charted_ticks, clock_of, crawl_until, drawn_x, drum, first_bolt_x, follow_advice,
+  hand_x, hold, manifest, open_slow_tab,
 }
 import ./rules/factory { Stretch, chutes }
 import ./rules/press { presses }

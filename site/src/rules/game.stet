@@ -4,7 +4,7 @@ import ./bolt { Bolt }
 import ./factory { Stretch, bolt_at_home, stretch_at, stretch_of }
 import ./finger { Fingers }
 import ./hand { Hand }
-import ./mat { mat_for, mats }
+import ./mat { is_nearest_mat, mat_for, mats }
 import ./palm { Pad, pad_radius }
 import ./pinch { Kind }
 import ./press { presses }
@@ -209,6 +209,13 @@ fn Game.mishap(self) -> Mishap? {
 // A hand goes back to the stretch's start, or in the Stamping Line to the last mat that it has
 // reached. The mats' reach is written out, so that a slip in `mat_reach` can't change this too.
 spec fn spot_for(x: F64, stretch: Stretch) -> Vector {
+  // That's the nearest mat, whenever the nearest isn't ahead.
+  claim if stretch == :presses and stretch.left() <= x <= stretch.right() {
+    every i, mat in mats {
+      if is_nearest_mat(i, x) and mat.x <= x { identical(result, mat) }
+    }
+  }
+
   if stretch != :presses { return stretch.start() }
   if x >= mats[2].x - 50.0 { mats[2] } else if x >= mats[1].x - 50.0 { mats[1] } else { mats[0] }
 }
@@ -253,13 +260,23 @@ pub fn Game.go_back_to(edit self, stretch: Stretch) {
     identical(self, old self)
   }
 
+  // It never leaves the hand under a press. An open hand is clear of one when its palm is 240 short
+  // of the anvil, or 140 past it.
+  claim if is_allowed and stretch == :presses {
+    every press in presses { not press.anvil.x - 240.0 < @x() < press.anvil.x + 140.0 }
+  }
+
   claim every i in 0..3 {
     (@crawler.bolts[i].place == :delivered) == ((old @crawler).bolts[i].place == :delivered)
   }
 
   if not @is_under_way() or Int(stretch) > Int(@stretch()) { return }
   [small, medium, large] = @crawler.bolts
-  hand = set_down(@crawler.hand, if stretch == :presses { mat_for(@x()) } else { stretch.start() })
+  spot = if stretch == :presses { mat_for(@x()) } else { stretch.start() }
+  hand = set_down(@crawler.hand, spot)
+
+  // The palm is on its spot or just where it was, which is all that the claim about presses needs.
+  prove identical(hand.palm.position.x, if @x() >= spot.x { spot.x } else { @x() })
   @crawler = Crawler(hand, [put_back(small), put_back(medium), put_back(large)])
   @phase = :crawling
 }

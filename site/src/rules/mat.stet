@@ -14,3 +14,19 @@ pub const mats: List<Vector> = [
 // The mat for a palm that's this far across the factory. That's the nearest one, unless the palm
 // hasn't reached it yet, since going back never gains ground.
 pub fn mat_for(x: F64) -> Vector { mats.last_where(mat => x >= mat.x - mat_reach) else mats[0] }
+
+// Of two that are equally near, only the earlier counts.
+pub spec fn is_nearest_mat(i: Int, x: F64) -> Bool {
+  require 0 <= i < mats.size
+
+  distance = (mats[i].x - x).abs()
+  every j, other in mats {
+    if j < i { distance < (other.x - x).abs() } else { distance <= (other.x - x).abs() }
+  }
+}
+
+pub proof fn mats_are_in_place() {
+  spec left = Stretch.presses.left()
+  claim mats.size == 3
+  claim mats[0].x == left + 130.0 and mats[1].x == left + 680.0 and mats[2].x == left + 1180.0
+}
