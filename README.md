@@ -63,7 +63,9 @@ What's proved of the hand and the bolts is proved of `Game.advance`, `Game.go_ba
 | Each key always controls the same finger. | A key going down or up changes whether its own finger is held, and no other. A touch holds just the finger that it came down on, and its start and its end leave what the keys and the other touches hold. A walking finger curls when its key is down and uncurls when it's up, and no other key has a say in that tick's step. | That the page passes on keys and touches, including five touches at once and ones that slide or are interrupted, and draws the right finger. Which fingers a pinch calls away from walking, and how they move then. The wave at the end. |
 | The hand moves itself only by pushing or pulling on something. | In every tick of crawling, all that acts on the palm is gravity, the ground that it lies on, and one push at most from each free fingertip that's touching the floor. The ground's part depends on no key. If nothing is touching, the palm just falls. | How hard a fingertip pushes, and which way. That it stays within the hand's reach. That the ground only holds the palm up and drags on it. Measuring what touches what, and finding all of the ground that's near the hand. |
 | A finger that holds is no leg. | The fingers that pinch a bolt give the palm no push, whether it's on the floor or in the air. | That fewer legs are slower. |
-| On a trip, going back never gains ground. | A retry, a mishap or a lift back to a bolt never moves the palm forward. A hand that's past the stretch's start is set down there, at rest, and any other is laid flat where it is, or is left if it's against the back wall. Undelivered bolts go back where they were found. When it isn't crawling, nothing else moves it. | That the floor is level there. How long a mishap lasts. The robot's lift at the end, which only moves the picture. |
+| On a trip, going back never gains ground. | A retry, a mishap or a lift back to a bolt never moves the palm forward. A hand that's past the stretch's start, or in the Stamping Line past the middle of the last mat that it has reached, is set down there, at rest, and any other is laid flat where it is, or is left if it's against the back wall. Undelivered bolts go back where they were found. When it isn't crawling, nothing else moves it. | That the floor is level there. How long a mishap lasts. The robot's lift at the end, which only moves the picture. |
+| In the Stamping Line, the hand goes back to the nearest mat, unless that's ahead. | The three mats' middles are at 130, 680 and 1180. A retry or a mishap uses the nearest one, or the earlier of two, whenever its middle isn't ahead of the palm. | That the mats are drawn there, behind the hand and the bolts, and only on a trip. That the clock and the chart go on. That a best from before the mats keeps its time and its ghost. |
+| A hand that's set down on a mat, and left to rest, is never flattened. | A hand that's set down in the Stamping Line has its palm at least 240 short of each press's middle, or 140 past it. | That an open hand is then clear of the presses, and stays so. It's left for a minute at each mat's middle and near end, and tried against every press in every tick. |
 | A bolt stays held only while it's pinched from opposing sides. | A held bolt has a fingertip touching each side of it, and after each tick of crawling both of those fingers' keys are down. From the tick after it's let go, the hand has no effect on where it goes, until it's pinched again or put back. | That a pinch does pick a bolt up, how far it reaches, and how many fingers each one takes. That a held bolt stays by the hand, and how a loose one falls or comes out of a wall. |
 | A pause never costs a bolt or any time. | A game that's told to wait does so just when it's crawling with a bolt in hand. Short of going back, nothing in it then changes until every key that was pinching is down, and in that very tick it crawls on. The advice asks for just those keys, and only then. | That each way of pausing stops the clock and tells the game to wait. That the bolt is still held when it goes on. That the camera and the drawings stand still, and the advice's words. |
 | Every press flattens a hand that it falls on. | In each tick of crawling, unless the wrist takes it, the hand is flattened just when one of the listed presses strikes it. | When a press falls, and what counts as striking. That each of the three does flatten a hand that rests under it. |
@@ -83,7 +85,7 @@ It's also proved that the best time is replaced only by a quicker one. The chart
 
 ## The code
 
-- site/src/rules has the physics and the rules, with no vars or views. The palm is a rigid body, and each finger is a weightless spring with a tip that grips or slips. Begin with digit.stet, hand.stet, crawler.stet and game.stet. Practice is in attempt.stet, session.stet, best.stet and ghost.stet.
+- site/src/rules has the physics and the rules, with no vars or views. The palm is a rigid body, and each finger is a weightless spring with a tip that grips or slips. Begin with digit.stet, hand.stet, crawler.stet and game.stet. The rest mats are in mat.stet. Practice is in attempt.stet, session.stet, best.stet and ghost.stet.
 - site/src/play.stet has the state and the loop, which runs 240 ticks a second at any frame rate of 10 or more. site/src/bests.stet keeps the bests in the browser.
 - site/src/views has the drawings and the rest of the page.
 
