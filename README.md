@@ -56,32 +56,36 @@ On a trip, three mats show where it's safe to wait in the Stamping Line. Measure
 
 ## The rules, and how they're checked
 
-What's proved of the hand and the bolts is proved of `Game.advance`, `Game.go_back_to` and `Game.wait_for_pinch`, which are the page's only ways to change a game that has begun, on a trip or in practice. The proofs stop there. That the page calls them with the right keys, 240 times a second, and draws what they give, is only tested.
+The proofs are about the rules, and not the page. Those about the hand and the bolts cover `Game.advance`, `Game.go_back_to` and `Game.wait_for_pinch`, which are the only ways to change a game that has begun. Three things that many of the rules share are only tested:
+
+- That the page passes on each key and button, runs 240 ticks a second, and draws the outcome. One fault is known: on a touch screen, the buttons ignore a tap while a finger key is held, so a player there can't pause with a bolt in hand (REVIEWS.md).
+- The factory's layout: which stretch the hand is in, where each one starts, and where the bolts, the chutes, the presses and the dock are.
+- The advice's words. The proofs say only which piece of advice is chosen.
 
 | Rule | Proved | Only tested |
 |-|-|-|
 | Each key always controls the same finger. | A key going down or up changes whether its own finger is held, and no other. A touch holds just the finger that it came down on, and its start and its end leave what the keys and the other touches hold. A walking finger curls when its key is down and uncurls when it's up, and no other key has a say in that tick's step. | That the page passes on keys and touches, including five touches at once and ones that slide or are interrupted, and draws the right finger. Which fingers a pinch calls away from walking, and how they move then. The wave at the end. |
-| The hand moves itself only by pushing or pulling on something. | In every tick of crawling, all that acts on the palm is gravity, the ground that it lies on, and one push at most from each free fingertip that's touching the floor. The ground's part depends on no key. If nothing is touching, the palm just falls. | How hard a fingertip pushes, and which way. That it stays within the hand's reach. That the ground only holds the palm up and drags on it. Measuring what touches what, and finding all of the ground that's near the hand. |
+| The hand moves itself only by pushing or pulling on something. | In every tick of crawling, all that acts on the palm is gravity, the ground that it lies on, and one push at most from each free fingertip that's touching the floor. The ground's part depends on no key. If nothing is touching, the palm just falls. | How hard a fingertip pushes or twists the palm, and which way. That it stays within the hand's reach. That the ground only holds the palm up and drags on it. Measuring what touches what, and finding all of the ground that's near the hand. |
 | A finger that holds is no leg. | The fingers that pinch a bolt give the palm no push, whether it's on the floor or in the air. | That fewer legs are slower. |
-| On a trip, going back never gains ground. | A retry, a mishap or a lift back to a bolt never moves the palm forward. A hand that's past the stretch's start, or in the Stamping Line past the middle of the last mat that it has reached, is set down there, at rest, and any other is laid flat where it is, or is left if it's against the back wall. Undelivered bolts go back where they were found. When it isn't crawling, nothing else moves it. | That the floor is level there. How long a mishap lasts. The robot's lift at the end, which only moves the picture. |
-| In the Stamping Line, the hand goes back to the nearest mat, unless that's ahead. | The three mats' middles are at 130, 680 and 1180. A retry or a mishap uses the nearest one, or the earlier of two, whenever its middle isn't ahead of the palm. | That the mats are drawn there, behind the hand and the bolts, and only on a trip. That the clock and the chart go on. That a best from before the mats keeps its time and its ghost. |
+| On a trip, going back never gains ground. | A retry, a mishap or a lift back to a bolt never moves the palm forward. The hand is set down at rest at the stretch's start, or in the Stamping Line on a mat. If that would be a move forward, it's laid flat where it is, or left alone if it's against the back wall. Undelivered bolts go back where they were found. Nothing else moves a hand that isn't crawling. | That the floor is level there. How long a mishap lasts. The robot's lift at the end, which only moves the picture. |
+| On a trip, a hand in the Stamping Line goes back to the nearest mat, unless that's ahead. | The three mats' middles are at 130, 680 and 1180. A retry or a mishap uses the nearest one, or the earlier of two, whenever its middle isn't ahead of the palm. Otherwise it does as "Rest mats" says, above. | That the mats are drawn there, behind the hand and the bolts, and only on a trip. That the clock and the chart go on. That a best from before the mats keeps its time and its ghost. |
 | A hand that's set down on a mat, and left to rest, is never flattened. | A hand that's set down in the Stamping Line has its palm at least 240 short of each press's middle, or 140 past it. | That an open hand is then clear of the presses, and stays so. It's left for a minute at each mat's middle and near end, and tried against every press in every tick. |
 | A bolt stays held only while it's pinched from opposing sides. | A held bolt has a fingertip touching each side of it, and after each tick of crawling both of those fingers' keys are down. From the tick after it's let go, the hand has no effect on where it goes, until it's pinched again or put back. | That a pinch does pick a bolt up, how far it reaches, and how many fingers each one takes. That a held bolt stays by the hand, and how a loose one falls or comes out of a wall. |
-| A pause never costs a bolt or any time. | A game that's told to wait does so just when it's crawling with a bolt in hand. Short of going back, nothing in it then changes until every key that was pinching is down, and in that very tick it crawls on. The advice asks for just those keys, and only then. | That each way of pausing stops the clock and tells the game to wait. That the bolt is still held when it goes on. That the camera and the drawings stand still, and the advice's words. |
-| Every press flattens a hand that it falls on. | In each tick of crawling, unless the wrist takes it, the hand is flattened just when one of the listed presses strikes it. | When a press falls, and what counts as striking. That each of the three does flatten a hand that rests under it. |
+| A pause never costs a bolt or any time. | Once it's told of a pause, the game waits if the hand is crawling with a bolt, and not otherwise. Unless the player goes back, nothing then changes until every key that was pinching is down, and in that very tick it crawls on. The advice asks for just those keys, and only during that wait. | That each way of pausing stops the clock and tells the game. That the bolt is still held when it goes on. That the camera and the drawings stand still. |
+| Every press flattens a hand that it falls on. | In each tick of crawling, unless the wrist takes it, the hand is flattened just when a press strikes it. | When a press falls, and what counts as striking. That each of the three does flatten a hand that rests under it. |
 | A hand is overturned just when it tilts more than 1.8 radians, either way. | That holds after each tick of crawling, unless the hand is flattened or the wrist takes it in the same tick. | Nothing more. |
-| The wrist accepts the hand once every bolt is delivered. | It takes the hand just when that has crawled to the dock with all three delivered, and never with one missing. The three are always the listed ones, and a trip has them all. A bolt that's there is delivered just when it's in a chute and isn't held, and stays delivered. | That the factory can be crossed, including on four keys and after random fumbling. Where the chutes and the dock are, and what counts as in a chute. |
+| The wrist accepts the hand once every bolt is delivered. | It takes the hand just when that has crawled to the dock with all three delivered, and never with one missing. A trip always has the small, the medium and the large bolt. Each is delivered just when it's in a chute and isn't held, and stays delivered. | That the factory can be crossed, including on four keys and after random fumbling. What counts as in a chute. |
 | "Let go, and the chute will send it to the wrist" is true whenever it shows. | Nothing. | Letting go at every tick that it shows, with each of the bolts, in six gaits at three tempos, and at sampled ticks of generated gaits. On the page, letting go in its last frame. |
-| A missed chute is no dead end. | While the hand is crawling, the advice says that a bolt is past its chute whenever one that's held or within reach is beyond its own stretch's chute, so long as none of those is over a chute. The bolt that it names is always one that's held or within reach, and beyond its chute. | That "Go back for it" is offered then, and leads to that bolt's stretch. What counts as within reach, and as over a chute. |
-| The advice doesn't send a bolt away from a chute. | It never says that a bolt is past its chute while that's over any chute. It never says to walk on while the bolt is over a chute's far half. | That it says to let go or to stop instead, and that a hand that has stopped there does deliver the bolt. |
-| Practice obeys a trip's rules. | An attempt begins with the hand at rest at its stretch's start, and never has any bolt but that stretch's own. Nothing in it changes before the first key, or in any tick once the palm is at the line. The tick that would end a mishap begins a fresh attempt, as going back and starting over do, and every other tick is a tick of the trip's own code. The presses' and the belt's time is the same at each reading of the clock. All of it goes into one chart, and the wrist never takes the hand. | That the page's buttons and keys lead there, and that a pause waits for the pinch. What the top bar, the advice and the result say. That no finger key works the result's buttons. |
-| The ghost does just what the best attempt did, and has no effect on the player's. | Short of a mishap, an attempt's hand and bolts are just where the keys in its chart lead, at every tick so far, however it was paused. A ghost's are just where its best's keys lead. It goes as far as the clock that it's given, or to the end of those keys. | That a best reads back as it was saved. That the page gives the ghost the right best and the player's clock, and draws it behind the hand. The arrow. That it has no effect: no rule of the attempt is given the ghost, and the same keys take the same time with one or without. |
+| A missed chute is no dead end. | Call a bolt *at hand* if it's held or within reach. While the hand is crawling, the advice reports a bolt at hand that's beyond its own stretch's chute, unless some bolt at hand is over a chute. It says of no other bolt that it's past its chute. | That "Go back for it" is offered then, and leads to that bolt's stretch. What counts as within reach, and as over a chute. |
+| The advice doesn't send a bolt away from a chute. | It never says that a bolt is past its chute while that's over any chute. It never says to keep carrying a bolt that's over a chute's far half. | That it says to let go or to stop instead, and that a hand that has stopped there does deliver the bolt. |
+| Practice obeys a trip's rules. | An attempt begins with the hand at rest at its stretch's start, and never has any bolt but that stretch's own. It stands still before the first key, and once the palm is at the line. The end of a mishap begins a fresh attempt, as going back and starting over do. Every other tick runs the trip's own code. The presses and the belt keep the same timing in every attempt. An attempt has one chart, and the wrist never takes the hand. | That the page's buttons and keys lead there, and that a pause waits for the pinch. What the top bar, the advice and the result say. That no finger key works the result's buttons. |
+| The ghost does just what the best attempt did, and has no effect on the player's. | Playing an attempt's charted keys again puts the hand and the bolt just where they were in every tick, up to any mishap, however it was paused. A ghost plays its best's keys in that way, as far as the clock that it's given, or until they end. | That a best reads back as it was saved. That the page gives the ghost the right best and the player's clock, and draws it behind the hand. The arrow. That it has no effect: no rule of the attempt is given the ghost, and the same keys take the same time with one or without. |
 | A best is replaced only by a finished attempt of fewer ticks. | An attempt becomes the best just when it's at the line, its bolt is delivered, and there's no best of as few ticks. Otherwise the best stays as it was. | That it's saved under its own stretch, and that trips set none. That a garbled one counts as none, which a checksum finds, and costs no other record. |
 | Practice never changes a trip or the best trip time. | Choosing a stretch, playing, pausing, going back, starting over and leaving all keep the trip's game exactly as it was. | That the title, the finish, the camera and the pause menu come back as they were. That the best trip time is saved only when the wrist takes the hand. |
 
 The proofs cover calls that return. Three things that they rely on are checked at run time: that a stretch's start is on the floor, that no bolt is held as the hand is set down, and that a finger is never more than shut or open.
 
-It's also proved that the best time is replaced only by a quicker one. The charts, their counts of pulls, the names of the gaits, the rest of the advice, the clock and the presses' timing are only tested, and one page test plays the whole game by doing what the advice says. No test listens to the sound, and the touches are Chromium's simulated ones.
+It's also proved that the best trip time is replaced only by a quicker one. The charts, their counts of pulls, the names of the gaits, the rest of the advice, the clock and the presses' timing are only tested, and one page test plays the whole game by doing what the advice says. No test listens to the sound, and the touches are Chromium's simulated ones.
 
 ## The code
 
