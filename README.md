@@ -8,10 +8,6 @@ It's written in Stet, whose pages are experimental. It has been tried only in Ch
     stet test
     stet prove
 
-## An open question
-
-Should a rest mat ever carry the hand forward? The mats were asked for with the hand set down on the *nearest* one, but going back never gains ground, and the two clash whenever the nearest mat is ahead. A hand that's flattened at 1000, under the second press, would be lifted past it to 1180. The older rule has been kept, so that hand goes to 680. "Rest mats", below, has the details.
-
 ## How to play
 
 Rest your left hand on **A S D F** and **Space**, or hold the keys on the screen. Each curls one finger for as long as it's held.
@@ -52,6 +48,7 @@ On a trip, three mats show where it's safe to wait in the Stamping Line. Measure
 - "Let go" shows only while it's true, with no allowance for reacting. It can come and go at either end of a chute as the hand surges.
 - Going back leaves a hand that's against the back wall as it is, since laying it flat would gain ground. One that overturned there would need "Start over", but no keys have been found that tilt it even half that far.
 - A held bolt and its fingers pass through the floor and walls, and come out when it's let go. A press harms the hand only as it falls. A fingertip on oil grips for the few ticks that it takes to slide.
+- The keys are read once in each frame, so a tap on a finger key that begins and ends between two frames may be lost.
 - The finger keys go by their places, and are always called A, S, D and F, so on AZERTY "A" is the key marked Q. P and M go by their letters.
 
 ## The rules, and how they're checked
