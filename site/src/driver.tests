@@ -1,5 +1,5 @@
-// Plays the page through its keyboard.
-import test_tabs { BrowserTab, css, open_tab, wait }
+// Plays the page through its keyboard and its screen.
+import test_tabs { BoundingBox, BrowserTab, css, open_blank_tab, open_tab, wait }
 import ./rules/best { Best, text_of }
 import ./rules/factory { Stretch }
 import ./rules/finger { Finger }
@@ -19,6 +19,33 @@ pub fn open_slow_tab(browser: Str = "tab") -> BrowserTab {
   tab = open_muted_tab(browser: browser)
   tab.set_frame_rate(10)
   tab
+}
+
+pub fn open_touch_screen(width: Int, height: Int) -> BrowserTab {
+  tab = open_blank_tab()
+  tab.add_touch_screen()
+  tab.resize(width, height)
+  tab.visit("/")
+  tab.press("m")
+  tab.set_frame_rate(10)
+  tab
+}
+
+// Touches whatever is now in the middle of a place on the screen.
+pub fn touch_middle(tab: BrowserTab, place: BoundingBox, finger: Int = 1) {
+  (x, y) = (place.x + place.width / 2.0, place.y + place.height / 2.0)
+  tab.finger_down(css("html"), x, y, finger: finger)
+}
+
+pub fn screen_of(width: Int, height: Int) -> BoundingBox {
+  BoundingBox { x: 0.0, y: 0.0, width: F64(width), height: F64(height) }
+}
+
+pub fn is_within(inner: BoundingBox, outer: BoundingBox) -> Bool {
+  outer.x <= inner.x
+    and inner.x + inner.width <= outer.x + outer.width
+    and outer.y <= inner.y
+    and inner.y + inner.height <= outer.y + outer.height
 }
 
 pub fn pressed(tab: BrowserTab) -> List<Text> { tab.texts(css(".key[aria-pressed=true] small")) }

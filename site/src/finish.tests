@@ -1,0 +1,84 @@
+// Page tests of the finish on a touch screen, where the player is still waving as it appears.
+import test_tabs { BoundingBox, BrowserTab, css, wait }
+import ./driver {
+  advice_of, clock_of, follow_advice, hold, is_within, open_touch_screen, pressed, screen_of,
+  touch_middle,
+}
+import ./rules/factory { Stretch }
+import ./rules/finger { Finger }
+
+with test_tabs
+
+// Stops within a beat of the wrist taking the hand.
+fn finish_trip(tab: BrowserTab) {
+  follow_advice(tab, () => advice_of(tab) == "You're back on. Give us a wave!")
+  hold(tab, "-", 0ms)
+}
+
+fn keys_of(tab: BrowserTab) -> List<BoundingBox> { tab.bounding_boxes(css(".key")) }
+fn has_results(tab: BrowserTab) -> Bool { tab.count(css(".results")) == 1 }
+
+fn is_in_view(tab: BrowserTab, target: Str, screen: BoundingBox) -> Bool {
+  box = tab.bounding_box(target)
+  is_within(box, screen)
+    and is_within(box, tab.bounding_box(css(".results")))
+    and not keys_of(tab).any(key => key.overlaps(box))
+}
+
+fn can_scroll_to(tab: BrowserTab, target: Str, screen: BoundingBox) -> Bool {
+  top = tab.bounding_box(css(".results")).y + 4.0
+  tab.scroll_by(css(".results"), 0.0, tab.bounding_box(target).y - top)
+  is_in_view(tab, target, screen)
+}
+
+fn wave_at_the_finish(width: Int, height: Int) {
+  (tab, screen) = (open_touch_screen(width, height), screen_of(width, height))
+  finish_trip(tab)
+  (keys, time) = (keys_of(tab), clock_of(tab))
+  wait(2500ms)
+  expect not has_results(tab)
+  touch_middle(tab, keys[0])
+  wait(1s)
+  expect has_results(tab) and pressed(tab) == ["Little"]
+  tab.finger_up()
+  for i, finger in Finger.all {
+    touch_middle(tab, keys[i])
+    expect has_results(tab) and pressed(tab) == [finger.label]
+    tab.finger_up()
+  }
+
+  expect keys_of(tab) == keys
+  expect is_in_view(tab, css("h2", text: "Back on the wrist in {time}"), screen)
+
+  // A finger can scroll the charts, as the wheel does below.
+  first_top = tab.bounding_box(css("#chart-bench")).y
+  tab.finger_down(css(".results"), 8.0, 150.0)
+  tab.finger_move(css(".results"), 8.0, 20.0)
+  tab.finger_up()
+  expect tab.bounding_box(css("#chart-bench")).y < first_top - 50.0
+  for stretch in Stretch.all {
+    expect can_scroll_to(tab, css("#chart-{stretch.name}"), screen)
+  }
+
+  expect keys_of(tab) == keys
+
+  expect can_scroll_to(tab, "Fall off again", screen)
+  tab.tap("Fall off again")
+  expect not has_results(tab) and clock_of(tab) == "0:00.0" and tab.count(css(".title.gone")) == 0
+}
+
+// Each of these takes a whole trip, so they're apart in order to run side by side.
+test "waving keeps the charts, at 390 by 664" {
+  set_time_limit(15m)
+  wave_at_the_finish(390, 664)
+}
+
+test "waving keeps the charts, at 375 by 667" {
+  set_time_limit(15m)
+  wave_at_the_finish(375, 667)
+}
+
+test "waving keeps the charts, at 740 by 360" {
+  set_time_limit(15m)
+  wave_at_the_finish(740, 360)
+}
