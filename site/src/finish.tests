@@ -82,3 +82,42 @@ test "waving keeps the charts, at 740 by 360" {
   set_time_limit(15m)
   wave_at_the_finish(740, 360)
 }
+
+// Phones both ways up, the sizes on either side of each of the styles' limits, and tablets.
+const screens = [
+  (320, 480), (320, 568), (360, 640), (375, 553), (393, 659), (390, 800), (430, 932),
+  (568, 320), (640, 300), (667, 331), (844, 390), (932, 430),
+  (736, 900), (737, 900), (700, 480), (700, 481), (900, 480), (900, 481),
+  (768, 1024), (1180, 820),
+]
+
+test "on any touch screen, the results leave the keys alone, and all of them can be reached" {
+  set_time_limit(15m)
+  tab = open_touch_screen(390, 800)
+  finish_trip(tab)
+
+  // The finale stands still under the menu, for as long as the measuring takes.
+  tab.press("p")
+  var before = List<List<BoundingBox>>()
+  for (width, height) in screens {
+    tab.resize(width, height)
+    before.push(keys_of(tab))
+  }
+
+  expect not has_results(tab)
+  tab.press("p")
+  wait(4s)
+  for i, (width, height) in screens {
+    screen = screen_of(width, height)
+    tab.resize(width, height)
+    expect (width, height, keys_of(tab)) == (width, height, before[i])
+    expect not tab.overflows_horizontally(css("html, .results"))
+    tab.scroll_by(css(".results"), 0.0, -5000.0)
+    expect is_in_view(tab, css(".results h2"), screen)
+    for target in [css(".results .row"), css("#chart-bench"), css("#chart-home")] {
+      expect can_scroll_to(tab, target, screen)
+    }
+
+    expect keys_of(tab) == before[i]
+  }
+}

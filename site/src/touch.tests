@@ -1,8 +1,10 @@
 // Page tests of the keys on the screen, with several fingers on them at once.
-import test_tabs { BrowserTab, css, open_blank_tab, wait }
+import test_tabs { BoundingBox, BrowserTab, css, open_blank_tab, wait }
 import ./driver {
-  advice_of, clock_of, crawl_until, drawn_x, hold, manifest, open_slow_tab, pressed, result_of,
+  advice_of, clock_of, crawl_until, drawn_x, hold, is_paused, let_go_of, manifest, open_slow_tab,
+  open_touch_screen, pressed, result_of, touch_middle,
 }
+import ./rules/finger { Finger }
 
 with test_tabs
 
@@ -76,6 +78,34 @@ test "a pause lets go of the touches" {
   expect pressed(tab) == ["Index", "Thumb"]
   tab.press("p")
   expect pressed(tab) == []
+}
+
+fn overlap_of(a: BoundingBox, b: BoundingBox) -> BoundingBox {
+  (x, y) = (max(a.x, b.x), max(a.y, b.y))
+  (right, bottom) = (min(a.x + a.width, b.x + b.width), min(a.y + a.height, b.y + b.height))
+  BoundingBox { x, y, width: right - x, height: bottom - y }
+}
+
+test "a touch that came down on a key works no button that has since appeared under it" {
+  set_time_limit(240s)
+  (width, height) = each((390, 664), (568, 320))
+  tab = open_touch_screen(width, height)
+  keys = tab.bounding_boxes(css(".key"))
+  hold(tab, "F", 300ms)
+  tab.press("p")
+  let_go_of(tab, "F")
+  for button in tab.bounding_boxes(css("dialog button")) {
+    expect keys.any(key => key.overlaps(button))
+    for i, key in keys {
+      if not key.overlaps(button) { continue }
+      tab.press("p")
+      touch_middle(tab, overlap_of(key, button))
+      expect pressed(tab) == [Finger.all[i].label]
+      tab.press("p")
+      tab.finger_up()
+      expect is_paused(tab)
+    }
+  }
 }
 
 test "a touch and a key together end the wait after a pause" {
