@@ -32,9 +32,7 @@ view Page() {
     </div>
     <footer class="console">
       <Keypad/>
-      if not play.is_over {
-        <Rhythm track={play.current.track(play.current.stretch())}/>
-      }
+      <Rhythm track={play.current.track(play.current.stretch())}/>
     </footer>
     if play.is_over { <Results/> }
     if play.is_choosing {

@@ -17,6 +17,8 @@ pub view Keypad() {
         on.pointermove={}
         on.pointerup={play.lift(event.id)}
         on.pointercancel={play.lift(event.id)}
+        // A touch would otherwise end in a click, on whatever is in this place by then.
+        on.touchstart.prevent={}
         on.contextmenu.prevent={}
       >
         <b>{finger.cap}</b>

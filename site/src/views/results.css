@@ -1,4 +1,4 @@
-.results { grid-area: results; min-width: 0; padding: 1.25rem 1.5rem; overflow-y: auto; border-left: 1px solid var(--line); animation: appear 0.6s }
+.results { grid-area: results; min-width: 0; padding: 1.25rem 1.5rem; overflow-y: auto; overscroll-behavior-y: contain; border-left: 1px solid var(--line); animation: appear 0.6s }
 header { display: flex; flex-wrap: wrap; align-items: center; justify-content: space-between; gap: 0.75rem }
 h2 { color: var(--brass); font-size: clamp(1.3rem, 2.4vw, 1.9rem); font-weight: 900 }
 hgroup p { margin: 0.15rem 0 0; color: var(--dim) }
@@ -14,8 +14,16 @@ li { margin: 0 }
 h3 { min-width: 10.5rem; margin: 0; font-size: 0.95rem }
 h3 span { margin-right: 0.2rem; color: var(--brass) }
 
+@media (max-width: 46rem), (max-height: 30rem) {
+  .results { padding: 0.6rem 0.75rem }
+  header { gap: 0.4rem }
+  h2 { font-size: 1.1rem }
+  hgroup p { font-size: 0.85rem }
+  .legend, ol { margin-top: 0.4rem }
+}
+
 @media (max-width: 46rem) and (orientation: portrait) {
-  .results { padding: 1rem; border-top: 1px solid var(--line); border-left: none }
+  .results { border-top: 1px solid var(--line); border-left: none }
 }
 
 @keyframes appear { from { opacity: 0; translate: 0 1rem } }
