@@ -34,6 +34,11 @@ spec fn has_missed(bolt: Bolt) -> Bool {
   }
 }
 
+// More than the thumb and the fingers that the bolt needs have left off walking.
+spec fn has_spare_finger(crawler: Crawler, kind: Kind) -> Bool {
+  Finger.all.count(finger => crawler.grasping.has(finger)) > 1 + kind.fingers_needed
+}
+
 pub fn advice_for(game: Game) -> Advice {
   // A bolt at hand that has missed its chute is always reported, unless another one is over a
   // chute.
@@ -62,6 +67,13 @@ pub fn advice_for(game: Game) -> Advice {
     any bolt in crawler.bolts {
       bolt.place == :held
         and every chute in chutes { not (chute.x < bolt.position.x and is_over(bolt, chute)) }
+    }
+  }
+
+  // The player is never told to go on with one leg, or none, while the bolt could spare a finger.
+  claim if result is :carry(legs) and legs.size < 2 {
+    any bolt in crawler.bolts {
+      bolt.place == :held and not has_spare_finger(crawler, bolt.kind)
     }
   }
 

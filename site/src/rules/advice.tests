@@ -105,6 +105,28 @@ fn Crawler.delivers(self, down: Fingers) -> Bool {
   false
 }
 
+test "in every grip of every bolt, the advice gives a way to walk that wastes no needed leg" {
+  (kind, needed, grip) = each(
+    (Kind.small, 1, "one finger"),
+    (Kind.medium, 2, "two fingers"),
+    (Kind.large, 3, "three fingers"),
+  )
+
+  on_bolt = each("", "A") + each("", "S") + each("", "D") + each("", "F")
+  if on_bolt.size < needed { return }
+  legs = ["A", "S", "D", "F"].filter(cap => not on_bolt.contains(cap))
+  expected = if legs.size >= 2 {
+    "Keep pinching, and walk to the chute on {legs.join(", ")} in turn."
+  } else if on_bolt.size == needed {
+    "Keep pinching, and hop to the chute on {legs[0]}."
+  } else {
+    "You need more legs. Pinch with just Space and {grip}, and walk on the rest."
+  }
+
+  crawler = carrying(kind, "_{on_bolt}", chutes[Int(kind)], 300.0)
+  expect for_bolt_at_hand(crawler)?.text() == expected
+}
+
 test "a bolt is past its chute from that one's far end on, apart from over a later chute" {
   kind = each(Kind.all)
   (stretch, middle) =
