@@ -13,7 +13,7 @@ It's written in Stet, whose pages are experimental. It has been tried only in Ch
 Rest your left hand on **A S D F** and **Space**, or hold the keys on the screen. Each curls one finger for as long as it's held.
 
 - The fingers drag you forward and hook over edges. The thumb pushes you back.
-- To pick a bolt up, stop with it under your knuckles, and hold Space and enough fingers: one for the small bolt, two for the medium and three for the large. Walk on what's left, and let go over a chute, which sends it to the wrist. A bolt keeps the hand's speed as it falls, so the advice says to let go only while it would come down in the chute, and at the far end it says to stop first.
+- To pick a bolt up, stop with it under your knuckles, and hold Space and enough fingers: one for the small bolt, two for the medium and three for the large. Walk on what's left. If that's fewer than two legs and the bolt has a finger to spare, the advice says to free it. Let go over a chute, which sends it to the wrist. A bolt keeps the hand's speed as it falls, so the advice says to let go only while it would come down in the chute, and at the far end it says to stop first.
 - If a bolt that's held or within reach is beyond the chute of the stretch where it was found, the advice says so and offers "Go back for it". A later chute still takes it. While the bolt at hand is over any chute, the advice is about that.
 - **Backspace** retries a stretch, **P** pauses and **M** turns the sound off or on, once for each press however long it's held. They work in the pause menu too: P closes it, M leaves it open, and Backspace closes it if there's a trip under way to retry. A retry or a mishap sets the hand down at the stretch's start, or where it is if it hasn't got that far, but in the Stamping Line it uses the rest mats. It keeps the clock running, and puts undelivered bolts back where they were found.
 - A pause lets go of the keys, and so do leaving the window and pressing Command. If a bolt is in hand, the whole game then stands still, and the advice names the keys that were pinching and says nothing else. It goes on as soon as all of those are down, by key or by touch. A retry or starting over ends the wait too, and another pause keeps it. There's no wait during a mishap.
@@ -76,6 +76,7 @@ The proofs are about the rules, and not the page. Those about the hand and the b
 | "Let go, and the chute will send it to the wrist" is true whenever it shows. | Nothing. | Letting go at every tick that it shows, with each of the bolts, in six gaits at three tempos, and at sampled ticks of generated gaits. On the page, letting go in its last frame. |
 | A missed chute is no dead end. | Call a bolt *at hand* if it's held or within reach. While the hand is crawling, the advice reports a bolt at hand that's beyond its own stretch's chute, unless some bolt at hand is over a chute. It says of no other bolt that it's past its chute. | That "Go back for it" is offered then, and leads to that bolt's stretch. What counts as within reach, and as over a chute. |
 | The advice doesn't send a bolt away from a chute. | It never says that a bolt is past its chute while that's over any chute. It never says to keep carrying a bolt that's over a chute's far half. | That it says to let go or to stop instead, and that a hand that has stopped there does deliver the bolt. |
+| The advice never says to hop with a bolt while a finger on it is spare. | It says to carry a bolt on fewer than two legs only if no more fingers are pinching than the thumb and those that the bolt needs. It asks for more legs only if more are, and fewer than two legs are left. | That it does ask then, in every grip of every bolt. That two legs get the medium bolt to its chute. |
 | Practice obeys a trip's rules. | An attempt begins with the hand at rest at its stretch's start, and never has any bolt but that stretch's own. It stands still before the first key, and once the palm is at the line. The end of a mishap begins a fresh attempt, as going back and starting over do. Every other tick runs the trip's own code. The presses and the belt keep the same timing in every attempt. An attempt has one chart, and the wrist never takes the hand. | That the page's buttons and keys lead there, and that a pause waits for the pinch. What the top bar, the advice and the result say. That no finger key works the result's buttons. |
 | The ghost does just what the best attempt did, and has no effect on the player's. | Playing an attempt's charted keys again puts the hand and the bolt just where they were in every tick, up to any mishap, however it was paused. A ghost plays its best's keys in that way, as far as the clock that it's given, or until they end. | That a best reads back as it was saved. That the page gives the ghost the right best and the player's clock, and draws it behind the hand. The arrow. That it has no effect: no rule of the attempt is given the ghost, and the same keys take the same time with one or without. |
 | A best is replaced only by a finished attempt of fewer ticks. | An attempt becomes the best just when it's at the line, its bolt is delivered, and there's no best of as few ticks. Otherwise the best stays as it was. | That it's saved under its own stretch, and that trips set none. That a garbled one counts as none, which a checksum finds, and costs no other record. |

@@ -91,7 +91,8 @@ test "a bolt is carried only while both sides pinch it" {
 
   hold(tab, "_ASDF", 400ms)
   expect manifest(tab)[0] == "Small bolt in hand"
-  expect advice_of(tab) == "You have no legs left. Let go of one finger, and walk on that."
+  expect advice_of(tab)
+    == "You need more legs. Pinch with just Space and one finger, and walk on the rest."
 
   hold(tab, "_S", 400ms)
   expect advice_of(tab) == "Keep pinching, and walk to the chute on A, D, F in turn."

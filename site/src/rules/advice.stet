@@ -18,6 +18,7 @@ pub type Advice =
   | pinch(Kind)
   | pinch_again(Fingers)
   | carry(legs: List<Finger>)
+  | free_legs(Kind)
   | let_go
   | stop
   | delivered(Kind)
@@ -63,7 +64,7 @@ pub fn advice_for(game: Game) -> Advice {
   }
 
   // The player is never told to walk on when that would take the bolt off a chute.
-  claim if result is :carry(_) {
+  claim if result is :carry(_) | :free_legs(_) {
     any bolt in crawler.bolts {
       bolt.place == :held
         and every chute in chutes { not (chute.x < bolt.position.x and is_over(bolt, chute)) }
@@ -72,9 +73,16 @@ pub fn advice_for(game: Game) -> Advice {
 
   // The player is never told to go on with one leg, or none, while the bolt could spare a finger.
   claim if result is :carry(legs) and legs.size < 2 {
-    any bolt in crawler.bolts {
-      bolt.place == :held and not has_spare_finger(crawler, bolt.kind)
+    every bolt in crawler.bolts {
+      not (bolt.place == :held and has_spare_finger(crawler, bolt.kind))
     }
+  }
+
+  // It asks for more legs only when fewer than two are left, and the bolt can spare a finger.
+  claim if result is :free_legs(kind) {
+    Finger.all.count(finger => not crawler.grasping.has(finger)) < 2
+      and has_spare_finger(crawler, kind)
+      and any bolt in crawler.bolts { bolt.place == :held and bolt.kind == kind }
   }
 
   // A game that's standing still always says which keys it's waiting for.
@@ -109,7 +117,9 @@ fn for_bolt_at_hand(crawler: Crawler) -> Advice? {
 
   if bolt.place != :held { return Advice.pinch(bolt.kind) }
   if chutes.any(chute => is_leaving(bolt, chute)) { return Advice.stop }
-  Advice.carry(Finger.all.filter(finger => not crawler.grasping.has(finger)))
+  legs = Finger.all.filter(finger => not crawler.grasping.has(finger))
+  is_finger_spare = crawler.grasping.count() - 1 > bolt.kind.fingers_needed
+  if legs.size < 2 and is_finger_spare { Advice.free_legs(bolt.kind) } else { Advice.carry(legs) }
 }
 
 // The hand may be holding one bolt as it passes another that it dropped.
@@ -149,10 +159,11 @@ pub fn Advice.text(self) -> Text {
       "Stop with the {kind.label()} under your knuckles. It takes {grip_for(kind)}."
     :pinch(kind) => "Pinch it! Hold down {grip_for(kind)}."
     :pinch_again(fingers) => "Hold {keys_of(fingers)} to carry on."
-    :carry([]) => "You have no legs left. Let go of one finger, and walk on that."
     :carry([leg]) => "Keep pinching, and hop to the chute on {leg.cap}."
     :carry(legs) =>
       "Keep pinching, and walk to the chute on {legs.map(leg => leg.cap).join(", ")} in turn."
+    :free_legs(kind) =>
+      "You need more legs. Pinch with just {grip_for(kind)}, and walk on the rest."
     :let_go => "Let go, and the chute will send it to the wrist."
     :stop => "You're at the far end of the chute. Stop, and then let go."
     :delivered(kind) => "The {kind.label()} is delivered. Crawl on!"

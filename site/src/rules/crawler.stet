@@ -19,6 +19,9 @@ pub type Crawler {
   // A bolt is held only while fingertips touch it on opposite sides.
   claim every bolt in @bolts { is_pinched_if_held(bolt, @hand, @grasping) }
 
+  // It holds one bolt at a time.
+  claim @bolts.count(bolt => bolt.place == :held) <= 1
+
   // The hand has one of each finger, so the tips that pinch are the ones that have left off
   // walking.
   claim @hand.has_each_finger()
