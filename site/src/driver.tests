@@ -8,6 +8,8 @@ import ./rules/player { attempted, chord, next_keys }
 import ./rules/press { presses }
 import ./rules/track { Track }
 
+pub const spare_finger = 6
+
 // Sound would move a test to Chromium, which is several times slower.
 pub fn open_muted_tab(browser: Str = "tab") -> BrowserTab {
   tab = open_tab("/", browser: browser)
@@ -35,6 +37,27 @@ pub fn open_touch_screen(width: Int, height: Int) -> BrowserTab {
 pub fn touch_middle(tab: BrowserTab, place: BoundingBox, finger: Int = 1) {
   (x, y) = (place.x + place.width / 2.0, place.y + place.height / 2.0)
   tab.finger_down(css("html"), x, y, finger: finger)
+}
+
+// Each of the player's fingers has its own number.
+pub fn touch(tab: BrowserTab, target: Str, finger: Int) {
+  tab.finger_down(target, 10.0, 10.0, finger: finger)
+}
+
+// Taps with a finger that's on no key, whatever the others are doing.
+pub fn tap(tab: BrowserTab, target: Str) {
+  touch(tab, target, spare_finger)
+  tab.finger_up(finger: spare_finger)
+}
+
+// Leaves the small bolt pinched by the player's first two fingers, on Space and F.
+pub fn pinch_by_touch(tab: BrowserTab) {
+  crawl_until(tab, () => advice_of(tab).starts_with("Pinch it!"))
+  hold(tab, "-", 0ms)
+  touch(tab, "Thumb", 1)
+  touch(tab, "Index", 2)
+  wait(400ms)
+  expect manifest(tab)[0] == "Small bolt in hand"
 }
 
 pub fn screen_of(width: Int, height: Int) -> BoundingBox {

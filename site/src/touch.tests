@@ -2,16 +2,11 @@
 import test_tabs { BoundingBox, BrowserTab, css, open_blank_tab, wait }
 import ./driver {
   advice_of, clock_of, crawl_until, drawn_x, hold, is_paused, let_go_of, manifest, open_slow_tab,
-  open_touch_screen, pressed, result_of, touch_middle,
+  open_touch_screen, pinch_by_touch, pressed, result_of, touch, touch_middle,
 }
 import ./rules/finger { Finger }
 
 with test_tabs
-
-// Each of the player's fingers has its own number.
-fn touch(tab: BrowserTab, key: Str, finger: Int) {
-  tab.finger_down(key, 10.0, 10.0, finger: finger)
-}
 
 test "five touches hold five fingers, and each lets go of its own" {
   set_time_limit(120s)
@@ -127,13 +122,7 @@ test "a touch and a key together end the wait after a pause" {
 test "two touches pinch a bolt while a third walks, and an interruption drops it" {
   set_time_limit(120s)
   tab = open_slow_tab()
-  crawl_until(tab, () => advice_of(tab).starts_with("Pinch it!"))
-  hold(tab, "-", 0ms)
-  touch(tab, "Thumb", 1)
-  touch(tab, "Index", 2)
-  wait(400ms)
-  expect manifest(tab)[0] == "Small bolt in hand"
-
+  pinch_by_touch(tab)
   picked_up_at = drawn_x(tab, ".bolt.held")
   for key in ["Little", "Ring", "Little", "Ring"] {
     touch(tab, key, 3)
