@@ -2,7 +2,7 @@
 import test_tabs { BoundingBox, BrowserTab, css, wait }
 import ./driver {
   advice_of, clock_of, follow_advice, hold, is_within, open_touch_screen, pressed, screen_of,
-  touch_middle,
+  tap, touch, touch_middle,
 }
 import ./rules/factory { Stretch }
 import ./rules/finger { Finger }
@@ -120,4 +120,11 @@ test "on any touch screen, the results leave the keys alone, and all of them can
 
     expect keys_of(tab) == before[i]
   }
+
+  // The buttons work for a player who's still waving.
+  touch(tab, "Little", 1)
+  tap(tab, "Turn sound on")
+  expect tab.is_visible("Turn sound off")
+  tap(tab, "Fall off again")
+  expect not has_results(tab)
 }
