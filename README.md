@@ -17,7 +17,8 @@ Rest your left hand on **A S D F** and **Space**, or hold the keys on the screen
 - If a bolt that's held or within reach is beyond the chute of the stretch where it was found, the advice says so and offers "Go back for it". A later chute still takes it. While the bolt at hand is over any chute, the advice is about that.
 - **Backspace** retries a stretch, **P** pauses and **M** turns the sound off or on, once for each press however long it's held. They work in the pause menu too: P closes it, M leaves it open, and Backspace closes it if there's a trip under way to retry. A retry or a mishap sets the hand down at the stretch's start, or where it is if it hasn't got that far, but in the Stamping Line it uses the rest mats. It keeps the clock running, and puts undelivered bolts back where they were found.
 - A pause lets go of the keys, and so do leaving the window and pressing Command. If a bolt is in hand, the whole game then stands still, and the advice names the keys that were pinching and says nothing else. It goes on as soon as all of those are down, by key or by touch. A retry or starting over ends the wait too, and another pause keeps it. There's no wait during a mishap.
-- A touch that comes down on a finger key works that finger and never a button. On a touch screen or a small one, the keys stay where they were when the results appear, and the results scroll above them.
+- A touch that comes down on a finger key works that finger and never a button. A tap works any other button once, whatever keys are held, and moves no finger. A touch that slides off its button, or scrolls, works nothing.
+- On a touch screen or a small one, the keys stay where they were when the results appear, and the results scroll above them.
 - The finish counts each pull once, in the stretch where it began. One that's held across a boundary is drawn in both charts.
 
 Carrying the large bolt takes five keys at once. If your keyboard can't report that many, hold one on the screen, or relay the bolt: pinch it, which draws it forward to the knuckles, then drop it, crawl on a little and pinch it again. That's fair play, and it's the way to finish on four keys.
@@ -56,13 +57,14 @@ On a trip, three mats show where it's safe to wait in the Stamping Line. Measure
 
 The proofs are about the rules, and not the page. Those about the hand and the bolts cover `Game.advance`, `Game.go_back_to` and `Game.wait_for_pinch`, which are the only ways to change a game that has begun. Three things that many of the rules share are only tested:
 
-- That the page passes on each key and button, runs 240 ticks a second, and draws the outcome. One fault is known: on a touch screen, the buttons ignore a tap while a finger key is held, so a player there can't pause with a bolt in hand (REVIEWS.md).
+- That the page passes on each key and button, runs 240 ticks a second, and draws the outcome.
 - The factory's layout: which stretch the hand is in, where each one starts, and where the bolts, the chutes, the presses and the dock are.
 - The advice's words. The proofs say only which piece of advice is chosen.
 
 | Rule | Proved | Only tested |
 |-|-|-|
 | Each key always controls the same finger. | A key going down or up changes whether its own finger is held, and no other. A touch holds just the finger that it came down on, and its start and its end leave what the keys and the other touches hold. A walking finger curls when its key is down and uncurls when it's up, and no other key has a say in that tick's step. | That the page passes on keys and touches, including five touches at once and ones that slide or are interrupted, and draws the right finger. Which fingers a pinch calls away from walking, and how they move then. The wave at the end. |
+| A touch on a finger key never works a button, and a tap on a button works it once and moves no finger. | Nothing. | Taps and slides while the other hand holds, lands, lifts or drums. A menu or the results appearing under a touch. That the results leave the keys in place, on 20 sizes of screen. |
 | The hand moves itself only by pushing or pulling on something. | In every tick of crawling, all that acts on the palm is gravity, the ground that it lies on, and one push at most from each free fingertip that's touching the floor. The ground's part depends on no key. If nothing is touching, the palm just falls. | How hard a fingertip pushes or twists the palm, and which way. That it stays within the hand's reach. That the ground only holds the palm up and drags on it. Measuring what touches what, and finding all of the ground that's near the hand. |
 | A finger that holds is no leg. | The fingers that pinch a bolt give the palm no push, whether it's on the floor or in the air. | That fewer legs are slower. |
 | On a trip, going back never gains ground. | A retry, a mishap or a lift back to a bolt never moves the palm forward. The hand is set down at rest at the stretch's start, or in the Stamping Line on a mat. If that would be a move forward, it's laid flat where it is, or left alone if it's against the back wall. Undelivered bolts go back where they were found. Nothing else moves a hand that isn't crawling. | That the floor is level there. How long a mishap lasts. The robot's lift at the end, which only moves the picture. |
@@ -89,7 +91,7 @@ It's also proved that the best trip time is replaced only by a quicker one. The 
 ## The code
 
 - site/src/rules has the physics and the rules, with no vars or views. The palm is a rigid body, and each finger is a weightless spring with a tip that grips or slips. Begin with digit.stet, hand.stet, crawler.stet and game.stet. The rest mats are in mat.stet. Practice is in attempt.stet, session.stet, best.stet and ghost.stet.
-- site/src/play.stet has the state and the loop, which runs 240 ticks a second at any frame rate of 10 or more. site/src/bests.stet keeps the bests in the browser.
+- site/src/play.stet has the state and the loop, which runs 240 ticks a second at any frame rate of 10 or more. site/src/bests.stet keeps the bests in the browser, and site/src/taps.stet makes the clicks that a browser won't while several fingers are down.
 - site/src/views has the drawings and the rest of the page.
 
 It uses Stet's look, icons, dialog and shortcuts. The five finger keys don't go through widgets/shortcuts, which hears presses and not holds. The results and the list of stretches are charts with captions, so they aren't an extra/data_table, and the advice stays until it changes, so it isn't a toast. An attempt's result isn't a dialog, which would take Space and the taps of a player who's still drumming.

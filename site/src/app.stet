@@ -1,4 +1,5 @@
 import ./play
+import ./taps
 import ./views/advice_line { AdviceLine }
 import ./views/attempt_result { AttemptResult }
 import ./views/ghost_arrow { GhostArrow }
@@ -14,6 +15,7 @@ view Page() {
   <main
     class="dark game"
     class.over={play.is_over}
+    on.mount={taps.listen()}
     on.keydown={play.press_key(event)}
     on.keyup={play.release_key(event)}
   >
