@@ -119,7 +119,7 @@ test "a touch and a key together end the wait after a pause" {
   expect clock_of(tab) > time and manifest(tab)[0] == "Small bolt in hand"
 }
 
-test "two touches pinch a bolt while a third walks, and an interruption drops it" {
+test "two touches pinch a bolt while a third walks" {
   set_time_limit(120s)
   tab = open_slow_tab()
   pinch_by_touch(tab)
@@ -131,9 +131,6 @@ test "two touches pinch a bolt while a third walks, and an interruption drops it
   }
 
   expect drawn_x(tab, ".bolt.held") > picked_up_at + 150.0
-  tab.cancel_touch()
-  wait(100ms)
-  expect manifest(tab)[0] == "Small bolt missing"
 }
 
 fn is_on_screen(tab: BrowserTab, target: Str, width: Int, height: Int) -> Bool {

@@ -1,0 +1,56 @@
+// Page tests of being called away, to another page or by the device. They run in Chromium, which
+// keeps a page that's been left, and restores it for Back.
+import test_tabs { BrowserTab, css, wait }
+import ./driver {
+  advice_of, clock_of, crawl_until, hold, is_paused, let_go_of, manifest, open_touch_screen,
+  pinch_by_touch, pressed, touch,
+}
+
+with test_tabs
+
+test "going to another page and coming back pauses, and keeps the bolt" {
+  set_time_limit(240s)
+  tab = open_touch_screen(1280, 800)
+  crawl_until(tab, () => advice_of(tab).starts_with("Pinch it!"))
+  hold(tab, "_F", 400ms)
+  time = clock_of(tab)
+  tab.visit("/elsewhere")
+  let_go_of(tab, "_F")
+  tab.back()
+  wait(1s)
+  expect is_paused(tab) and clock_of(tab) == time and pressed(tab) == []
+  tab.click("Carry on")
+  wait(500ms)
+  expect advice_of(tab) == "Hold Space and F to carry on."
+  expect manifest(tab)[0] == "Small bolt in hand" and clock_of(tab) == time
+
+  tab.reload()
+  expect clock_of(tab) == "0:00.0" and not is_paused(tab)
+}
+
+test "an interrupted pinch is waited for, and an interrupted leg just uncurls" {
+  set_time_limit(240s)
+  tab = open_touch_screen(390, 800)
+  pinch_by_touch(tab)
+  time = clock_of(tab)
+  tab.cancel_touch()
+  wait(2s)
+  expect manifest(tab)[0] == "Small bolt in hand" and clock_of(tab) == time
+  expect advice_of(tab) == "Hold Space and F to carry on." and not is_paused(tab)
+
+  touch(tab, "Thumb", 1)
+  touch(tab, "Index", 2)
+  wait(500ms)
+  expect manifest(tab)[0] == "Small bolt in hand" and clock_of(tab) > time
+  for finger in 1..=2 { tab.finger_up(finger: finger) }
+  wait(200ms)
+  expect manifest(tab)[0] == "Small bolt missing"
+
+  touch(tab, "Little", 1)
+  wait(200ms)
+  expect tab.texts(css(".finger.down")) == ["A"]
+  later = clock_of(tab)
+  tab.cancel_touch()
+  wait(500ms)
+  expect tab.count(css(".finger.down")) == 0 and clock_of(tab) > later and not is_paused(tab)
+}
