@@ -1,8 +1,8 @@
 // Page tests of the finish on a touch screen, where the player is still waving as it appears.
 import test_tabs { BoundingBox, BrowserTab, css, wait }
 import ./driver {
-  advice_of, clock_of, follow_advice, hold, is_within, open_touch_screen, pressed, screen_of,
-  tap, touch, touch_middle,
+  advice_of, clock_of, follow_advice, hold, is_within, open_touch_screen, pressed, screen_of, tap,
+  touch, touch_middle,
 }
 import ./rules/factory { Stretch }
 import ./rules/finger { Finger }

@@ -93,6 +93,7 @@ pub fn release_key(event: KeyEvent) {
 
 pub fn touch(pointer: Int, finger: Finger) { @controls.touch(pointer, finger) }
 pub fn lift(pointer: Int) { @controls.lift(pointer) }
+pub fn interrupt(pointer: Int) { @session.interrupt(edit @controls, pointer) }
 
 pub fn go_back_to(stretch: Stretch) {
   @session.go_back_to(stretch)

@@ -40,12 +40,12 @@ spec fn Controls.is_down_without(self, pointer: Int, finger: Finger) -> Bool {
   @keys.has(finger) or any touch in @touches { touch.finger == finger and touch.pointer != pointer }
 }
 
-spec fn Controls.is_touching(self, pointer: Int, finger: Finger) -> Bool {
+pub spec fn Controls.is_touching(self, pointer: Int, finger: Finger) -> Bool {
   any touch in @touches { touch.pointer == pointer and touch.finger == finger }
 }
 
 // This pointer holds just that finger, if any, and no key or other pointer has changed.
-spec fn Controls.has_moved_only(self, pointer: Int, to: Finger?, before: Controls) -> Bool {
+pub spec fn Controls.has_moved_only(self, pointer: Int, to: Finger?, before: Controls) -> Bool {
   @keys == before.keys and every any_pointer: Int {
     every finger: Finger {
       @is_touching(any_pointer, finger)

@@ -1,7 +1,8 @@
 // The trip, and the attempt that's played in its place during practice.
 import ./attempt { Attempt }
+import ./controls { Controls }
 import ./factory { Stretch }
-import ./finger { Fingers }
+import ./finger { Finger, Fingers }
 import ./game { Game }
 
 pub type Session { pub readonly trip: Game, pub readonly attempt: Attempt? }
@@ -45,6 +46,34 @@ pub fn Session.wait_for_pinch(edit self) {
   claim @keeps_apart(old self)
 
   if edit @attempt is some(attempt) { attempt.wait_for_pinch() } else { @trip.wait_for_pinch() }
+}
+
+// The device has taken a touch away, as it does for an incoming call.
+pub fn Session.interrupt(edit self, edit controls: Controls, pointer: Int) {
+  claim @keeps_apart(old self) and controls.has_moved_only(pointer, none, old controls)
+
+  // A game that goes on with a bolt has lost none of the keys that were pinching it.
+  spec before = (old self).game()
+  spec is_carrying =
+    before.phase == :crawling and before.crawler.is_holding() and not old @has_result()
+  claim if is_carrying and @game().phase != :poised {
+    every finger in before.crawler.grasping.list() {
+      controls.is_down(finger) == (old controls).is_down(finger)
+    }
+  }
+
+  // It waits just if that touch was pinching a held bolt, and the hand and the bolts don't move.
+  spec was_pinching = any finger: Finger {
+    before.crawler.grasping.has(finger) and (old controls).is_touching(pointer, finger)
+  }
+
+  claim if is_carrying and was_pinching {
+    @game().phase == :poised and identical(@game().crawler, before.crawler)
+  } else {
+    identical(self, old self)
+  }
+
+  controls.lift(pointer)
 }
 
 pub fn Session.has_result(self) -> Bool { @attempt?.is_over() else false }

@@ -16,7 +16,7 @@ pub view Keypad() {
         // Having this handler makes the key follow a pointer that slides off it.
         on.pointermove={}
         on.pointerup={play.lift(event.id)}
-        on.pointercancel={play.lift(event.id)}
+        on.pointercancel={play.interrupt(event.id)}
         // A touch would otherwise end in a click, on whatever is in this place by then.
         on.touchstart.prevent={}
         on.contextmenu.prevent={}
