@@ -16,7 +16,8 @@ Rest your left hand on **A S D F** and **Space**, or hold the keys on the screen
 - To pick a bolt up, stop with it under your knuckles, and hold Space and enough fingers: one for the small bolt, two for the medium and three for the large. Walk on what's left. If that's fewer than two legs and the bolt has a finger to spare, the advice says to free it. Let go over a chute, which sends it to the wrist. A bolt keeps the hand's speed as it falls, so the advice says to let go only while it would come down in the chute, and at the far end it says to stop first.
 - If a bolt that's held or within reach is beyond the chute of the stretch where it was found, the advice says so and offers "Go back for it". A later chute still takes it. While the bolt at hand is over any chute, the advice is about that.
 - **Backspace** retries a stretch, **P** pauses and **M** turns the sound off or on, once for each press however long it's held. They work in the pause menu too: P closes it, M leaves it open, and Backspace closes it if there's a trip under way to retry. A retry or a mishap sets the hand down at the stretch's start, or where it is if it hasn't got that far, but in the Stamping Line it uses the rest mats. It keeps the clock running, and puts undelivered bolts back where they were found.
-- A pause lets go of the keys, and so do leaving the window and pressing Command. If a bolt is in hand, the whole game then stands still, and the advice names the keys that were pinching and says nothing else. It goes on as soon as all of those are down, by key or by touch. A retry or starting over ends the wait too, and another pause keeps it. There's no wait during a mishap.
+- Leaving the window, the tab or the page pauses a game that's under way. A pause lets go of the keys, and so does pressing Command. If a bolt is in hand, the whole game then stands still, and the advice names the keys that were pinching and says nothing else. It goes on as soon as all of those are down, by key or by touch. A retry or starting over ends the wait too, and another pause keeps it. There's no wait during a mishap.
+- A touch that the device interrupts, as for a call, lets go of its finger. If it was pinching a held bolt, the game waits for the pinch in the same way, with no menu, and other keys stay down.
 - A touch that comes down on a finger key works that finger and never a button. A tap works any other button once, whatever keys are held, and moves no finger. A touch that slides off its button, or scrolls, works nothing.
 - On a touch screen or a small one, the keys stay where they were when the results appear, and the results scroll above them.
 - The finish counts each pull once, in the stretch where it began. One that's held across a boundary is drawn in both charts.
@@ -45,7 +46,7 @@ On a trip, three mats show where it's safe to wait in the Stamping Line. Measure
 
 ## Limits
 
-- A reload, "Start over" and "Fall off again" discard the trip and its charts without asking. Only your best trip time, your practice bests and the sound setting are kept in the browser.
+- A reload, "Start over" and "Fall off again" discard the trip and its charts without asking. So does coming Back from another page, if the browser reloads this one instead of restoring it. Only your best trip time, your practice bests and the sound setting are kept in the browser.
 - A best is saved as its keys, and the ghost plays them again. So if a later version changes the physics or the floor, it should retire the old bests, whose ghosts would go astray.
 - "Let go" shows only while it's true, with no allowance for reacting. It can come and go at either end of a chute as the hand surges.
 - Going back leaves a hand that's against the back wall as it is, since laying it flat would gain ground. One that overturned there would need "Start over", but no keys have been found that tilt it even half that far.
@@ -71,7 +72,8 @@ The proofs are about the rules, and not the page. Those about the hand and the b
 | On a trip, a hand in the Stamping Line goes back to the nearest mat, unless that's ahead. | The three mats' middles are at 130, 680 and 1180. A retry or a mishap uses the nearest one, or the earlier of two, whenever its middle isn't ahead of the palm. Otherwise it does as "Rest mats" says, above. | That the mats are drawn there, behind the hand and the bolts, and only on a trip. That the clock and the chart go on. That a best from before the mats keeps its time and its ghost. |
 | A hand that's set down on a mat, and left to rest, is never flattened. | A hand that's set down in the Stamping Line has its palm at least 240 short of each press's middle, or 140 past it. | That an open hand is then clear of the presses, and stays so. It's left for a minute at each mat's middle and near end, and tried against every press in every tick. |
 | A bolt stays held only while it's pinched from opposing sides. | A held bolt has a fingertip touching each side of it, and after each tick of crawling both of those fingers' keys are down. From the tick after it's let go, the hand has no effect on where it goes, until it's pinched again or put back. | That a pinch does pick a bolt up, how far it reaches, and how many fingers each one takes. That a held bolt stays by the hand, and how a loose one falls or comes out of a wall. |
-| A pause never costs a bolt or any time. | Once it's told of a pause, the game waits if the hand is crawling with a bolt, and not otherwise. Unless the player goes back, nothing then changes until every key that was pinching is down, and in that very tick it crawls on. The advice asks for just those keys, and only during that wait. | That each way of pausing stops the clock and tells the game. That the bolt is still held when it goes on. That the camera and the drawings stand still. |
+| A pause never costs a bolt or any time. | Once it's told of a pause, the game waits if the hand is crawling with a bolt, and not otherwise. Unless the player goes back, nothing then changes until every key that was pinching is down, and in that very tick it crawls on. The advice asks for just those keys, and only during that wait. | That each way of pausing, or of leaving the page, stops the clock and tells the game. That the bolt is still held when it goes on. That the camera and the drawings stand still. |
+| An interrupted touch never costs a bolt. | If the hand is crawling with a bolt, and the touch was on a pinching finger, the game waits as for a pause, with the hand and the bolts unmoved. Any other interruption leaves the game as it was, and lets go of no pinching key. Either way it lifts just that touch. A practice attempt that's over doesn't wait. | That the page tells an interruption from an ordinary lift. |
 | Every press flattens a hand that it falls on. | In each tick of crawling, unless the wrist takes it, the hand is flattened just when a press strikes it. | When a press falls, and what counts as striking. That each of the three does flatten a hand that rests under it. |
 | A hand is overturned just when it tilts more than 1.8 radians, either way. | That holds after each tick of crawling, unless the hand is flattened or the wrist takes it in the same tick. | Nothing more. |
 | The wrist accepts the hand once every bolt is delivered. | It takes the hand just when that has crawled to the dock with all three delivered, and never with one missing. A trip always has the small, the medium and the large bolt. Each is delivered just when it's in a chute and isn't held, and stays delivered. | That the factory can be crossed, including on four keys and after random fumbling. What counts as in a chute. |

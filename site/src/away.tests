@@ -5,6 +5,7 @@ import ./driver {
   advice_of, clock_of, crawl_until, hold, is_paused, let_go_of, manifest, open_touch_screen,
   pinch_by_touch, practice, pressed, touch,
 }
+import ./rules/player { chord }
 
 with test_tabs
 
@@ -80,8 +81,8 @@ test "however the player is called away, by key or by touch, that costs no bolt 
     for keys in ["_F", "_", "-"] {
       // What isn't held by its key is held by a touch.
       hold(tab, keys, 0ms)
-      touched = ["Index", "Thumb"].filter(label => not pressed(tab).has(label))
-      for i, label in touched { touch(tab, label, i + 1) }
+      touched = chord("_F").without(chord(keys)).list()
+      for i, finger in touched { touch(tab, finger.label, i + 1) }
       started_at = clock_of(tab)
       wait(400ms)
       time = clock_of(tab)

@@ -178,10 +178,11 @@ pub fn toggle_replay(stretch: Stretch) {
   }
 }
 
-// A key that's let go in another window is never reported.
+// A key that's let go in another window or page is never reported. A page that's left, or hidden on
+// a phone, may get no blur.
 task release_all {
   loop {
-    await Window.wait_for(["blur"])
+    await Window.wait_for(["blur", "pagehide", "visibilitychange"])
     let_go_of_keys()
     if @current.is_under_way() and not @session.has_result() { pause() }
   }

@@ -22,6 +22,10 @@ pub fn Controls.fingers(self) -> Fingers {
   Fingers.matching(finger => @is_down(finger))
 }
 
+pub fn Controls.is_on_any(self, pointer: Int, fingers: Fingers) -> Bool {
+  @touches.any(touch => touch.pointer == pointer and fingers.has(touch.finger))
+}
+
 pub fn Controls.set_key(edit self, code: Str, is_down: Bool) {
   // A key moves its own finger, and leaves every other as it was.
   claim every finger: Finger {

@@ -73,6 +73,7 @@ pub fn Session.interrupt(edit self, edit controls: Controls, pointer: Int) {
     identical(self, old self)
   }
 
+  if controls.is_on_any(pointer, @game().crawler.grasping) { @wait_for_pinch() }
   controls.lift(pointer)
 }
 
