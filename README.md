@@ -19,7 +19,8 @@ Rest your left hand on **A S D F** and **Space**, or hold the keys on the screen
 - Leaving the window, the tab or the page pauses a game that's under way. A pause lets go of the keys, and so does pressing Command. If a bolt is in hand, the whole game then stands still, and the advice names the keys that were pinching and says nothing else. It goes on as soon as all of those are down, by key or by touch. A retry or starting over ends the wait too, and another pause keeps it. There's no wait during a mishap.
 - A touch that the device interrupts, as for a call, lets go of its finger. If it was pinching a held bolt, the game waits for the pinch in the same way, with no menu, and other keys stay down.
 - A touch that comes down on a finger key works that finger and never a button. A tap works any other button once, whatever keys are held, and moves no finger. A touch that slides off its button, or scrolls, works nothing.
-- On a touch screen or a small one, the keys stay where they were when the results appear, and the results scroll above them.
+- On a phone or a tablet, or in a small window, the keys stay where they were when the results appear, and the results scroll above them.
+- The title, its "Practice" button and the advice keep clear of each other on screens as small as 568 by 300, or 320 by 520 upright. In a short picture, the button is beside the heading.
 - The finish counts each pull once, in the stretch where it began. One that's held across a boundary is drawn in both charts.
 
 Carrying the large bolt takes five keys at once. If your keyboard can't report that many, hold one on the screen, or relay the bolt: pinch it, which draws it forward to the knuckles, then drop it, crawl on a little and pinch it again. That's fair play, and it's the way to finish on four keys.
@@ -88,7 +89,7 @@ The proofs are about the rules, and not the page. Those about the hand and the b
 
 The proofs cover calls that return. Three things that they rely on are checked at run time: that a stretch's start is on the floor, that no bolt is held as the hand is set down, and that a finger is never more than shut or open.
 
-It's also proved that the best trip time is replaced only by a quicker one. The charts, their counts of pulls, the names of the gaits, the rest of the advice, the clock and the presses' timing are only tested, and one page test plays the whole game by doing what the advice says. No test listens to the sound, and the touches are Chromium's simulated ones.
+It's also proved that the best trip time is replaced only by a quicker one. The charts, their counts of pulls, the names of the gaits, the rest of the advice, the clock, the presses' timing and the title's layout are only tested, and one page test plays the whole game by doing what the advice says. No test listens to the sound, and the touches are Chromium's simulated ones.
 
 ## The code
 
