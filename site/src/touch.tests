@@ -1,8 +1,9 @@
 // Page tests of the keys on the screen, with several fingers on them at once.
 import test_tabs { BoundingBox, BrowserTab, css, open_blank_tab, wait }
 import ./driver {
-  advice_of, clock_of, crawl_until, drawn_x, hold, is_paused, let_go_of, manifest, open_slow_tab,
-  open_touch_screen, pinch_by_touch, pressed, result_of, touch, touch_middle,
+  advice_of, clock_of, crawl_until, drawn_x, hold, is_paused, is_within, let_go_of, manifest,
+  open_slow_tab, open_touch_screen, pinch_by_touch, pressed, result_of, screen_of, touch,
+  touch_middle,
 }
 import ./rules/finger { Finger }
 
@@ -134,11 +135,7 @@ test "two touches pinch a bolt while a third walks" {
 }
 
 fn is_on_screen(tab: BrowserTab, target: Str, width: Int, height: Int) -> Bool {
-  box = tab.bounding_box(target)
-  0.0 <= box.x
-    and box.x + box.width <= F64(width)
-    and 0.0 <= box.y
-    and box.y + box.height <= F64(height)
+  is_within(tab.bounding_box(target), screen_of(width, height))
 }
 
 test "practice fits a phone and works by touch, and its result keeps clear of the keys" {
