@@ -33,7 +33,7 @@ body { background: var(--ink) }
 .game.over { grid-template: "scene results" minmax(0, 1fr) "console console" auto / 46.5% minmax(0, 1fr) }
 .over .rhythm { visibility: hidden }
 
-.scene { grid-area: scene; position: relative; overflow: hidden; container-type: size }
+.scene { grid-area: scene; position: relative; overflow: hidden }
 .stage { display: block; width: 100%; height: 100%; background: #162b3b; user-select: none }
 
 .console {

@@ -31,7 +31,7 @@ test "on any screen, all of the title and the advice is in view, and no part cov
   )
 
   upright = [320, 360, 390, 480, 481].flat_map(
-    width => [520, 553, 568, 600, 640, 800].map(height => (width, height))
+    width => [520, 553, 568, 600, 624, 625, 640, 800].map(height => (width, height))
   )
 
   for (width, height) in sideways + upright + [(800, 280), (768, 1024), (1280, 800)] {
