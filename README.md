@@ -18,7 +18,7 @@ Rest your left hand on **A S D F** and **Space**, or hold the keys on the screen
 - **Backspace** retries a stretch, **P** pauses and **M** turns the sound off or on, once for each press however long it's held. They work in the pause menu too: P closes it, M leaves it open, and Backspace closes it if there's a trip under way to retry. A retry or a mishap sets the hand down at the stretch's start, or where it is if it hasn't got that far, but in the Stamping Line it uses the rest mats. It keeps the clock running, and puts undelivered bolts back where they were found.
 - Leaving the window, the tab or the page pauses a game that's under way. A pause lets go of the keys, and so does pressing Command. If a bolt is in hand, the whole game then stands still, and the advice names the keys that were pinching and says nothing else. It goes on as soon as all of those are down, by key or by touch. A retry or starting over ends the wait too, and another pause keeps it. There's no wait during a mishap.
 - A touch that the device interrupts, as for a call, lets go of its finger. If it was pinching a held bolt, the game waits for the pinch in the same way, with no menu, and other keys stay down.
-- A touch that comes down on a finger key works that finger and never a button. A tap works any other button once, whatever keys are held, and moves no finger. A touch that slides off its button, or scrolls, works nothing.
+- A touch that comes down on a finger key works that finger and never a button. A tap works any other button once, whatever keys are held, and moves no finger. A touch that slides off its button, swipes along it or scrolls works nothing.
 - On a phone or a tablet, or in a small window, the keys stay where they were when the results appear, and the results scroll above them.
 - The title, its "Practice" button and the advice keep clear of each other on screens as small as 568 by 300, or 320 by 520 upright. In a short picture, the button is beside the heading.
 - The finish counts each pull once, in the stretch where it began. One that's held across a boundary is drawn in both charts.

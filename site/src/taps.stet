@@ -1,9 +1,13 @@
 // A browser makes no click of a touch that has shared the screen with another, as most do here. So
 // this makes those clicks, for every button in the page, and leaves a lone touch to the browser.
 import browser
+import ./rules/vector { Vector, xy }
 
-// The touches that haven't slid off a button or scrolled, and so may yet be taps.
-var possible_taps = Set<Int>()
+// A touch that strays further than this many pixels is a swipe, as a lone one is to Chromium.
+const tap_reach = 15.0
+
+// Where each touch that may yet be a tap came down.
+var possible_taps = Map<Int, Vector>()
 
 // Whether the touches that are down have ever had company.
 var is_crowded = false
@@ -11,21 +15,24 @@ var is_crowded = false
 pub fn listen() {
   document.on_touchstart(event => {
     @is_crowded = event.touches.size > 1
-    for touch in event.changed_touches { @possible_taps.add(touch.identifier) }
+    for touch in event.changed_touches { @possible_taps[touch.identifier] = place_of(touch) }
   })
 
   document.on_touchmove(event => {
     for touch in event.changed_touches {
-      if button_of(touch) is none { _ = @possible_taps.swap_remove(touch.identifier) }
+      start = @possible_taps.get(touch.identifier) else continue
+      if (place_of(touch) - start).length() > tap_reach {
+        _ = @possible_taps.swap_remove(touch.identifier)
+      }
     }
   })
 
-  // A button follows the finger that scrolls it, but the browser sends this as it takes over.
+  // The browser sends this as it takes the touches over, to scroll or to zoom.
   document.on_pointercancel(_ => @possible_taps.clear())
 
   document.on_touchend(event => {
     for touch in event.changed_touches {
-      is_tap = @possible_taps.swap_remove(touch.identifier)
+      is_tap = @possible_taps.swap_remove(touch.identifier) is not none
       if is_tap and @is_crowded and button_of(touch) is some(button) {
         // A browser that would have clicked after all mustn't work the button twice.
         event.prevent_default()
@@ -40,6 +47,8 @@ action click(button: HTMLElement) {
 
   await button.click()
 }
+
+fn place_of(touch: Touch) -> Vector { xy(touch.client_x, touch.client_y) }
 
 // The button that a touch came down on, if it's still on that one and nothing has covered it.
 fn button_of(touch: Touch) -> HTMLElement? {

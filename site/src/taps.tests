@@ -50,8 +50,8 @@ test "with a touch on A, a tap tries again, and a touch that slides off doesn't"
 // What the player's other hand does, while one finger is on a button.
 type Company = idle | typing | clicking | holding | landing | lifting | drumming
 
-// What that finger does.
-type Gesture = still | wobble | slide_off | slide_off_and_back
+// What that finger does. A swipe stays on the button, but is meant to scroll.
+type Gesture = still | wobble | swipe | slide_off | slide_off_and_back
 
 test "whatever the other fingers do, a tap works a button once, and moves no finger" {
   set_time_limit(480s)
@@ -73,6 +73,7 @@ test "whatever the other fingers do, a tap works a button once, and moves no fin
     path: List<F64> = match gesture {
       :still => []
       :wobble => [14.0]
+      :swipe => [38.0]
       :slide_off => [200.0]
       :slide_off_and_back => [200.0, 10.0]
     }
