@@ -53,6 +53,8 @@ On a trip, three mats show where it's safe to wait in the Stamping Line. Measure
 - Going back leaves a hand that's against the back wall as it is, since laying it flat would gain ground. One that overturned there would need "Start over", but no keys have been found that tilt it even half that far.
 - A held bolt and its fingers pass through the floor and walls, and come out when it's let go. A press harms the hand only as it falls. A fingertip on oil grips for the few ticks that it takes to slide.
 - The keys are read once in each frame, so a tap on a finger key that begins and ends between two frames may be lost.
+- On a small phone, the advice can hide the word "REST" on a mat.
+- If the browser can't save, its notice about that can cover some of the keys until it's dismissed.
 - The finger keys go by their places, and are always called A, S, D and F, so on AZERTY "A" is the key marked Q. P and M go by their letters.
 
 ## The rules, and how they're checked
