@@ -2,7 +2,7 @@ import ./factory { bolt_at_home }
 import ./finger { Fingers }
 import ./hand { Hand }
 import ./vector { xy }
-import ./player { chord, chord_at, next_keys, play_until }
+import ./player { carry_for, chord, chord_at, next_keys, pinch_for, play_until, walking_keys }
 
 test "the advice leads through the whole trip" {
   var game = Game(), heard = List<Advice>()
@@ -26,29 +26,22 @@ test "the advice leads through the whole trip" {
 test "a bolt that's carried past the last chute can be fetched again" {
   var game = Game()
   play_until(edit game, it => it.crawler.bolts[2].place == :held)
-  while not game.is_at_dock() {
-    game.advance(chord(if game.age % 160 < 80 { "_SDFA" } else { "_SDF" }))
-  }
+  while not game.is_at_dock() { game.advance(chord_at(game.age, carry_for(:large), 80)) }
 
   expect game.phase == :crawling and advice_for(game) == :overshot(:large)
   expect advice_for(game).lost_bolt() == Kind.large
 }
 
 test "a bolt that's carried just past its chute is said to be, held or dropped, and can be fetched" {
-  (kind, pinch, gait) = each(
-    (Kind.small, "_F", "_FAS _FD"),
-    (Kind.medium, "_DF", "_DFA _DFS"),
-    (Kind.large, "_SDF", "_SDFA _SDF"),
-  )
-
+  kind = each(Kind.all)
   i = Int(kind)
   var game = Game()
   play_until(edit game, it => it.crawler.bolts[i].place == :held)
   while game.crawler.bolts[i].position.x < chutes[i].x + 140.0 {
-    game.advance(chord_at(game.age, gait, 64))
+    game.advance(chord_at(game.age, carry_for(kind), 64))
   }
 
-  for keys in [pinch, "-"] {
+  for keys in [pinch_for(kind), "-"] {
     for _ in 0..240 { game.advance(chord(keys)) }
     expect advice_for(game).text() == "You've carried the {kind.name} bolt past its chute."
     expect advice_for(game).lost_bolt() == kind
@@ -169,18 +162,19 @@ test "a dropped bolt that's past its chute is reported, unless the one in hand h
 }
 
 test "letting go delivers the bolt, at every tick when the advice says that it will" {
-  (kind, pinch, gait) = each(
-    (Kind.small, "_F", "_FAS _FD"),
-    (Kind.small, "_F", "_FASD _F"),
-    (Kind.small, "_F", "_FA _FS _FD"),
-    (Kind.medium, "_DF", "_DFA _DFS"),
-    (Kind.medium, "_DF", "_DFAS _DF"),
-    (Kind.large, "_SDF", "_SDFA _SDF"),
+  (kind, gait) = each(
+    (Kind.small, carry_for(:small)),
+    (Kind.small, "_FASD _F"),
+    (Kind.small, "_FA _FS _FD"),
+    (Kind.medium, carry_for(:medium)),
+    (Kind.medium, "_DFAS _DF"),
+    (Kind.large, carry_for(:large)),
   )
 
   ticks_each = each(40, 64, 90)
   chute = chutes[Int(kind)]
-  var crawler = carrying(kind, pinch, chute, each(110.0, 130.0)), now = 0, ticks_shown = 0
+  var crawler = carrying(kind, pinch_for(kind), chute, each(110.0, 130.0))
+  var now = 0, ticks_shown = 0
   while crawler.bolt_x() < chute.x + 110.0 {
     crawler.step(chord_at(now, gait, ticks_each))
     now += 1
@@ -194,14 +188,13 @@ test "letting go delivers the bolt, at every tick when the advice says that it w
 }
 
 test "the advice to let go is true however the bolt is carried, and whatever the legs do next" (
-  strokes: [(Fingers, u8); 12],
+  moves: [(Fingers, u8); 12],
   next: Fingers,
 ) {
-  (kind, pinch) = each((Kind.small, "_F"), (Kind.medium, "_DF"), (Kind.large, "_SDF"))
-  var crawler = carrying(kind, pinch, chutes[Int(kind)], 110.0)
-  for turn, (legs, ticks) in strokes {
-    // Every other stroke is turned inside out, so that even the plainest input walks.
-    down = Fingers.matching(it => chord(pinch).has(it) or legs.has(it) == (turn % 2 == 0))
+  kind = each(Kind.all)
+  var crawler = carrying(kind, pinch_for(kind), chutes[Int(kind)], 110.0)
+  for turn, (legs, ticks) in moves {
+    down = walking_keys(legs, turn, pinch: pinch_for(kind))
     for now in 0..ticks / 2 + 20 {
       crawler.step(down)
       if now % 8 == 0 and crawler.is_told_to_let_go() {
@@ -224,8 +217,8 @@ test "a hand that stops with the bolt near either end of a chute is told to let 
 }
 
 test "a hand that stops anywhere over a chute's far half is told to let go, and that delivers" {
-  (kind, pinch) = each((Kind.small, "_F"), (Kind.medium, "_DF"), (Kind.large, "_SDF"))
-  chute = chutes[Int(kind)]
+  kind = each(Kind.all)
+  (pinch, chute) = (pinch_for(kind), chutes[Int(kind)])
   var crawler = carrying(kind, pinch, chute, 110.0), heard = List<Advice?>()
   while crawler.bolt_x() < chute.x + chute_reach {
     if crawler.bolt_x() > chute.x {
@@ -248,7 +241,7 @@ test "in a real trip, the words to let go are gone before it's too late" {
   var game = Game(), ticks_shown = 0
   play_until(edit game, it => it.crawler.bolts[0].place == :held)
   while game.stretch() == :parts {
-    game.advance(chord_at(game.age, "_FAS _FD", 64))
+    game.advance(chord_at(game.age, carry_for(:small), 64))
     if advice_for(game) != :let_go { continue }
     ticks_shown += 1
     expect game.crawler.delivers(chord("-"))

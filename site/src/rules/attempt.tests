@@ -2,7 +2,7 @@ import ./advice { Advice, advice_for }
 import ./factory { bolt_at_home, dock, stretch_at }
 import ./gait { Gait }
 import ./hand { Hand }
-import ./player { attempted, chord, chord_at, drummed, next_keys }
+import ./player { attempted, carry_for, chord, chord_at, drummed, next_keys, walking_keys }
 import ./press { presses }
 
 fn Attempt.hold(edit self, keys: Str, ticks: Int) {
@@ -51,7 +51,7 @@ test "the workbench takes about 8 seconds at a ripple, and 6.6 at a trot" {
 test "a bolt that's passed by, or is still in hand at the line, is missing" {
   expect drummed(:parts, "AS DF").missing_bolt() == Kind.small
   var carried = attempted(:parts, game => if game.crawler.is_holding() {
-    chord_at(game.age, "_FAS _FD", 64)
+    chord_at(game.age, carry_for(:small), 64)
   } else {
     next_keys(game, Kind.all)
   })
@@ -64,8 +64,7 @@ test "a bolt that's passed by, or is still in hand at the line, is missing" {
 test "the same keys do the same on the workbench as on a trip" (moves: [(Fingers, u8); 8]) {
   var attempt = Attempt(:bench), trip = Game()
   for turn, (keys, ticks) in moves {
-    // Every other stroke is turned inside out, so that even the plainest input walks.
-    down = Fingers.matching(it => keys.has(it) == (turn % 2 == 1))
+    down = walking_keys(keys, turn + 1)
     for _ in 0..100 - Int(ticks) / 3 {
       attempt.advance(down)
       trip.advance(down)

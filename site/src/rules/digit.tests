@@ -2,6 +2,7 @@
 import ./finger { Fingers }
 import ./ground { Run, Surface }
 import ./hand { Hand }
+import ./player { walking_keys }
 
 // A floor that runs up to a high wall, which is where an open finger meets the ground.
 fn corner_of(surface: Surface) -> Ground {
@@ -18,8 +19,7 @@ fn pushes_on(ground: Ground, moves: [(Fingers, u8)]) -> List<(Bool, Push, Palm)>
   var hand = Hand(xy(0.0, -30.0)), pushes = List<(Bool, Push, Palm)>()
   hand.palm.angle = -0.6
   for turn, (keys, ticks) in moves {
-    // Every other chord is turned inside out, so that even the plainest input walks.
-    down = Fingers.matching(it => keys.has(it) == (turn % 2 == 1))
+    down = walking_keys(keys, turn + 1)
     for _ in 0..80 - Int(ticks) / 4 {
       for digit in hand.digits {
         is_down = down.has(digit.finger)

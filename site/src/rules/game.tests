@@ -3,7 +3,12 @@ import ./finger { Finger }
 import ./gait { Gait }
 import ./hand { span }
 import ./mat { mat_reach }
-import ./player { chord, play_until }
+import ./player { chord, pinch_for, play_until, walking_keys }
+
+// A trip that's under way, with the hand and the bolts wherever a test wants them.
+fn crawling(hand: Hand, bolts: [Bolt; 3] = Game().crawler.bolts) -> Game {
+  Game { ..Game(), crawler: Crawler(hand, bolts), phase: :crawling }
+}
 
 fn Game.hold(edit self, keys: Str, ticks: Int) {
   for _ in 0..ticks { @advance(chord(keys)) }
@@ -23,7 +28,7 @@ test "the trip can be finished on four keys at a time, by relaying the large bol
     // A pinch draws the bolt from under the heel to the knuckles.
     large = game.crawler.bolts[2]
     if large.place == :loose and large.position.x < game.x() - 15.0 {
-      game.hold("_SDF", 120)
+      game.hold(pinch_for(:large), 120)
       game.hold("-", 60)
     } else {
       keys = player.next_keys(game, [:small, :medium])
@@ -103,8 +108,7 @@ test "a hand that's leaning on the back wall is left there" {
 test "no keys come near to turning the hand over against the back wall" (
   moves: [(Fingers, u8); 12],
 ) {
-  hand = Hand(xy(factory.back_wall + 80.0, 0.0))
-  var game = Game { ..Game(), crawler: Crawler(hand, Game().crawler.bolts), phase: :crawling }
+  var game = crawling(Hand(xy(factory.back_wall + 80.0, 0.0)))
   for turn, (down, ticks) in moves {
     // The thumb pushes at least every other turn, which keeps the hand by the wall.
     for _ in 0..100 - Int(ticks) / 3 {
@@ -141,10 +145,7 @@ test "a hand that rests under any press is flattened as it next falls, and goes 
 }
 
 // A trip on which the hand lies this far into the Stamping Line.
-fn among_the_presses(across: Int) -> Game {
-  hand = Hand(Stretch.presses.point(F64(across)))
-  Game { ..Game(), crawler: Crawler(hand, Game().crawler.bolts), phase: :crawling }
-}
+fn among_the_presses(across: Int) -> Game { crawling(Hand(Stretch.presses.point(F64(across)))) }
 
 test "a retry or a mishap goes to the nearest mat, or the earlier of two, if that isn't ahead" {
   is_retry = each(true, false)
@@ -221,7 +222,7 @@ test "a hand that lands on its back is set down again, and no further on" {
   (across, set_down_at) = each((200.0, 130.0), (40.0, 40.0))
   var hand = Hand(Stretch.parts.point(across) - xy(0.0, 80.0))
   hand.palm.angle = each(2.5, -2.5)
-  var game = Game { ..Game(), crawler: Crawler(hand, Game().crawler.bolts), phase: :crawling }
+  var game = crawling(hand)
   game.hold("-", 1)
   expect game.phase is :helpless(:overturned, _)
   game.hold("-", mishap_ticks)
@@ -232,7 +233,7 @@ test "a hand is overturned just when it tilts more than 1.8 radians, either way"
   (tilt, is_overturned) = each((2.0, true), (1.81, true), (1.79, false), (1.5, false))
   var hand = Hand(Stretch.parts.point(200.0) - xy(0.0, 80.0))
   hand.palm.angle = each(tilt, -tilt)
-  var game = Game { ..Game(), crawler: Crawler(hand, Game().crawler.bolts), phase: :crawling }
+  var game = crawling(hand)
   game.hold("-", 1)
   expect game.phase
     == if is_overturned { :helpless(:overturned, 1 + mishap_ticks) } else { :crawling }
@@ -268,28 +269,21 @@ test "whatever is pressed, and wherever, the hand stays whole and above the floo
 fn holding(kind: Kind, at: Vector) -> Game {
   var bolts = Game().crawler.bolts
   bolts[Int(kind)] = Bolt.lying_at(kind, at)
-  var game = Game { ..Game(), crawler: Crawler(Hand(at - xy(66.0, 0.0)), bolts), phase: :crawling }
+  var game = crawling(Hand(at - xy(66.0, 0.0)), bolts: bolts)
   game.hold(pinch_for(kind), 60)
   expect game.places()[Int(kind)] == :held
   game
 }
 
-table pinch_for(kind: Kind) -> Str {
-  :small  => "_F"
-  :medium => "_DF"
-  :large  => "_SDF"
-}
-
 test "a wait for the pinch changes nothing, and the game then goes on as if there had been none" (
   kind: Kind,
-  strokes: [(Fingers, u8); 6],
+  moves: [(Fingers, u8); 6],
   fumbles: [Fingers; 4],
 ) {
   pinch = chord(pinch_for(kind))
   var game = holding(kind, each(Stretch.conveyor.point(700.0), Stretch.crates.point(320.0)))
-  for turn, (legs, ticks) in strokes {
-    // Every other stroke is turned inside out, so that even the plainest input walks.
-    down = Fingers.matching(it => pinch.has(it) or legs.has(it) == (turn % 2 == 0))
+  for turn, (legs, ticks) in moves {
+    down = walking_keys(legs, turn, pinch: pinch_for(kind))
     var paused = copy game
     paused.wait_for_pinch()
     for i, keys in fumbles {
@@ -335,7 +329,7 @@ test "a bolt that's let go against the far wall falls at its foot, and the finge
 
 test "wherever a bolt is carried and let go, neither it nor a fingertip leaps from the hand" (
   kind: Kind,
-  strokes: [(Fingers, u8); 8],
+  moves: [(Fingers, u8); 8],
   next: Fingers,
 ) {
   // These are just short of each ledge, the slots, the top of a slide and the far wall.
@@ -349,9 +343,8 @@ test "wherever a bolt is carried and let go, neither it nor a fingertip leaps fr
   )
 
   var game = holding(kind, at)
-  for turn, (legs, ticks) in strokes {
-    // Every other stroke is turned inside out, so that even the plainest input walks.
-    down = Fingers.matching(it => chord(pinch_for(kind)).has(it) or legs.has(it) == (turn % 2 == 0))
+  for turn, (legs, ticks) in moves {
+    down = walking_keys(legs, turn, pinch: pinch_for(kind))
     for now in 0..100 - Int(ticks) / 4 {
       game.advance(down)
       if now % 8 != 0 { continue }
@@ -402,13 +395,12 @@ test "each pull counts once, where it began, however the hand goes to and fro ov
   at = Stretch.crates.point(each(-2.0, -60.0))
   var bolts = Game().crawler.bolts
   if each(false, true) { bolts[0] = Bolt.lying_at(:small, at + xy(66.0, 0.0)) }
-  var game = Game { ..Game(), crawler: Crawler(Hand(at), bolts), phase: :crawling }
+  var game = crawling(Hand(at), bolts: bolts)
 
   // Where the hand was in each tick of the clock, and which fingers were pulling.
   var history = List<(Stretch, List<Finger>)>()
   for turn, (keys, ticks, interruption) in moves {
-    // Every other stroke is turned inside out, so that even the plainest input walks.
-    down = Fingers.matching(it => keys.has(it) == (turn % 2 == 1 or it == :thumb))
+    down = Fingers { ..walking_keys(keys, turn + 1), thumb: keys.thumb }
     for now in 0..100 - Int(ticks) / 3 {
       if now == 10 {
         match interruption {

@@ -22,6 +22,26 @@ pub fn chord_at(now: Int, pattern: Str, ticks_each: Int) -> Fingers {
   chord(chords[now / ticks_each % chords.size])
 }
 
+// The keys for a turn of generated play. Every other turn's are inside out, so that even the
+// plainest input walks. The keys of a pinch stay down throughout.
+pub fn walking_keys(keys: Fingers, turn: Int, pinch: Str = "-") -> Fingers {
+  Fingers.matching(finger => chord(pinch).has(finger) or keys.has(finger) == (turn % 2 == 0))
+}
+
+// The fewest keys that hold each bolt.
+pub table pinch_for(kind: Kind) -> Str {
+  :small  => "_F"
+  :medium => "_DF"
+  :large  => "_SDF"
+}
+
+// A pattern that keeps that pinch, and walks on all of the legs that are left.
+pub table carry_for(kind: Kind) -> Str {
+  :small  => "_FAS _FD"
+  :medium => "_DFA _DFS"
+  :large  => "_SDFA _SDF"
+}
+
 // What a steady player would press now. It picks up each bolt that it's told to fetch, carries it
 // on the legs that are left, and lets go of it over a chute.
 pub fn next_keys(game: Game, fetching: [Kind]) -> Fingers {
@@ -29,13 +49,8 @@ pub fn next_keys(game: Game, fetching: [Kind]) -> Fingers {
   if game.crawler.bolt_at_hand() is some(i) and fetching.has(game.crawler.bolts[i].kind) {
     bolt = game.crawler.bolts[i]
     if factory.chutes.any(chute => (bolt.position.x - chute.x).abs() < 50.0) { return chord("-") }
-    (pinch, gait) = match bolt.kind {
-      :small => ("_F", "_FAS _FD")
-      :medium => ("_DF", "_DFA _DFS")
-      :large => ("_SDF", "_SDFA _SDF")
-    }
-
-    return if bolt.place == :held { chord_at(now, gait, 64) } else { chord(pinch) }
+    if bolt.place != :held { return chord(pinch_for(bolt.kind)) }
+    return chord_at(now, carry_for(bolt.kind), 64)
   }
 
   if presses.any(press => should_wait_for(press, game)) { return chord("-") }
