@@ -1,6 +1,7 @@
-import test_tabs { BrowserTab, css, open_blank_tab, open_tab, wait }
-
-import ./driver { clock_of, drum, hand_x, hold, open_muted_tab, open_slow_tab, pressed }
+import test_tabs { BrowserTab, css, open_tab, wait }
+import ./driver {
+  clock_of, drum, hand_x, hold, open_muted_tab, open_slow_tab, open_touch_screen, pressed,
+}
 import ./rules/game { Game }
 import ./rules/player { chord }
 
@@ -205,10 +206,7 @@ test "the Command key lets go of the others, since a Mac won't report them comin
 
 test "on a phone, the page fits and the keys answer to touch" {
   set_time_limit(120s)
-  tab = open_blank_tab()
-  tab.add_touch_screen()
-  tab.resize(360, 700)
-  tab.visit("/")
+  tab = open_touch_screen(360, 700, is_muted: false)
   expect not tab.overflows_horizontally(css("html"))
   tab.finger_down("Thumb", 10.0, 10.0)
   expect pressed(tab) == ["Thumb"]

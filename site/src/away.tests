@@ -2,8 +2,8 @@
 // keeps a page that's been left, and restores it for Back.
 import test_tabs { BrowserTab, css, wait }
 import ./driver {
-  advice_of, clock_of, crawl_until, hold, is_paused, let_go_of, manifest, open_touch_screen,
-  pinch_by_touch, practice, pressed, touch,
+  advice_of, clock_of, crawl_to_bolt, hold, is_paused, let_go_of, manifest, open_touch_screen,
+  pick_up_small_bolt, pinch_by_touch, practice, pressed, touch,
 }
 import ./rules/player { chord }
 
@@ -12,8 +12,7 @@ with test_tabs
 test "going to another page and coming back pauses, and keeps the bolt" {
   set_time_limit(240s)
   tab = open_touch_screen(1280, 800)
-  crawl_until(tab, () => advice_of(tab).starts_with("Pinch it!"))
-  hold(tab, "_F", 400ms)
+  pick_up_small_bolt(tab)
   time = clock_of(tab)
   tab.visit("/elsewhere")
   let_go_of(tab, "_F")
@@ -75,7 +74,7 @@ test "however the player is called away, by key or by touch, that costs no bolt 
   set_time_limit(480s)
   tab = open_touch_screen(390, 800)
   if each(false, true) { practice(tab, :parts) }
-  crawl_until(tab, () => advice_of(tab).starts_with("Pinch it!"))
+  crawl_to_bolt(tab)
   hold(tab, "-", 0ms)
   for absence in Absence.all {
     for keys in ["_F", "_", "-"] {

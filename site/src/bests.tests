@@ -1,9 +1,10 @@
 // Page tests of setting, showing and keeping bests.
-import test_tabs { BrowserTab, css, open_tab }
+import test_tabs { BrowserTab, css }
 import ./driver {
   clock_of, drum_to_line, follow_advice, has_result, hold, open_slow_tab, practice, result_of,
   save_best, steady_track,
 }
+import ./rules/factory { Stretch }
 import ./views/words { clock }
 
 with test_tabs

@@ -4,7 +4,7 @@ import ./rules/best { Best, text_of }
 import ./rules/factory { Stretch }
 import ./rules/finger { Finger }
 import ./rules/pinch { Kind }
-import ./rules/player { attempted, chord, next_keys }
+import ./rules/player { attempted, carry_for, chord, keys_at, next_keys, pinch_for }
 import ./rules/press { presses }
 import ./rules/track { Track }
 
@@ -23,12 +23,12 @@ pub fn open_slow_tab(browser: Str = "tab") -> BrowserTab {
   tab
 }
 
-pub fn open_touch_screen(width: Int, height: Int) -> BrowserTab {
+pub fn open_touch_screen(width: Int, height: Int, is_muted: Bool = true) -> BrowserTab {
   tab = open_blank_tab()
   tab.add_touch_screen()
   tab.resize(width, height)
   tab.visit("/")
-  tab.press("m")
+  if is_muted { tab.press("m") }
   tab.set_frame_rate(10)
   tab
 }
@@ -48,16 +48,6 @@ pub fn touch(tab: BrowserTab, target: Str, finger: Int) {
 pub fn tap(tab: BrowserTab, target: Str) {
   touch(tab, target, spare_finger)
   tab.finger_up(finger: spare_finger)
-}
-
-// Leaves the small bolt pinched by the player's first two fingers, on Space and F.
-pub fn pinch_by_touch(tab: BrowserTab) {
-  crawl_until(tab, () => advice_of(tab).starts_with("Pinch it!"))
-  hold(tab, "-", 0ms)
-  touch(tab, "Thumb", 1)
-  touch(tab, "Index", 2)
-  wait(400ms)
-  expect manifest(tab)[0] == "Small bolt in hand"
 }
 
 pub fn screen_of(width: Int, height: Int) -> BoundingBox {
@@ -126,6 +116,23 @@ pub fn hand_x(tab: BrowserTab) -> F64 { drawn_x(tab, ".player .cuff-mount") }
 // Where the first of the bolts that are still to be delivered is drawn.
 pub fn first_bolt_x(tab: BrowserTab) -> F64 { drawn_x(tab, ".cuff-mount + .bolt") }
 
+// Where the hand, a held bolt, the camera, the belt and the first press are drawn, and how far the
+// roll and the clock have got. One that isn't drawn just now is none.
+pub fn picture_of(tab: BrowserTab) -> List<Text?> {
+  [
+    (".player .cuff-mount", "transform"),
+    (".bolt.held", "transform"),
+    (".stage > g:last-child", "transform"),
+    (".slats ~ .slats", "d"),
+    (".presses > :first-child", "transform"),
+    (".rhythm .paper svg", "viewBox"),
+  ].map(((selector, name)) => if tab.count(css(selector)) == 0 {
+    none
+  } else {
+    tab.attribute(css(selector), name)
+  }) + [some(clock_of(tab))]
+}
+
 pub fn clock_of(tab: BrowserTab) -> Text { tab.texts(css(".clock")).join("") }
 
 pub fn manifest(tab: BrowserTab) -> List<Text> { tab.texts(css(".manifest li")) }
@@ -143,10 +150,9 @@ pub fn result_of(tab: BrowserTab) -> List<Text> { tab.texts(css(".result h2, .re
 
 // Plays a pattern until the attempt is over, and lets go.
 pub fn drum_to_line(tab: BrowserTab, pattern: Str) {
-  chords = pattern.split(' ').list()
   for beat in 0..200 {
     if has_result(tab) { return hold(tab, "-", 0ms) }
-    hold(tab, chords[beat % chords.size], 300ms)
+    hold(tab, keys_at(beat, pattern), 300ms)
   }
 
   panic("the hand is stuck at {hand_x(tab)}")
@@ -154,28 +160,42 @@ pub fn drum_to_line(tab: BrowserTab, pattern: Str) {
 
 pub fn advice_of(tab: BrowserTab) -> Text { tab.texts(css(".advice p")).join("") }
 
+fn trot(beat: Int) -> Str { keys_at(beat, "AS DF") }
+
+// The keys that some words name, such as "_" and "F" for "Hold Space and F to carry on."
+fn keys_named_in(advice: Str) -> List<Text> {
+  words = advice.replace("Space", "_").replace(",", "").replace(".", "")
+  words.split(' ').list().filter(word => word.size == 1).map(word => Text(word))
+}
+
+// The keys for a beat, for someone who has nothing to go by but the advice's words.
+pub fn advised_keys(advice: Str, beat: Int) -> Text {
+  if advice.starts_with("Pinch it!") {
+    if advice.contains("one finger") { return pinch_for(:small) }
+    return pinch_for(if advice.contains("two fingers") { :medium } else { :large })
+  }
+
+  if advice.starts_with("Keep pinching") {
+    // The first two legs take turns, and a lone one rests every other beat.
+    legs = keys_named_in(advice)
+    pinch = ["_", "A", "S", "D", "F"].filter(key => not legs.has(key)).join("")
+    return pinch + (legs.get(beat % 2) else "")
+  }
+
+  if advice.ends_with("to carry on.") { return keys_named_in(advice).join("") }
+  if advice.starts_with("Let go") { "-" } else { trot(beat) }
+}
+
 // Plays as someone would who does what the advice says, until the page is as wanted.
 pub fn follow_advice(tab: BrowserTab, is_done: fn() -> Bool) {
-  var pinch = ""
   for beat in 0..900 {
     if is_done() { return }
     advice = advice_of(tab)
-    if advice.starts_with("Pinch it!") {
-      pinch = if advice.contains("one") {
-        "_F"
-      } else if advice.contains("two") {
-        "_DF"
-      } else {
-        "_SDF"
-      }
-
-      hold(tab, pinch, 400ms)
-    } else if advice.starts_with("Keep pinching") {
-      hold(tab, pinch + if beat % 2 == 0 { "A" } else if pinch == "_SDF" { "" } else { "S" }, 300ms)
-    } else if advice.starts_with("Let go") {
-      hold(tab, "-", 400ms)
-    } else {
+    keys = advised_keys(advice, beat)
+    if keys == trot(beat) {
       stride(tab, beat)
+    } else {
+      hold(tab, keys, if advice.starts_with("Keep pinching") { 300ms } else { 400ms })
     }
   }
 
@@ -183,7 +203,7 @@ pub fn follow_advice(tab: BrowserTab, is_done: fn() -> Bool) {
 }
 
 // One step of a trot. Short of a press, it first waits for that to strike.
-pub fn stride(tab: BrowserTab, beat: Int) {
+fn stride(tab: BrowserTab, beat: Int) {
   for i, press in presses {
     if not 290.0 < press.anvil.x - hand_x(tab) < 400.0 { continue }
     red_lamp = css(".presses > :nth-child({i + 1}) .warning")
@@ -191,7 +211,7 @@ pub fn stride(tab: BrowserTab, beat: Int) {
     while tab.count(red_lamp) == 1 { hold(tab, "-", 200ms) }
   }
 
-  hold(tab, if beat % 2 == 0 { "AS" } else { "DF" }, 300ms)
+  hold(tab, trot(beat), 300ms)
 }
 
 pub fn crawl_until(tab: BrowserTab, is_done: fn() -> Bool) {
@@ -201,4 +221,39 @@ pub fn crawl_until(tab: BrowserTab, is_done: fn() -> Bool) {
   }
 
   panic("the hand is stuck at {hand_x(tab)}")
+}
+
+// Stops with the next bolt under the knuckles, and the keys of the last stride still down.
+pub fn crawl_to_bolt(tab: BrowserTab) {
+  crawl_until(tab, () => advice_of(tab).starts_with("Pinch it!"))
+}
+
+pub fn pick_up_small_bolt(tab: BrowserTab, pinch: Str = pinch_for(:small)) {
+  crawl_to_bolt(tab)
+  hold(tab, pinch, 400ms)
+  expect manifest(tab)[0] == "Small bolt in hand"
+}
+
+// Leaves the small bolt pinched by the player's first two fingers, on Space and F.
+pub fn pinch_by_touch(tab: BrowserTab) {
+  crawl_to_bolt(tab)
+  hold(tab, "-", 0ms)
+  touch(tab, "Thumb", 1)
+  touch(tab, "Index", 2)
+  wait(400ms)
+  expect manifest(tab)[0] == "Small bolt in hand"
+}
+
+// Plays a trip until the medium bolt is halfway along the belt, with Space, S, D and F down.
+pub fn carry_onto_belt(tab: BrowserTab) {
+  follow_advice(tab, () => manifest(tab)[1] == "Medium bolt in hand")
+  while drawn_x(tab, ".bolt.held") < Stretch.conveyor.left() + 800.0 {
+    drum(tab, carry_for(:medium), 1)
+  }
+}
+
+// Lets go within a beat of the wrist taking the hand. The results come three seconds after that.
+pub fn finish_trip(tab: BrowserTab) {
+  follow_advice(tab, () => advice_of(tab) == "You're back on. Give us a wave!")
+  hold(tab, "-", 0ms)
 }

@@ -1,19 +1,12 @@
 // Page tests of the finish on a touch screen, where the player is still waving as it appears.
 import test_tabs { BoundingBox, BrowserTab, css, wait }
 import ./driver {
-  advice_of, clock_of, follow_advice, hold, is_within, open_touch_screen, pressed, screen_of, tap,
-  touch, touch_middle,
+  clock_of, finish_trip, is_within, open_touch_screen, pressed, screen_of, tap, touch, touch_middle,
 }
 import ./rules/factory { Stretch }
 import ./rules/finger { Finger }
 
 with test_tabs
-
-// Stops within a beat of the wrist taking the hand.
-fn finish_trip(tab: BrowserTab) {
-  follow_advice(tab, () => advice_of(tab) == "You're back on. Give us a wave!")
-  hold(tab, "-", 0ms)
-}
 
 fn keys_of(tab: BrowserTab) -> List<BoundingBox> { tab.bounding_boxes(css(".key")) }
 fn has_results(tab: BrowserTab) -> Bool { tab.count(css(".results")) == 1 }

@@ -1,10 +1,9 @@
 // Page tests of the ghost.
 import test_tabs { BrowserTab, css, role, wait }
 import ./driver {
-  advice_of, clock_of, drawn_x, drum, drum_to_line, hand_x, has_result, hold, let_go_of, manifest,
-  open_slow_tab, practice, result_of, save_best,
+  advice_of, advised_keys, clock_of, drawn_x, drum_to_line, hand_x, has_result, hold, let_go_of,
+  manifest, open_slow_tab, practice, result_of, save_best,
 }
-import ./rules/factory { Stretch }
 
 with test_tabs
 
@@ -62,17 +61,6 @@ test "a trot leaves a ripple's ghost behind, and its own ghost reaches the line 
   expect tab.count(css(".ghostly")) == 0
 }
 
-// The keys for the next tenth of a second on the conveyor, for someone who follows the advice.
-fn conveyor_keys(tab: BrowserTab, frame: Int) -> Str {
-  (advice, is_first) = (advice_of(tab), frame / 3 % 2 == 0)
-  if advice.starts_with("Pinch it!") or advice.starts_with("Hold Space") { return "_DF" }
-  if advice.starts_with("Keep pinching") {
-    return if is_first { "_DFA" } else { "_DFS" }
-  }
-
-  if advice.starts_with("Let go") { "-" } else if is_first { "AS" } else { "DF" }
-}
-
 fn pause_and_carry_on(tab: BrowserTab, keys: Str) {
   tab.press("p")
   let_go_of(tab, keys)
@@ -87,7 +75,7 @@ test "the same keys keep the hand on its ghost, which waits for the pinch as the
   wait(1s)
   var played = List<Text>()
   while not has_result(tab) {
-    keys = conveyor_keys(tab, played.size)
+    keys = advised_keys(advice_of(tab), played.size / 3)
     hold(tab, keys, 100ms)
     played.push(keys)
     if played.size == 40 {

@@ -1,20 +1,15 @@
 // Page tests of the advice to a hand that has too many fingers on its bolt.
-import test_tabs { BrowserTab }
-import ./driver { advice_of, crawl_until, hold, open_slow_tab, practice }
-import ./rules/factory { Stretch }
+import test_tabs
+import ./driver { advice_of, crawl_to_bolt, hold, open_slow_tab, practice }
+import ./rules/player { carry_for, keys_at }
 
 with test_tabs
 
-fn open_at_bolt(stretch: Stretch) -> BrowserTab {
-  tab = open_slow_tab()
-  practice(tab, stretch)
-  crawl_until(tab, () => advice_of(tab).starts_with("Pinch it!"))
-  tab
-}
-
 test "the medium bolt is walked to its chute on two legs, and never hopped there" {
   set_time_limit(120s)
-  tab = open_at_bolt(:conveyor)
+  tab = open_slow_tab()
+  practice(tab, :conveyor)
+  crawl_to_bolt(tab)
   for keys in ["_ASDF", "_SDF"] {
     hold(tab, keys, 400ms)
     expect advice_of(tab)
@@ -25,7 +20,7 @@ test "the medium bolt is walked to its chute on two legs, and never hopped there
   expect advice_of(tab) == "Keep pinching, and walk to the chute on A, S in turn."
   var beats = 0
   while not advice_of(tab).starts_with("Let go") {
-    hold(tab, if beats % 2 == 0 { "_DFA" } else { "_DFS" }, 300ms)
+    hold(tab, keys_at(beats, carry_for(:medium)), 300ms)
     beats += 1
     expect 300ms * beats <= 10s
   }
@@ -33,7 +28,9 @@ test "the medium bolt is walked to its chute on two legs, and never hopped there
 
 test "the small bolt may keep a spare finger, so long as two legs are left" {
   set_time_limit(120s)
-  tab = open_at_bolt(:parts)
+  tab = open_slow_tab()
+  practice(tab, :parts)
+  crawl_to_bolt(tab)
   hold(tab, "_SDF", 400ms)
   expect advice_of(tab)
     == "You need more legs. Pinch with just Space and one finger, and walk on the rest."
@@ -43,7 +40,9 @@ test "the small bolt may keep a spare finger, so long as two legs are left" {
 
 test "the large bolt is hopped to its chute, once it has no finger to spare" {
   set_time_limit(120s)
-  tab = open_at_bolt(:home)
+  tab = open_slow_tab()
+  practice(tab, :home)
+  crawl_to_bolt(tab)
   hold(tab, "_ASDF", 400ms)
   expect advice_of(tab)
     == "You need more legs. Pinch with just Space and three fingers, and walk on the rest."

@@ -1,8 +1,8 @@
 // Page tests of the rest mats.
 import test_tabs { BrowserTab, becomes_true, css, wait }
 import ./driver {
-  advice_of, charted_ticks, clock_of, crawl_until, drawn_x, follow_advice, hand_x, hold, is_paused,
-  manifest, open_slow_tab, practice,
+  advice_of, charted_ticks, clock_of, crawl_until, drawn_x, finish_trip, follow_advice, hand_x,
+  hold, is_paused, manifest, open_slow_tab, practice,
 }
 import ./rules/factory { Stretch }
 import ./rules/player { best_before_mats }
@@ -75,8 +75,8 @@ test "a hand that the third press flattens is safe on the third mat, and its tri
   expect (clock_ticks(tab) - set_down - 2400).abs() <= 24
   follow_advice(tab, () => across(tab) >= 1800.0)
   left = clock_ticks(tab)
-  follow_advice(tab, () => advice_of(tab) == "You're back on. Give us a wave!")
-  hold(tab, "-", 4s)
+  finish_trip(tab)
+  wait(4s)
   expect tab.count(css(".chart")) == 7
 
   // Each boundary was noticed up to a stride late, which is 72 ticks.

@@ -1,38 +1,19 @@
 // Page tests of pausing.
 import test_tabs { BrowserTab, css, wait }
 import ./driver {
-  advice_of, clock_of, crawl_until, drawn_x, drum, first_bolt_x, follow_advice, hand_x, hold,
-  is_paused, let_go_of, manifest, open_slow_tab, pressed,
+  advice_of, carry_onto_belt, clock_of, drum, first_bolt_x, hand_x, hold, is_paused, let_go_of,
+  manifest, open_slow_tab, pick_up_small_bolt, picture_of, pressed,
 }
 import ./rules/factory { Stretch }
 
 with test_tabs
 
-fn pick_up_small_bolt(tab: BrowserTab, pinch: Str = "_F") {
-  crawl_until(tab, () => advice_of(tab).starts_with("Pinch it!"))
-  hold(tab, pinch, 400ms)
-  expect manifest(tab)[0] == "Small bolt in hand"
-}
-
-// Where the hand, the bolt, the camera, the belt and the presses are drawn, the clock and the roll.
-fn scene_of(tab: BrowserTab) -> List<Text> {
-  [
-    (".cuff-mount", "transform"),
-    (".bolt.held", "transform"),
-    (".stage > g:last-child", "transform"),
-    (".slats ~ .slats", "d"),
-    (".presses > :first-child", "transform"),
-    (".rhythm .paper svg", "viewBox"),
-  ].map(((selector, name)) => tab.attribute(css(selector), name) else panic("no {name} is drawn"))
-    + [clock_of(tab)]
-}
-
 test "after a pause with a bolt in hand, nothing moves until it's pinched again" {
   set_time_limit(240s)
   tab = open_slow_tab()
-  follow_advice(tab, () => manifest(tab)[1] == "Medium bolt in hand")
-  while drawn_x(tab, ".bolt.held") < Stretch.conveyor.left() + 800.0 { drum(tab, "_DFA _DFS", 1) }
-  before = scene_of(tab)
+  carry_onto_belt(tab)
+  before = picture_of(tab)
+  expect not before.has(none)
   tab.press("p")
   let_go_of(tab, "_DFS")
   tab.press("p")
@@ -41,7 +22,7 @@ test "after a pause with a bolt in hand, nothing moves until it's pinched again"
     hold(tab, keys, time)
     expect manifest(tab)[1] == "Medium bolt in hand"
     expect advice_of(tab) == "Hold Space, D and F to carry on."
-    expect scene_of(tab) == before
+    expect picture_of(tab) == before
   }
 
   time = clock_of(tab)
@@ -113,7 +94,7 @@ test "however the game is paused and carried on, that costs no bolt and no time"
   (pinch, names) =
     each(("_F", "Space and F"), ("_AD", "Space, A and D"), ("_ASDF", "Space, A, S, D and F"))
   tab = open_slow_tab()
-  pick_up_small_bolt(tab, pinch)
+  pick_up_small_bolt(tab, pinch: pinch)
   for interruption in Interruption.all {
     for way_out in ["click", "enter", "space", "escape", "p"] {
       time = clock_of(tab)

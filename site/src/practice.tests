@@ -1,8 +1,9 @@
 // Page tests of choosing a stretch, making attempts at it, and leaving.
 import test_tabs { BrowserTab, becomes_true, css, wait }
 import ./driver {
-  advice_of, clock_of, crawl_until, drawn_x, drum, drum_to_line, has_result, result_of,
-  follow_advice, hand_x, hold, is_paused, let_go_of, manifest, open_slow_tab, practice, pressed,
+  advice_of, carry_onto_belt, clock_of, crawl_until, drawn_x, drum, drum_to_line, finish_trip,
+  follow_advice, hand_x, has_result, hold, is_paused, let_go_of, manifest, open_slow_tab,
+  picture_of, practice, pressed, result_of,
 }
 import ./rules/factory { Stretch, dock }
 import ./rules/press { presses }
@@ -10,16 +11,6 @@ import ./rules/press { presses }
 with test_tabs
 
 fn place_of(tab: BrowserTab) -> Text { tab.texts(css(".place")).join("") }
-
-// Where the belt and the first press are drawn.
-fn machines_of(tab: BrowserTab) -> List<Text?> {
-  [tab.attribute(css(".presses > :first-child"), "transform")]
-    + if tab.count(css(".slats ~ .slats")) == 1 {
-      [tab.attribute(css(".slats ~ .slats"), "d")]
-    } else {
-      []
-    }
-}
 
 // The hand is at the stretch's start with an empty chart, and stays there with the clock at zero.
 fn expect_fresh_attempt(tab: BrowserTab, stretch: Stretch) {
@@ -47,9 +38,9 @@ test "each stretch can be chosen, and has only its own bolt, and a line at its f
   tab.click("Practice")
   expect tab.texts(css("dialog li")) == Stretch.all.map(it => "{it.title} No time yet")
   tab.click(stretch.title)
-  machines = machines_of(tab)
+  picture = picture_of(tab)
   expect_fresh_attempt(tab, stretch)
-  expect machines_of(tab) == machines
+  expect picture_of(tab) == picture
   expect manifest(tab) == bolts and tab.count(css(".stage .bolt")) == bolts.size
   expect tab.count(css(".socket.filled, .ghostly")) == 0 and tab.count(css(".title")) == 0
   expect drawn_x(tab, ".finish-line") == if stretch == :home { dock.x } else { stretch.right() }
@@ -64,7 +55,7 @@ test "the game stands still while the list is open, and closing it changes nothi
     tab.press("p")
   }
 
-  before = (tab.screen(), hand_x(tab), machines_of(tab))
+  before = (tab.screen(), picture_of(tab))
   tab.click("Practice")
   for key in ["backspace", "p", "a"] {
     tab.key_down(key)
@@ -73,7 +64,7 @@ test "the game stands still while the list is open, and closing it changes nothi
   }
 
   if each(false, true) { tab.click("Close") } else { tab.press("escape") }
-  expect (tab.screen(), hand_x(tab), machines_of(tab)) == before and is_paused(tab) == is_from_menu
+  expect (tab.screen(), picture_of(tab)) == before and is_paused(tab) == is_from_menu
 }
 
 test "a stretch can be chosen by the keyboard, and a key that's only held chooses none" {
@@ -184,7 +175,7 @@ test "leaving by the menu opens the trip's own, ready to carry on" {
 test "leaving returns to the title, however many stretches were tried" {
   tab = open_slow_tab()
   wait(1s)
-  before = (tab.screen(), hand_x(tab), machines_of(tab))
+  before = (tab.screen(), picture_of(tab))
   tab.press("p")
   expect not tab.is_visible("Leave practice")
   tab.press("p")
@@ -196,7 +187,7 @@ test "leaving returns to the title, however many stretches were tried" {
   }
 
   tab.click("Leave practice")
-  expect (tab.screen(), hand_x(tab), machines_of(tab)) == before
+  expect (tab.screen(), picture_of(tab)) == before
 }
 
 test "the result gives the time, the chart, the gait and the pulls, and no finger key dismisses it" {
@@ -297,22 +288,18 @@ fn charts_of(tab: BrowserTab) -> List<Text> {
 
 // Plays a whole trip, with one pause as the medium bolt is carried along the belt.
 fn play_trip(tab: BrowserTab, in_the_pause: fn()) {
-  follow_advice(tab, () => manifest(tab)[1] == "Medium bolt in hand")
-  while drawn_x(tab, ".bolt.held") < Stretch.conveyor.left() + 800.0 { drum(tab, "_DFA _DFS", 1) }
+  carry_onto_belt(tab)
   tab.press("p")
   let_go_of(tab, "_DFS")
-  before = (tab.screen(), hand_x(tab), machines_of(tab), drawn_x(tab, ".stage > g:last-child"))
+  before = (tab.screen(), picture_of(tab))
   in_the_pause()
   expect is_paused(tab)
-  expect (tab.screen(), hand_x(tab), machines_of(tab), drawn_x(tab, ".stage > g:last-child"))
-    == before
+  expect (tab.screen(), picture_of(tab)) == before
   tab.click("Carry on")
   wait(1s)
   expect advice_of(tab) == "Hold Space, D and F to carry on."
-  hold(tab, "_DF", 100ms)
-  while not advice_of(tab).starts_with("Let go") { drum(tab, "_DFA _DFS", 1) }
-  follow_advice(tab, () => advice_of(tab) == "You're back on. Give us a wave!")
-  hold(tab, "-", 4s)
+  finish_trip(tab)
+  wait(4s)
 }
 
 test "practice from a pause or from the finish leaves the trip just as it was" {

@@ -1,8 +1,8 @@
 // Page tests of the keys on the screen, with several fingers on them at once.
-import test_tabs { BoundingBox, BrowserTab, css, open_blank_tab, wait }
+import test_tabs { BoundingBox, BrowserTab, css, wait }
 import ./driver {
-  advice_of, clock_of, crawl_until, drawn_x, hold, is_paused, is_within, let_go_of, manifest,
-  open_slow_tab, open_touch_screen, pinch_by_touch, pressed, result_of, screen_of, touch,
+  advice_of, clock_of, drawn_x, hold, is_paused, is_within, let_go_of, manifest, open_slow_tab,
+  open_touch_screen, pick_up_small_bolt, pinch_by_touch, pressed, result_of, screen_of, touch,
   touch_middle,
 }
 import ./rules/finger { Finger }
@@ -107,10 +107,9 @@ test "a touch that came down on a key works no button that has since appeared un
 test "a touch and a key together end the wait after a pause" {
   set_time_limit(120s)
   tab = open_slow_tab()
-  crawl_until(tab, () => advice_of(tab).starts_with("Pinch it!"))
-  hold(tab, "_F", 400ms)
+  pick_up_small_bolt(tab)
   tab.press("p")
-  for key in ["space", "f"] { tab.key_up(key) }
+  let_go_of(tab, "_F")
   tab.click("Carry on")
   time = clock_of(tab)
   hold(tab, "_", 500ms)
@@ -141,11 +140,7 @@ fn is_on_screen(tab: BrowserTab, target: Str, width: Int, height: Int) -> Bool {
 test "practice fits a phone and works by touch, and its result keeps clear of the keys" {
   set_time_limit(480s)
   (width, height) = each((360, 640), (740, 360))
-  tab = open_blank_tab()
-  tab.add_touch_screen()
-  tab.resize(width, height)
-  tab.visit("/")
-  tab.set_frame_rate(10)
+  tab = open_touch_screen(width, height, is_muted: false)
   tab.tap("Turn sound off")
   tab.tap("Practice")
   tab.tap("The Workbench")

@@ -1,10 +1,11 @@
 // Page tests that go a long way across the factory.
 import test_tabs { BrowserTab, becomes_true, css, open_tab, wait }
 import ./driver {
-  advice_of, charted_ticks, clock_of, crawl_until, drawn_x, drum, first_bolt_x, follow_advice,
-  hand_x, hold, manifest, open_slow_tab,
+  advice_of, charted_ticks, clock_of, crawl_until, drawn_x, drum, finish_trip, first_bolt_x, hand_x,
+  hold, manifest, open_slow_tab, pick_up_small_bolt,
 }
 import ./rules/factory { Stretch, chutes }
+import ./rules/player { carry_for, keys_at }
 import ./rules/press { presses }
 import ./views/words { clock }
 
@@ -14,8 +15,8 @@ test "doing what the advice says gets the hand back on the robot" {
   set_time_limit(240s)
   tab = open_slow_tab()
   expect tab.count(css(".socket.filled")) == 0 and tab.count(css(".robot.happy")) == 0
-  follow_advice(tab, () => advice_of(tab) == "You're back on. Give us a wave!")
-  hold(tab, "-", 1s)
+  finish_trip(tab)
+  wait(1s)
   expect manifest(tab) == ["Small bolt delivered", "Medium bolt delivered", "Large bolt delivered"]
   expect tab.count(css(".socket.filled")) == 3 and tab.count(css(".robot.happy")) == 1
   expect tab.count(css(".finger .hold")) == 0
@@ -113,12 +114,11 @@ test "a bolt is carried only while both sides pinch it" {
 // Carries the small bolt toward its chute at a trot, a frame at a time, until the page is as
 // wanted.
 fn trot_with_bolt(tab: BrowserTab, is_done: fn(Int) -> Bool) -> Int {
-  crawl_until(tab, () => advice_of(tab).starts_with("Pinch it!"))
-  hold(tab, "_F", 400ms)
+  pick_up_small_bolt(tab)
   tab.set_frame_rate(50)
   for frame in 0..600 {
     if is_done(frame) { return frame }
-    hold(tab, if frame / 13 % 2 == 0 { "_FAS" } else { "_FD" }, 20ms)
+    hold(tab, keys_at(frame / 13, carry_for(:small)), 20ms)
   }
 
   panic("the hand has got to {hand_x(tab)}, being told: {advice_of(tab)}")

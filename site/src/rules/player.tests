@@ -16,10 +16,15 @@ pub fn chord(keys: Str) -> Fingers {
   Fingers.matching(finger => keys.contains(if finger == :thumb { "_" } else { finger.cap }))
 }
 
-// What's down at this tick, when chords such as "AS DF" are played round and round.
-pub fn chord_at(now: Int, pattern: Str, ticks_each: Int) -> Fingers {
+// The keys for this beat, when chords such as "AS DF" are played round and round.
+pub fn keys_at(beat: Int, pattern: Str) -> Str {
   chords = pattern.split(' ').list()
-  chord(chords[now / ticks_each % chords.size])
+  chords[beat % chords.size]
+}
+
+// What's down at this tick, when each of those beats lasts so many ticks.
+pub fn chord_at(now: Int, pattern: Str, ticks_each: Int) -> Fingers {
+  chord(keys_at(now / ticks_each, pattern))
 }
 
 // The keys for a turn of generated play. Every other turn's are inside out, so that even the
