@@ -1,5 +1,6 @@
 // Helpers that play the keys in time, and a player who can finish the game.
 import ./attempt { Attempt }
+import ./bolt { Place }
 import ./factory { Stretch }
 import ./finger { Finger, Fingers }
 import ./game { Game }
@@ -67,6 +68,12 @@ fn should_wait_for(press: Press, game: Game) -> Bool {
   250.0 < press.anvil.x - game.x() < 330.0
     and [0, 150, 300, 450, 560].any(later => press.height(game.age + later) < full_height)
 }
+
+pub fn hold_keys(edit game: Game, keys: Str, ticks: Int) {
+  for _ in 0..ticks { game.advance(chord(keys)) }
+}
+
+pub fn bolt_places(game: Game) -> List<Place> { game.crawler.bolts.map(bolt => bolt.place) }
 
 // Plays for up to five minutes, until the game is as wanted.
 pub fn play_until(edit game: Game, is_done: fn(Game) -> Bool, fetching: [Kind] = Kind.all) {
