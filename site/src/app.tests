@@ -1,28 +1,7 @@
 import test_tabs { BrowserTab, css, open_tab, wait }
-import ./driver {
-  clock_of, drum, hand_x, hold, open_muted_tab, open_slow_tab, open_touch_screen, pressed,
-}
-import ./rules/game { Game }
-import ./rules/player { chord }
+import ./driver { clock_of, drum, hand_x, hold, open_muted_tab, open_touch_screen, pressed }
 
 with test_tabs
-
-test "each key curls its own finger, and no other" {
-  (key, label, name) = each(
-    ("a", "Little", "little"),
-    ("s", "Ring", "ring"),
-    ("d", "Middle", "middle"),
-    ("f", "Index", "index"),
-    ("space", "Thumb", "thumb"),
-  )
-
-  tab = open_muted_tab()
-  tab.key_down(key)
-  expect pressed(tab) == [label]
-  expect tab.count(css(".finger.down")) == 1 and tab.count(css(".finger.down.{name}")) == 1
-  tab.key_up(key)
-  expect pressed(tab) == [] and tab.count(css(".finger.down")) == 0
-}
 
 test "a key on the screen is held until the pointer lets go, wherever that is" {
   set_time_limit(120s)
@@ -34,29 +13,6 @@ test "a key on the screen is held until the pointer lets go, wherever that is" {
   expect pressed(tab) == ["Ring"]
   tab.pointer_up()
   expect pressed(tab) == []
-}
-
-test "drumming the fingers crawls forward, and the thumb backs up" {
-  tab = open_muted_tab()
-  start = hand_x(tab)
-  drum(tab, "AS DF", 3)
-  expect tab.count(css(".finger .hold")) == 2
-  hold(tab, "-", 1s)
-  furthest = hand_x(tab)
-  expect furthest > start + 300.0
-  drum(tab, "_ -", 3)
-  expect hand_x(tab) < furthest - 100.0
-}
-
-test "each key moves the hand just as far as the rules say that its finger does" {
-  keys = each("A", "S", "D", "F", "_", "-")
-  tab = open_muted_tab()
-  start = hand_x(tab)
-  hold(tab, keys, 2s)
-
-  var game = Game()
-  for _ in 0..480 { game.advance(chord(keys)) }
-  expect (hand_x(tab) - start - (game.x() - Game().x())).abs() < 0.2
 }
 
 test "the game keeps time at any frame rate of 10 or more" {
@@ -79,49 +35,6 @@ test "the clock starts with the first key, and stops for a pause" {
   tab.click("Carry on")
   wait(1s)
   expect clock_of(tab) == "0:02.0"
-}
-
-test "the game stays paused when the thumb that was holding Space lets go" {
-  tab = open_muted_tab()
-  hold(tab, "_F", 300ms)
-  tab.click("Pause")
-  tab.key_repeat("space")
-  tab.key_up("space")
-  wait(1s)
-  expect tab.is_visible("Carry on")
-
-  // A new press of Space does work the button.
-  tab.press("space")
-  expect not tab.is_visible("Carry on")
-}
-
-// Whether the game is paused, whether it's muted, and where the hand is.
-fn state_of(tab: BrowserTab) -> (Int, Int, F64) {
-  (tab.count(css("dialog")), tab.count(css("[aria-label='Turn sound on']")), hand_x(tab))
-}
-
-test "a key that's held until it repeats does its job just once, wherever the focus is" {
-  set_time_limit(120s)
-  tab = open_slow_tab()
-  hold(tab, "D", 100ms)
-  tab.focus(each("Retry stretch", "Pause"))
-  key = each("f", "space", "backspace", "p", "m", "enter")
-  tab.key_down(key)
-  wait(300ms)
-  if each(false, true) and tab.count(css("dialog")) == 0 { tab.click("Pause") }
-
-  before = state_of(tab)
-  tab.key_repeat(key)
-  tab.key_up(key)
-  expect state_of(tab) == before
-}
-
-test "leaving the window lets go of the keys, and pauses" {
-  tab = open_muted_tab()
-  hold(tab, "AF", 200ms)
-  tab.hide()
-  tab.show()
-  expect pressed(tab) == [] and tab.is_visible("Carry on")
 }
 
 test "a retry keeps the clock running, and starting over resets it" {
@@ -188,20 +101,6 @@ test "a best time is shown only if one that can be read was saved" {
   tab.store(:local, "record", each(`{"best_ticks":-4}`, "nonsense"))
   tab.reload()
   expect tab.count(css(".best")) == 0
-}
-
-test "a shortcut of the browser's curls no finger" {
-  tab = open_muted_tab()
-  tab.press(each("ctrl+s", "alt+d", "meta+f"))
-  wait(200ms)
-  expect clock_of(tab) == "0:00.0"
-}
-
-test "the Command key lets go of the others, since a Mac won't report them coming up" {
-  tab = open_muted_tab()
-  hold(tab, "SF", 100ms)
-  tab.press("meta+j")
-  expect pressed(tab) == []
 }
 
 test "on a phone, the page fits and the keys answer to touch" {

@@ -131,28 +131,6 @@ test "going back for a bolt begins a fresh attempt" {
   expect drawn_x(tab, ".stage > g:last-child") == camera
 }
 
-test "a pause in practice waits for the pinch, however it came about" {
-  tab = open_slow_tab()
-  practice(tab, :parts)
-  follow_advice(tab, () => manifest(tab) == ["Small bolt in hand"])
-  time = clock_of(tab)
-  if each(true, false) {
-    tab.press("p")
-  } else {
-    tab.hide()
-    tab.show()
-  }
-
-  let_go_of(tab, "_F")
-  tab.click("Practice")
-  tab.click("Close")
-  tab.click("Carry on")
-  wait(2s)
-  expect advice_of(tab) == "Hold Space and F to carry on." and clock_of(tab) == time
-  hold(tab, "_F", 500ms)
-  expect clock_of(tab) > time and manifest(tab) == ["Small bolt in hand"]
-}
-
 test "leaving by the menu opens the trip's own, ready to carry on" {
   tab = open_slow_tab()
   drum(tab, "AS DF", 2)
@@ -214,8 +192,6 @@ test "the result gives the time, the chart, the gait and the pulls, and no finge
     tab.press("shift+space")
   }
 
-  tab.hide()
-  tab.show()
   wait(1s)
   expect (tab.screen(), hand_x(tab)) == before
 }

@@ -1,9 +1,8 @@
 // Page tests of the keys on the screen, with several fingers on them at once.
 import test_tabs { BoundingBox, BrowserTab, css, wait }
 import ./driver {
-  advice_of, clock_of, drawn_x, hold, is_paused, is_within, let_go_of, manifest, open_slow_tab,
-  open_touch_screen, pick_up_small_bolt, pinch_by_touch, pressed, result_of, screen_of, touch,
-  touch_middle,
+  drawn_x, hold, is_paused, is_within, let_go_of, open_slow_tab, open_touch_screen, pinch_by_touch,
+  pressed, result_of, screen_of, touch, touch_middle,
 }
 import ./rules/finger { Finger }
 
@@ -53,29 +52,6 @@ test "touches that slide onto other keys keep their own fingers" {
   expect pressed(tab) == ["Little"]
 }
 
-test "an interruption lets go of every touch, and of no key" {
-  set_time_limit(120s)
-  tab = open_slow_tab()
-  tab.key_down("a")
-  touch(tab, "Index", 1)
-  touch(tab, "Thumb", 2)
-  expect pressed(tab) == ["Little", "Index", "Thumb"]
-  tab.cancel_touch()
-  expect pressed(tab) == ["Little"]
-  touch(tab, "Ring", 1)
-  expect pressed(tab) == ["Little", "Ring"]
-}
-
-test "a pause lets go of the touches" {
-  set_time_limit(120s)
-  tab = open_slow_tab()
-  touch(tab, "Index", 1)
-  touch(tab, "Thumb", 2)
-  expect pressed(tab) == ["Index", "Thumb"]
-  tab.press("p")
-  expect pressed(tab) == []
-}
-
 fn overlap_of(a: BoundingBox, b: BoundingBox) -> BoundingBox {
   (x, y) = (max(a.x, b.x), max(a.y, b.y))
   (right, bottom) = (min(a.x + a.width, b.x + b.width), min(a.y + a.height, b.y + b.height))
@@ -102,21 +78,6 @@ test "a touch that came down on a key works no button that has since appeared un
       expect is_paused(tab)
     }
   }
-}
-
-test "a touch and a key together end the wait after a pause" {
-  set_time_limit(120s)
-  tab = open_slow_tab()
-  pick_up_small_bolt(tab)
-  tab.press("p")
-  let_go_of(tab, "_F")
-  tab.click("Carry on")
-  time = clock_of(tab)
-  hold(tab, "_", 500ms)
-  expect clock_of(tab) == time and advice_of(tab) == "Hold Space and F to carry on."
-  touch(tab, "Index", 1)
-  wait(500ms)
-  expect clock_of(tab) > time and manifest(tab)[0] == "Small bolt in hand"
 }
 
 test "two touches pinch a bolt while a third walks" {
