@@ -1,8 +1,8 @@
-// Page tests of setting, showing and keeping bests.
+// Page tests of setting, showing and keeping the best trip, and the best attempt at each stretch.
 import test_tabs { BrowserTab, css }
 import ./driver {
-  clock_of, drum_to_line, follow_advice, has_result, hold, open_slow_tab, practice, result_of,
-  save_best, steady_track,
+  clock_of, drum_to_line, follow_advice, has_result, hold, open_muted_tab, open_slow_tab, practice,
+  result_of, save_best, steady_track,
 }
 import ./rules/factory { Stretch }
 import ./views/words { clock }
@@ -15,6 +15,16 @@ const no_time: Text = "No time yet"
 fn listed_times(tab: BrowserTab) -> List<Text> {
   tab.click(if has_result(tab) { "Stretches" } else { "Practice" })
   tab.texts(css("dialog .figures"))
+}
+
+test "a best time is shown only if one that can be read was saved" {
+  tab = open_muted_tab()
+  expect tab.count(css(".best")) == 0
+  tab.store(:local, "record", `{"best_ticks":21720}`)
+  expect tab.texts(css(".best")) == ["Your best trip took 1:30.5."]
+  tab.store(:local, "record", each(`{"best_ticks":-4}`, "nonsense"))
+  tab.reload()
+  expect tab.count(css(".best")) == 0
 }
 
 test "a quicker attempt is the new best, a slower or equal one isn't, and a reload keeps it" {

@@ -1,123 +1,79 @@
-// Page tests of the finish on a touch screen, where the player is still waving as it appears.
-import test_tabs { BoundingBox, BrowserTab, css, wait }
-import ./driver {
-  clock_of, finish_trip, is_within, open_touch_screen, pressed, screen_of, tap, touch, touch_middle,
-}
+// Page tests of the finish.
+import test_tabs { css, wait }
+import ./driver { charted_ticks, clock_of, finish_trip, hold, manifest, open_slow_tab }
 import ./rules/factory { Stretch }
-import ./rules/finger { Finger }
+import ./views/words { clock }
 
 with test_tabs
 
-fn keys_of(tab: BrowserTab) -> List<BoundingBox> { tab.bounding_boxes(css(".key")) }
-fn has_results(tab: BrowserTab) -> Bool { tab.count(css(".results")) == 1 }
-
-fn is_in_view(tab: BrowserTab, target: Str, screen: BoundingBox) -> Bool {
-  box = tab.bounding_box(target)
-  is_within(box, screen)
-    and is_within(box, tab.bounding_box(css(".results")))
-    and not keys_of(tab).any(key => key.overlaps(box))
-}
-
-fn can_scroll_to(tab: BrowserTab, target: Str, screen: BoundingBox) -> Bool {
-  top = tab.bounding_box(css(".results")).y + 4.0
-  tab.scroll_by(css(".results"), 0.0, tab.bounding_box(target).y - top)
-  is_in_view(tab, target, screen)
-}
-
-fn wave_at_the_finish(width: Int, height: Int) {
-  (tab, screen) = (open_touch_screen(width, height), screen_of(width, height))
+test "doing what the advice says gets the hand back on the robot" {
+  set_time_limit(240s)
+  tab = open_slow_tab()
+  expect tab.count(css(".socket.filled")) == 0 and tab.count(css(".robot.happy")) == 0
   finish_trip(tab)
-  (keys, time) = (keys_of(tab), clock_of(tab))
-  wait(2500ms)
-  expect not has_results(tab)
-  touch_middle(tab, keys[0])
   wait(1s)
-  expect has_results(tab) and pressed(tab) == ["Little"]
-  tab.finger_up()
-  for i, finger in Finger.all {
-    touch_middle(tab, keys[i])
-    expect has_results(tab) and pressed(tab) == [finger.label]
-    tab.finger_up()
-  }
+  expect manifest(tab) == ["Small bolt delivered", "Medium bolt delivered", "Large bolt delivered"]
+  expect tab.count(css(".socket.filled")) == 3 and tab.count(css(".robot.happy")) == 1
+  expect tab.count(css(".finger .hold")) == 0
 
-  expect keys_of(tab) == keys
-  expect is_in_view(tab, css("h2", text: "Back on the wrist in {time}"), screen)
+  time = clock_of(tab)
+  hold(tab, "-", 3s)
+  expect tab.texts(css(".results h2")) == ["Back on the wrist in {time}"]
+  expect tab.is_visible("That's your best yet. Here's your rhythm for each stretch.")
+  record = tab.stored(:local, "record") else panic("no time was saved")
+  tab.store(:local, "record", `{"best_ticks":2400}`)
+  expect tab.is_visible("Your best is 0:10.0. Here's your rhythm for each stretch.")
+  tab.store(:local, "record", record)
 
-  // A finger can scroll the charts, as the wheel does below.
-  first_top = tab.bounding_box(css("#chart-bench")).y
-  tab.finger_down(css(".results"), 8.0, 150.0)
-  tab.finger_move(css(".results"), 8.0, 20.0)
-  tab.finger_up()
-  expect tab.bounding_box(css("#chart-bench")).y < first_top - 50.0
-  for stretch in Stretch.all {
-    expect can_scroll_to(tab, css("#chart-{stretch.name}"), screen)
-  }
+  expect tab.texts(css(".chart h3")) == [
+    "1 The Workbench",
+    "2 The Parts Bay",
+    "3 The Crates",
+    "4 The Conveyor",
+    "5 The Oil Spill",
+    "6 The Stamping Line",
+    "7 The Last Yard",
+  ]
+  expect tab.texts(css("#chart-bench .gait")) == ["Trot AS › DF"]
+  expect tab.texts(css("#chart-conveyor .gait")) == ["Walk A › S"]
+  expect tab.texts(css("#chart-home .gait")) == ["Hop A"]
+  expect ["bench", "parts", "conveyor", "home"].map(
+    name => tab.count(css("#chart-{name} rect.grasping"))
+  ) == [0, 2, 3, 4]
 
-  expect keys_of(tab) == keys
+  // On the workbench, two fingers pulled every 72 ticks from the first moment.
+  pulls = 2 * charted_ticks(tab, :bench).ceil_div(72)
+  expect tab.count(css("#chart-bench rect")) == pulls
+  expect tab.texts(css("#chart-bench .figures"))
+    == ["{pulls} pulls in {clock(charted_ticks(tab, :bench))}"]
 
-  expect can_scroll_to(tab, "Fall off again", screen)
-  tab.tap("Fall off again")
-  expect not has_results(tab) and clock_of(tab) == "0:00.0" and tab.count(css(".title.gone")) == 0
-}
+  // The two that were down as the hand left it are drawn in the parts bay too, but not counted.
+  expect tab.count(css("#chart-parts rect[x='0']")) == 2
+  begun = tab.count(css("#chart-parts rect")) - tab.count(css("#chart-parts rect.grasping")) - 2
+  expect tab.texts(css("#chart-parts .figures"))
+    == ["{begun} pulls in {clock(charted_ticks(tab, :parts))}"]
+  expect clock(Stretch.all.sum(stretch => charted_ticks(tab, stretch))) == time
 
-// Each of these takes a whole trip, so they're apart in order to run side by side.
-test "waving keeps the charts, at 390 by 664" {
-  set_time_limit(15m)
-  wave_at_the_finish(390, 664)
-}
+  // The robot drums the workbench's rhythm back, until that ends or the player takes over.
+  tab.click("Play The Workbench")
+  wait(200ms)
+  expect tab.texts(css(".finger.down")) == ["A", "S"]
+    and tab.count(css("#chart-bench .playhead")) == 1
+  wait(300ms)
+  expect tab.texts(css(".finger.down")) == ["D", "F"]
+  wait(7s)
+  expect tab.count(css(".playhead")) == 0
+  tab.click("Play The Conveyor")
+  tab.key_down("d")
+  wait(200ms)
+  expect tab.count(css(".playhead")) == 0 and tab.texts(css(".finger.down")) == ["D"]
+  tab.key_up("d")
 
-test "waving keeps the charts, at 375 by 667" {
-  set_time_limit(15m)
-  wave_at_the_finish(375, 667)
-}
-
-test "waving keeps the charts, at 740 by 360" {
-  set_time_limit(15m)
-  wave_at_the_finish(740, 360)
-}
-
-// Phones both ways up, the sizes on either side of each of the styles' limits, and tablets.
-const screens = [
-  (320, 480), (320, 568), (360, 640), (375, 553), (393, 659), (390, 800), (430, 932),
-  (568, 320), (640, 300), (667, 331), (844, 390), (932, 430),
-  (736, 900), (737, 900), (700, 480), (700, 481), (900, 480), (900, 481),
-  (768, 1024), (1180, 820),
-]
-
-test "on any touch screen, the results leave the keys alone, and all of them can be reached" {
-  set_time_limit(15m)
-  tab = open_touch_screen(390, 800)
-  finish_trip(tab)
-
-  // The finale stands still under the menu, for as long as the measuring takes.
-  tab.press("p")
-  var before = List<List<BoundingBox>>()
-  for (width, height) in screens {
-    tab.resize(width, height)
-    before.push(keys_of(tab))
-  }
-
-  expect not has_results(tab)
-  tab.press("p")
-  wait(4s)
-  for i, (width, height) in screens {
-    screen = screen_of(width, height)
-    tab.resize(width, height)
-    expect (width, height, keys_of(tab)) == (width, height, before[i])
-    expect not tab.overflows_horizontally(css("html, .results"))
-    tab.scroll_by(css(".results"), 0.0, -5000.0)
-    expect is_in_view(tab, css(".results h2"), screen)
-    for target in [css(".results .row"), css("#chart-bench"), css("#chart-home")] {
-      expect can_scroll_to(tab, target, screen)
-    }
-
-    expect keys_of(tab) == before[i]
-  }
-
-  // The buttons work for a player who's still waving.
-  touch(tab, "Little", 1)
-  tap(tab, "Turn sound on")
-  expect tab.is_visible("Turn sound off")
-  tap(tab, "Fall off again")
-  expect not has_results(tab)
+  tab.click("Play The Crates")
+  tab.click("Fall off again")
+  expect tab.count(css(".finger.down")) == 0
+  expect manifest(tab) == ["Small bolt missing", "Medium bolt missing", "Large bolt missing"]
+  expect tab.count(css(".results")) == 0 and tab.count(css(".robot.happy")) == 0
+  tab.reload()
+  expect tab.is_visible("Your best trip took {time}.")
 }

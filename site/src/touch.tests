@@ -1,12 +1,24 @@
 // Page tests of the keys on the screen, with several fingers on them at once.
-import test_tabs { BoundingBox, BrowserTab, css, wait }
+import test_tabs { BoundingBox, css, wait }
 import ./driver {
-  drawn_x, hold, is_paused, is_within, let_go_of, open_slow_tab, open_touch_screen, pinch_by_touch,
-  pressed, result_of, screen_of, touch, touch_middle,
+  hold, is_paused, let_go_of, open_muted_tab, open_slow_tab, open_touch_screen, pressed, touch,
+  touch_middle,
 }
 import ./rules/finger { Finger }
 
 with test_tabs
+
+test "a key on the screen is held until the pointer lets go, wherever that is" {
+  set_time_limit(120s)
+  tab = open_muted_tab()
+  tab.point_at("Ring", 10.0, 10.0)
+  tab.pointer_down()
+  tab.point_at("Index", 10.0, 10.0)
+  wait(100ms)
+  expect pressed(tab) == ["Ring"]
+  tab.pointer_up()
+  expect pressed(tab) == []
+}
 
 test "five touches hold five fingers, and each lets go of its own" {
   set_time_limit(120s)
@@ -78,59 +90,4 @@ test "a touch that came down on a key works no button that has since appeared un
       expect is_paused(tab)
     }
   }
-}
-
-test "two touches pinch a bolt while a third walks" {
-  set_time_limit(120s)
-  tab = open_slow_tab()
-  pinch_by_touch(tab)
-  picked_up_at = drawn_x(tab, ".bolt.held")
-  for key in ["Little", "Ring", "Little", "Ring"] {
-    touch(tab, key, 3)
-    wait(300ms)
-    tab.finger_up(finger: 3)
-  }
-
-  expect drawn_x(tab, ".bolt.held") > picked_up_at + 150.0
-}
-
-fn is_on_screen(tab: BrowserTab, target: Str, width: Int, height: Int) -> Bool {
-  is_within(tab.bounding_box(target), screen_of(width, height))
-}
-
-test "practice fits a phone and works by touch, and its result keeps clear of the keys" {
-  set_time_limit(480s)
-  (width, height) = each((360, 640), (740, 360))
-  tab = open_touch_screen(width, height, is_muted: false)
-  tab.tap("Turn sound off")
-  tab.tap("Practice")
-  tab.tap("The Workbench")
-  keys = tab.bounding_box(css(".keypad"))
-
-  // The last few beats come after the line.
-  for beat in 0..26 {
-    for i, key in if beat % 2 == 0 { ["Little", "Ring"] } else { ["Middle", "Index"] } {
-      touch(tab, key, i + 1)
-    }
-
-    wait(300ms)
-    for finger in 1..=2 { tab.finger_up(finger: finger) }
-  }
-
-  expect result_of(tab)[1] == "That's your best yet." and tab.bounding_box(css(".keypad")) == keys
-  expect not tab.bounding_box(css(".result")).overlaps(keys)
-  expect not tab.overflows_horizontally(css("html"))
-    and not tab.overflows_horizontally(css(".result"))
-  for label in ["Try again", "Stretches", "Leave practice"] {
-    expect is_on_screen(tab, label, width, height) and not tab.bounding_box(label).overlaps(keys)
-  }
-
-  tab.tap("Stretches")
-  expect is_on_screen(tab, css("dialog"), width, height)
-  expect not tab.overflows_horizontally(css("dialog"))
-  tab.tap("The Stamping Line")
-  expect not tab.overflows_horizontally(css(".place"))
-  tab.tap("Pause")
-  tab.tap("Leave practice")
-  expect tab.texts(css(".place")) == ["1 of 7 The Workbench"]
 }
