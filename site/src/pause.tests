@@ -14,9 +14,9 @@ with test_tabs
 // touches away a moment before it hides the page.
 type Stop = pause_key | pause_button | other_tab | other_window | other_page | call
 
-// Stops playing for five seconds, and comes back to the page. Only Chromium restores a page that
+// Stops playing for a time, and comes back to the page. Only Chromium restores a page that
 // has been left, so a test of :other_page opens a touch screen, which runs there.
-fn stop_playing(tab: BrowserTab, stop: Stop, is_touching: Bool = false) {
+fn stop_playing(tab: BrowserTab, stop: Stop, time: Duration = 5s, is_touching: Bool = false) {
   if stop == :other_window or (stop == :call and is_touching) {
     if stop == :call { tab.cancel_touch() } else { tab.press("meta+j") }
     wait(300ms)
@@ -29,14 +29,12 @@ fn stop_playing(tab: BrowserTab, stop: Stop, is_touching: Bool = false) {
     :other_tab | :other_window | :call => tab.hide()
   }
 
-  wait(5s)
+  wait(time)
   match stop {
     :pause_key | :pause_button => {}
     :other_page => tab.back()
     :other_tab | :other_window | :call => tab.show()
   }
-
-  wait(1s)
 }
 
 test "leaving the window lets go of the keys, and pauses" {
@@ -69,6 +67,7 @@ test "with an empty hand too, being away costs no time, and leaves no finger hel
   hold(tab, "AF", 500ms)
   time = clock_of(tab)
   stop_playing(tab, each(:other_tab, :other_page))
+  wait(1s)
   expect is_paused(tab) and clock_of(tab) == time and pressed(tab) == []
 }
 
@@ -78,6 +77,7 @@ test "changing tabs at an attempt's result changes nothing" {
   drum_to_line(tab, "A S D F")
   before = (tab.screen(), hand_x(tab))
   stop_playing(tab, :other_tab)
+  wait(1s)
   expect (tab.screen(), hand_x(tab)) == before
 }
 
@@ -114,7 +114,7 @@ test "however the game is paused and carried on, that costs no bolt and no time"
   for stop in [Stop.pause_key, :pause_button, :other_tab, :other_window] {
     for way_out in ["click", "enter", "space", "escape", "p"] {
       time = clock_of(tab)
-      stop_playing(tab, stop)
+      stop_playing(tab, stop, time: 300ms)
       expect is_paused(tab)
       let_go_of(tab, pinch)
       if way_out == "click" { tab.click("Carry on") } else { tab.press(way_out) }
@@ -152,6 +152,7 @@ test "however the player stops, by key or by touch, that costs no bolt and no ti
       expect time > started_at
 
       stop_playing(tab, stop, is_touching: not touched.is_empty())
+      wait(1s)
       expect (stop, keys, is_paused(tab), pressed(tab).size) == (stop, keys, true, 0)
       let_go_of(tab, keys)
       if stop != :call {
