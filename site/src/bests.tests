@@ -1,8 +1,8 @@
 // Page tests of setting, showing and keeping the best trip, and the best attempt at each stretch.
-import test_tabs { BrowserTab, css }
+import test_tabs { BrowserTab, css, wait }
 import ./driver {
-  clock_of, drum_to_line, follow_advice, has_result, hold, open_muted_tab, open_slow_tab, practice,
-  result_of, save_best, steady_track,
+  clock_of, drum_to_line, finish_trip, follow_advice, has_result, hold, open_muted_tab,
+  open_slow_tab, practice, result_of, save_best, steady_track,
 }
 import ./rules/factory { Stretch }
 import ./views/words { clock }
@@ -25,6 +25,23 @@ test "a best time is shown only if one that can be read was saved" {
   tab.store(:local, "record", each(`{"best_ticks":-4}`, "nonsense"))
   tab.reload()
   expect tab.count(css(".best")) == 0
+}
+
+test "a first trip is the best yet, until another tab saves a quicker one, and a reload keeps it" {
+  set_time_limit(240s)
+  tab = open_slow_tab()
+  finish_trip(tab)
+  time = clock_of(tab)
+  wait(4s)
+  expect tab.is_visible("That's your best yet. Here's your rhythm for each stretch.")
+  saved = tab.stored(:local, "record") else panic("no time was saved")
+  tab.store(:local, "record", `{"best_ticks":2400}`)
+  expect tab.is_visible("Your best is 0:10.0. Here's your rhythm for each stretch.")
+  tab.store(:local, "record", saved)
+
+  tab.click("Fall off again")
+  tab.reload()
+  expect tab.is_visible("Your best trip took {time}.")
 }
 
 test "a quicker attempt is the new best, a slower or equal one isn't, and a reload keeps it" {

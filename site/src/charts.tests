@@ -1,6 +1,8 @@
 // Page tests of the roll beside the keys, and of the charts at the finish.
 import test_tabs { BrowserTab, css }
-import ./driver { drum, hold, open_muted_tab }
+import ./driver { charted_ticks, drum, hold, open_at_results, open_muted_tab }
+import ./rules/factory { Stretch }
+import ./views/words { clock }
 
 with test_tabs
 
@@ -27,4 +29,38 @@ test "the roll draws each key in its own row, for as long as it was held" {
 
   drum(tab, "D A", 3)
   expect tab.texts(css(".rhythm p")) == ["Your gait: Walk A › D"]
+}
+
+test "the finish charts each stretch, with its gait, its pulls and its time" {
+  set_time_limit(240s)
+  tab = open_at_results()
+  expect tab.texts(css(".chart h3")) == [
+    "1 The Workbench",
+    "2 The Parts Bay",
+    "3 The Crates",
+    "4 The Conveyor",
+    "5 The Oil Spill",
+    "6 The Stamping Line",
+    "7 The Last Yard",
+  ]
+  expect tab.texts(css("#chart-bench .gait")) == ["Trot AS › DF"]
+  expect tab.texts(css("#chart-conveyor .gait")) == ["Walk A › S"]
+  expect tab.texts(css("#chart-home .gait")) == ["Hop A"]
+  expect ["bench", "parts", "conveyor", "home"].map(
+    name => tab.count(css("#chart-{name} rect.grasping"))
+  ) == [0, 2, 3, 4]
+
+  // On the workbench, two fingers pulled every 72 ticks from the first moment.
+  pulls = 2 * charted_ticks(tab, :bench).ceil_div(72)
+  expect tab.count(css("#chart-bench rect")) == pulls
+  expect tab.texts(css("#chart-bench .figures"))
+    == ["{pulls} pulls in {clock(charted_ticks(tab, :bench))}"]
+
+  // The two that were down as the hand left it are drawn in the parts bay too, but not counted.
+  expect tab.count(css("#chart-parts rect[x='0']")) == 2
+  begun = tab.count(css("#chart-parts rect")) - tab.count(css("#chart-parts rect.grasping")) - 2
+  expect tab.texts(css("#chart-parts .figures"))
+    == ["{begun} pulls in {clock(charted_ticks(tab, :parts))}"]
+  time = clock(Stretch.all.sum(stretch => charted_ticks(tab, stretch)))
+  expect tab.texts(css(".results h2")) == ["Back on the wrist in {time}"]
 }

@@ -257,3 +257,11 @@ pub fn finish_trip(tab: BrowserTab) {
   follow_advice(tab, () => advice_of(tab) == "You're back on. Give us a wave!")
   hold(tab, "-", 0ms)
 }
+
+// Opens a tab, and plays a trip until its results are showing.
+pub fn open_at_results() -> BrowserTab {
+  tab = open_slow_tab()
+  finish_trip(tab)
+  wait(4s)
+  tab
+}

@@ -1,8 +1,7 @@
-// Page tests of the finish.
+// Page tests of the finish: the robot, the replay and starting over. Its charts are in
+// charts.tests.
 import test_tabs { css, wait }
-import ./driver { charted_ticks, clock_of, finish_trip, hold, manifest, open_slow_tab }
-import ./rules/factory { Stretch }
-import ./views/words { clock }
+import ./driver { clock_of, finish_trip, hold, manifest, open_at_results, open_slow_tab }
 
 with test_tabs
 
@@ -19,42 +18,11 @@ test "doing what the advice says gets the hand back on the robot" {
   time = clock_of(tab)
   hold(tab, "-", 3s)
   expect tab.texts(css(".results h2")) == ["Back on the wrist in {time}"]
-  expect tab.is_visible("That's your best yet. Here's your rhythm for each stretch.")
-  record = tab.stored(:local, "record") else panic("no time was saved")
-  tab.store(:local, "record", `{"best_ticks":2400}`)
-  expect tab.is_visible("Your best is 0:10.0. Here's your rhythm for each stretch.")
-  tab.store(:local, "record", record)
+}
 
-  expect tab.texts(css(".chart h3")) == [
-    "1 The Workbench",
-    "2 The Parts Bay",
-    "3 The Crates",
-    "4 The Conveyor",
-    "5 The Oil Spill",
-    "6 The Stamping Line",
-    "7 The Last Yard",
-  ]
-  expect tab.texts(css("#chart-bench .gait")) == ["Trot AS › DF"]
-  expect tab.texts(css("#chart-conveyor .gait")) == ["Walk A › S"]
-  expect tab.texts(css("#chart-home .gait")) == ["Hop A"]
-  expect ["bench", "parts", "conveyor", "home"].map(
-    name => tab.count(css("#chart-{name} rect.grasping"))
-  ) == [0, 2, 3, 4]
-
-  // On the workbench, two fingers pulled every 72 ticks from the first moment.
-  pulls = 2 * charted_ticks(tab, :bench).ceil_div(72)
-  expect tab.count(css("#chart-bench rect")) == pulls
-  expect tab.texts(css("#chart-bench .figures"))
-    == ["{pulls} pulls in {clock(charted_ticks(tab, :bench))}"]
-
-  // The two that were down as the hand left it are drawn in the parts bay too, but not counted.
-  expect tab.count(css("#chart-parts rect[x='0']")) == 2
-  begun = tab.count(css("#chart-parts rect")) - tab.count(css("#chart-parts rect.grasping")) - 2
-  expect tab.texts(css("#chart-parts .figures"))
-    == ["{begun} pulls in {clock(charted_ticks(tab, :parts))}"]
-  expect clock(Stretch.all.sum(stretch => charted_ticks(tab, stretch))) == time
-
-  // The robot drums the workbench's rhythm back, until that ends or the player takes over.
+test "the robot drums a stretch's rhythm back, until that ends or the player takes over" {
+  set_time_limit(240s)
+  tab = open_at_results()
   tab.click("Play The Workbench")
   wait(200ms)
   expect tab.texts(css(".finger.down")) == ["A", "S"]
@@ -68,12 +36,14 @@ test "doing what the advice says gets the hand back on the robot" {
   wait(200ms)
   expect tab.count(css(".playhead")) == 0 and tab.texts(css(".finger.down")) == ["D"]
   tab.key_up("d")
+}
 
+test "falling off again stops a replay, and begins a new trip" {
+  set_time_limit(240s)
+  tab = open_at_results()
   tab.click("Play The Crates")
   tab.click("Fall off again")
   expect tab.count(css(".finger.down")) == 0
   expect manifest(tab) == ["Small bolt missing", "Medium bolt missing", "Large bolt missing"]
   expect tab.count(css(".results")) == 0 and tab.count(css(".robot.happy")) == 0
-  tab.reload()
-  expect tab.is_visible("Your best trip took {time}.")
 }
