@@ -1,13 +1,58 @@
 // Page tests of the advice. Which piece is chosen when is also tested in rules/advice.tests.
-import test_tabs { BrowserTab, open_tab, wait }
+import test_tabs { BrowserTab, css, open_tab, wait }
 import ./driver {
-  advice_of, clock_of, crawl_to_bolt, drawn_x, first_bolt_x, hand_x, hold, manifest, open_slow_tab,
-  pick_up_small_bolt, practice,
+  advice_of, advised_keys, clock_of, crawl_to_bolt, drawn_x, first_bolt_x, hand_x, has_result, hold,
+  manifest, open_slow_tab, pick_up_small_bolt, practice,
 }
 import ./rules/factory { Stretch, chutes }
 import ./rules/player { carry_for, keys_at }
 
 with test_tabs
+
+const first_words = "Rest your left hand on A, S, D, F and Space. Hold a key to curl that finger."
+
+test "the advice is to rest a hand on the keys until one is pressed, and then it's the stretch's tip" {
+  (stretch, tip) = each(
+    (Stretch.crates, "Hook over each ledge, and heave: more fingers at once, held for longer."),
+    (
+      Stretch.spill,
+      "Nothing grips on oil. Hold each key until its finger hooks in a slot and pulls.",
+    ),
+    (Stretch.presses, "A red lamp means that a press is about to fall. Rest between them."),
+  )
+
+  tab = open_slow_tab()
+  wait(500ms)
+  expect advice_of(tab) == first_words
+  practice(tab, stretch)
+  wait(500ms)
+  expect advice_of(tab) == first_words
+  hold(tab, "A", 200ms)
+  expect advice_of(tab) == tip
+}
+
+test "the advice is highlighted just when it's time to pinch, or to let go" {
+  set_time_limit(120s)
+  tab = open_slow_tab()
+  practice(tab, :parts)
+  var heard = List<(Text, Bool)>()
+  for frame in 0..300 {
+    if has_result(tab) { break }
+    advice = (advice_of(tab), tab.count(css(".advice.urgent")) == 1)
+    if heard.last() != advice { heard.push(advice) }
+    hold(tab, advised_keys(advice_of(tab), frame / 3), 100ms)
+  }
+
+  expect has_result(tab)
+  expect heard == [
+    (first_words, false),
+    ("Stop with the small bolt under your knuckles. It takes Space and one finger.", false),
+    ("Pinch it! Hold down Space and one finger.", true),
+    ("Keep pinching, and walk to the chute on A, S, D in turn.", false),
+    ("Let go, and the chute will send it to the wrist.", true),
+    ("The small bolt is delivered. Crawl on!", false),
+  ]
+}
 
 test "the medium bolt is walked to its chute on two legs, and never hopped there" {
   set_time_limit(120s)

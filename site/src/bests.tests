@@ -44,6 +44,41 @@ test "a first trip is the best yet, until another tab saves a quicker one, and a
   expect tab.is_visible("Your best trip took {time}.")
 }
 
+test "a slower trip leaves the best trip as it was" {
+  set_time_limit(240s)
+  tab = open_slow_tab()
+  tab.store(:local, "record", `{"best_ticks":2400}`)
+  finish_trip(tab)
+  wait(4s)
+  expect tab.is_visible("Your best is 0:10.0. Here's your rhythm for each stretch.")
+  tab.reload()
+  expect tab.is_visible("Your best trip took 0:10.0.")
+}
+
+test "a timed attempt is saved under its own stretch, and leaves the best trip as it was" {
+  set_time_limit(480s)
+  tab = open_slow_tab()
+  tab.store(:local, "record", `{"best_ticks":19200}`)
+  var times = List.filled(7, no_time)
+  for i, stretch in Stretch.all {
+    practice(tab, stretch)
+
+    // The presses wait for a key, and the player would wait for the first press.
+    hold(tab, "A", 100ms)
+    follow_advice(tab, () => has_result(tab))
+    hold(tab, "-", 4s)
+    times[i] = clock_of(tab)
+    expect result_of(tab)[0] == "{stretch.title} in {times[i]}"
+    expect tab.stored(:local, "best/{stretch.name}") is not none
+    tab.click("Leave practice")
+    expect tab.is_visible("Your best trip took 1:20.0.")
+    tab.reload()
+    tab.set_frame_rate(10)
+    expect tab.is_visible("Your best trip took 1:20.0.") and listed_times(tab) == times
+    tab.click("Close")
+  }
+}
+
 test "a quicker attempt is the new best, a slower or equal one isn't, and a reload keeps it" {
   set_time_limit(480s)
   tab = open_slow_tab()

@@ -2,6 +2,7 @@
 // charts.tests.
 import test_tabs { css, wait }
 import ./driver { clock_of, finish_trip, hold, manifest, open_at_results, open_slow_tab }
+import ./rules/factory { Stretch }
 
 with test_tabs
 
@@ -36,6 +37,22 @@ test "the robot drums a stretch's rhythm back, until that ends or the player tak
   wait(200ms)
   expect tab.count(css(".playhead")) == 0 and tab.texts(css(".finger.down")) == ["D"]
   tab.key_up("d")
+}
+
+test "one chart is replayed at a time, and its button stops it" {
+  set_time_limit(240s)
+  tab = open_at_results()
+  for (stretch, other) in [(Stretch.bench, Stretch.crates), (:crates, :bench)] {
+    tab.click("Play {stretch.title}")
+    wait(200ms)
+    expect tab.count(css(".playhead")) == 1
+      and tab.count(css("#chart-{stretch.name} .playhead")) == 1
+    expect tab.is_visible("Stop {stretch.title}") and not tab.is_visible("Play {stretch.title}")
+    expect tab.is_visible("Play {other.title}") and tab.count(css(".finger.down")) > 0
+  }
+
+  tab.click("Stop The Crates")
+  expect tab.count(css(".playhead")) == 0 and tab.count(css(".finger.down")) == 0
 }
 
 test "falling off again stops a replay, and begins a new trip" {

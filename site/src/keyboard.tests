@@ -151,3 +151,12 @@ test "the menu says how to finish on four keys" {
     "To finish on four keys, relay the large bolt: pinch it, drop it, crawl on and pinch again."
   )
 }
+
+test "M works in the list of stretches, and leaves it open" {
+  tab = open_slow_tab()
+  tab.click("Practice")
+  for is_muted in ["false", "true"] {
+    tab.press("m")
+    expect tab.stored(:local, "is_muted") == is_muted and tab.is_visible("Practice a stretch")
+  }
+}

@@ -1,9 +1,9 @@
 // Page tests of every way to stop playing: pausing, leaving, and having a touch interrupted.
 import test_tabs { BrowserTab, css, wait }
 import ./driver {
-  advice_of, carry_onto_belt, clock_of, crawl_to_bolt, drum_to_line, first_bolt_x, follow_advice,
-  hand_x, hold, is_paused, let_go_of, manifest, open_muted_tab, open_slow_tab, open_touch_screen,
-  pick_up_small_bolt, picture_of, pinch_by_touch, practice, pressed, touch,
+  advice_of, carry_onto_belt, clock_of, crawl_to_bolt, drum_to_line, finish_trip, first_bolt_x,
+  follow_advice, hand_x, hold, is_paused, let_go_of, manifest, open_muted_tab, open_slow_tab,
+  open_touch_screen, pick_up_small_bolt, picture_of, pinch_by_touch, practice, pressed, touch,
 }
 import ./rules/factory { Stretch }
 import ./rules/player { chord }
@@ -69,6 +69,20 @@ test "with an empty hand too, being away costs no time, and leaves no finger hel
   stop_playing(tab, each(:other_tab, :other_page))
   wait(1s)
   expect is_paused(tab) and clock_of(tab) == time and pressed(tab) == []
+}
+
+test "changing tabs at the title or at the finish opens no menu, and keeps the charts" {
+  set_time_limit(240s)
+  tab = open_slow_tab()
+  stop_playing(tab, :other_tab)
+  wait(1s)
+  expect tab.count(css("dialog")) == 0 and tab.count(css(".title:not(.gone)")) == 1
+
+  finish_trip(tab)
+  wait(4s)
+  stop_playing(tab, :other_tab)
+  wait(1s)
+  expect tab.count(css("dialog")) == 0 and tab.count(css(".chart")) == 7
 }
 
 test "changing tabs at an attempt's result changes nothing" {
@@ -292,4 +306,19 @@ test "an interrupted pinch is waited for, and an interrupted leg just uncurls" {
   tab.cancel_touch()
   wait(500ms)
   expect tab.count(css(".finger.down")) == 0 and clock_of(tab) > later and not is_paused(tab)
+}
+
+test "an interrupted leg leaves the keyboard's pinch alone, and the clock runs on" {
+  set_time_limit(240s)
+  tab = open_touch_screen(390, 800)
+  pick_up_small_bolt(tab)
+  touch(tab, "Little", 1)
+  wait(200ms)
+  expect tab.count(css(".finger.down.little")) == 1
+  tab.cancel_touch()
+  time = clock_of(tab)
+  wait(500ms)
+  expect tab.count(css(".finger.down.little")) == 0 and manifest(tab)[0] == "Small bolt in hand"
+  expect clock_of(tab) > time
+  expect advice_of(tab) == "Keep pinching, and walk to the chute on A, S, D in turn."
 }

@@ -4,6 +4,9 @@ import ./hand { Hand }
 import ./vector { xy }
 import ./player { carry_for, chord, chord_at, next_keys, pinch_for, play_until, walking_keys }
 
+expect Advice.recover(:overturned).text() == "Over you go! Try this stretch again."
+expect Advice.stop.text() == "You're at the far end of the chute. Stop, and then let go."
+
 test "the advice leads through the whole trip" {
   var game = Game(), heard = List<Advice>()
   while game.phase is :waiting | :crawling {

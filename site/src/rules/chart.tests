@@ -30,10 +30,12 @@ test "two keys that are held into the next stretch count where they began, and b
   expect game.pulls_in(:bench) == bench.notes.size and game.pulls_in(:parts) == 0
 }
 
-test "the steady player's whole trip has 348 pulls" {
+test "the steady player's whole trip takes 14,948 ticks, and has 348 pulls" {
   var game = Game()
   play_until(edit game, it => it.phase == :joined)
-  expect Stretch.all.sum(stretch => game.pulls_in(stretch)) == 348
+  expect game.ticks() == 14_948
+  expect Stretch.all.map(it => game.track(it).ticks) == [1601, 1620, 1955, 2542, 2114, 2209, 2907]
+  expect Stretch.all.map(it => game.pulls_in(it)) == [46, 46, 38, 52, 60, 60, 46]
 }
 
 type Break = no_break | pause | retry | lift_back
