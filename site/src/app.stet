@@ -14,19 +14,19 @@ import ./views/top_bar { TopBar }
 view Page() {
   <main
     class="dark game"
-    class.over={play.is_over}
+    class.with-results={play.is_showing_results}
     on.mount={taps.listen()}
     on.keydown={play.press_key(event)}
     on.keyup={play.release_key(event)}
   >
-    if not play.is_over { <TopBar game={play.current}/> }
+    if not play.is_showing_results { <TopBar game={play.current}/> }
     <div class="scene">
-      <Stage game={play.current} finale={play.ending} camera={play.camera}/>
+      <Stage game={play.current} finale={play.finale} camera={play.camera}/>
       if play.ghost is some(ghost) {
         <GhostArrow hand={ghost.crawler.hand} camera={play.camera}/>
       }
       if not play.is_practicing { <Title is_shown={play.current.phase == :waiting}/> }
-      if play.session.attempt is some(attempt) and attempt.is_over() {
+      if play.session.attempt is some(attempt) and attempt.has_ended() {
         <AttemptResult attempt={attempt}/>
       } else {
         <AdviceLine/>
@@ -36,7 +36,7 @@ view Page() {
       <Keypad/>
       <Rhythm track={play.current.track(play.current.stretch())}/>
     </footer>
-    if play.is_over { <Results/> }
+    if play.is_showing_results { <Results/> }
     if play.is_choosing {
       <StretchList/>
     } else if play.is_paused {

@@ -21,12 +21,12 @@ import ./sound
 const longest_frame = 0.1
 
 // All that the page shows of a trip, apart from the game. It's set aside during practice.
-data Scene { ending: Finale?, playback: Replay?, camera: Vector, is_paused: Bool }
+data Scene { finale: Finale?, replay: Replay?, camera: Vector, is_paused: Bool }
 
 pub var session = Session()
 pub var ghost: Ghost? = none
-pub var ending: Finale? = none
-pub var playback: Replay? = none
+pub var finale: Finale? = none
+pub var replay: Replay? = none
 pub var camera = focus_of(Game())
 pub var is_paused = false
 pub var is_choosing = false
@@ -46,8 +46,8 @@ pub live current = @session.game()
 pub live is_practicing = @session.attempt is not none
 live is_in_menu = @is_paused or @is_choosing
 pub live best_ticks = @saved.value.best_ticks
-pub live down = @playback?.down() else @controls.fingers()
-pub live is_over = @ending?.is_over() else false
+pub live down = @replay?.down() else @controls.fingers()
+pub live is_showing_results = @finale?.has_ended() else false
 
 // These keys are all far from the five, so that a slip of the finger can't hit one.
 pub type Command = retry | pause | mute
@@ -133,12 +133,7 @@ pub fn close_list() { @is_choosing = false }
 
 pub fn practice(stretch: Stretch) {
   if not @is_practicing {
-    @set_aside = Scene {
-      ending: @ending,
-      playback: @playback,
-      camera: @camera,
-      is_paused: @is_paused,
-    }
+    @set_aside = Scene { finale: @finale, replay: @replay, camera: @camera, is_paused: @is_paused }
   }
 
   @session.practice(stretch)
@@ -157,12 +152,12 @@ pub fn leave_practice() {
 }
 
 fn fresh_scene() -> Scene {
-  Scene { ending: none, playback: none, camera: focus_of(@current), is_paused: false }
+  Scene { finale: none, replay: none, camera: focus_of(@current), is_paused: false }
 }
 
 fn show(scene: Scene) {
-  @ending = scene.ending
-  @playback = scene.playback
+  @finale = scene.finale
+  @replay = scene.replay
   @camera = scene.camera
   @is_paused = scene.is_paused
   @already_sent = @current.crawler.bolts.filter(bolt => bolt.place == :delivered)
@@ -171,10 +166,10 @@ fn show(scene: Scene) {
 
 // Has the robot drum a stretch's rhythm, or stop drumming it.
 pub fn toggle_replay(stretch: Stretch) {
-  if @playback?.stretch == stretch {
-    @playback = none
+  if @replay?.stretch == stretch {
+    @replay = none
   } else {
-    @playback = Replay { stretch, track: @current.track(stretch) }
+    @replay = Replay { stretch, track: @current.track(stretch) }
   }
 }
 
@@ -210,7 +205,7 @@ task run {
 
 // This runs several times a frame, so it reads the session, which is quicker than a live value.
 fn advance() {
-  (age, was_over) = (@session.game().age, @session.has_result())
+  (age, had_ended) = (@session.game().age, @session.has_result())
   (held, delivered) = (count_bolts(:held), count_bolts(:delivered))
   @session.advance(@down)
   move_ghost()
@@ -221,20 +216,20 @@ fn advance() {
   // A game that stood still just as a press landed would otherwise thud in every tick.
   if @session.game().age > age { sound_presses() }
 
-  if @session.attempt is some(attempt) and attempt.is_over() and not was_over {
+  if @session.attempt is some(attempt) and attempt.has_ended() and not had_ended {
     @is_new_best = bests.add(attempt)
   }
 
-  if edit @ending is some(ending) {
-    ending.advance(@down)
+  if edit @finale is some(finale) {
+    finale.advance(@down)
   } else if @session.game().phase == :joined {
     finish()
   }
 
   // The player's own keys take over from a replay.
-  if edit @playback is some(playing) {
-    playing.now += 1
-    if playing.is_over() or @controls.fingers().count() > 0 { @playback = none }
+  if edit @replay is some(replay) {
+    replay.now += 1
+    if replay.has_ended() or @controls.fingers().count() > 0 { @replay = none }
   }
 }
 
@@ -250,7 +245,7 @@ fn move_ghost() {
 }
 
 fn finish() {
-  @ending = Finale { hand: @current.crawler.hand }
+  @finale = Finale { hand: @current.crawler.hand }
   ticks = @current.ticks()
   @saved.change(record => record.add(ticks))
   sound.fanfare()

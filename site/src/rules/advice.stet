@@ -1,6 +1,6 @@
 // The one thing that the player most needs to hear just now.
 import ./bolt { Bolt }
-import ./crawler { Crawler, chute_reach, is_over }
+import ./crawler { Crawler, chute_reach, is_above }
 import ./factory { Stretch, chute_of, chutes, stretch_at, stretch_of }
 import ./finger { Finger, Fingers }
 import ./game { Game, Mishap }
@@ -30,7 +30,7 @@ pub type Advice =
 
 // It's beyond the far end of the chute in the stretch where it was found, and over no other.
 spec fn has_missed(bolt: Bolt) -> Bool {
-  not is_over_a_chute(bolt) and any chute in chutes {
+  not is_above_a_chute(bolt) and any chute in chutes {
     stretch_at(chute.x) == stretch_of(bolt.kind) and chute.x < bolt.position.x
   }
 }
@@ -46,7 +46,7 @@ pub fn advice_for(game: Game) -> Advice {
   spec crawler = game.crawler
   claim if game.phase == :crawling
       and (any bolt in crawler.bolts { crawler.is_at_hand(bolt) and has_missed(bolt) })
-      and not (any bolt in crawler.bolts { crawler.is_at_hand(bolt) and is_over_a_chute(bolt) }) {
+      and not (any bolt in crawler.bolts { crawler.is_at_hand(bolt) and is_above_a_chute(bolt) }) {
     result is :overshot(_)
   }
 
@@ -59,7 +59,7 @@ pub fn advice_for(game: Game) -> Advice {
   // The player is never sent back for a bolt that's over a chute, whichever chute that is.
   claim every bolt in crawler.bolts {
     every chute in chutes {
-      not (result == :overshot(bolt.kind) and is_over(bolt, chute))
+      not (result == :overshot(bolt.kind) and is_above(bolt, chute))
     }
   }
 
@@ -67,7 +67,7 @@ pub fn advice_for(game: Game) -> Advice {
   claim if result is :carry(_) | :free_legs(_) {
     any bolt in crawler.bolts {
       bolt.place == :held
-        and every chute in chutes { not (chute.x < bolt.position.x and is_over(bolt, chute)) }
+        and every chute in chutes { not (chute.x < bolt.position.x and is_above(bolt, chute)) }
     }
   }
 
@@ -111,7 +111,7 @@ fn for_bolt_at_hand(crawler: Crawler) -> Advice? {
 
   // A bolt that's already falling into a chute needs no more help, so it gets this advice too.
   if chutes.any(chute => would_drop_into(bolt, chute)) { return Advice.let_go }
-  if not is_over_a_chute(bolt) and overshot_bolt(crawler) is some(kind) {
+  if not is_above_a_chute(bolt) and overshot_bolt(crawler) is some(kind) {
     return Advice.overshot(kind)
   }
 
@@ -127,21 +127,21 @@ fn overshot_bolt(crawler: Crawler) -> Kind? {
   missed = crawler.bolts.filter(
     bolt => crawler.is_at_hand(bolt)
       and chute_of(bolt.kind).x < bolt.position.x
-      and not is_over_a_chute(bolt)
+      and not is_above_a_chute(bolt)
   )
 
   (missed.first_where(bolt => bolt.place == :held) else try missed.first()).kind
 }
 
-fn is_over_a_chute(bolt: Bolt) -> Bool { chutes.any(chute => is_over(bolt, chute)) }
+fn is_above_a_chute(bolt: Bolt) -> Bool { chutes.any(chute => is_above(bolt, chute)) }
 
 fn is_leaving(bolt: Bolt, chute: Vector) -> Bool {
-  chute.x < bolt.position.x and is_over(bolt, chute)
+  chute.x < bolt.position.x and is_above(bolt, chute)
 }
 
 // Being over a chute isn't enough, since a bolt that's let go keeps the hand's speed.
 fn would_drop_into(bolt: Bolt, chute: Vector) -> Bool {
-  if not is_over(bolt, chute) { return false }
+  if not is_above(bolt, chute) { return false }
   miss = (bolt.landed(factory.floor.around(chute.x, 2.0 * chute_reach)).position.x - chute.x).abs()
   miss < chute_reach - if bolt.place == :held { release_margin } else { 0.0 }
 }

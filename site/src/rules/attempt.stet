@@ -54,7 +54,7 @@ pub fn Attempt.new(stretch: Stretch) -> Attempt {
 
 pub fn Attempt.track(self) -> Track { @game.track(@stretch) }
 
-pub fn Attempt.is_over(self) -> Bool {
+pub fn Attempt.has_ended(self) -> Bool {
   claim result == (@game.x() >= if @stretch == :home { factory.dock.x } else { @stretch.right() })
 
   @game.x() >= @stretch.line()
@@ -68,13 +68,13 @@ pub fn Attempt.missing_bolt(self) -> Kind? {
 pub fn Attempt.wait_for_pinch(edit self) {
   claim @stretch == old @stretch and identical(@track(), old @track())
 
-  if not @is_over() { @game.wait_for_pinch() }
+  if not @has_ended() { @game.wait_for_pinch() }
 }
 
 pub fn Attempt.advance(edit self, down: Fingers) {
   // It stands still before the first key and from the line on, and a mishap ends in a fresh
   // attempt. In any other tick it does just what a trip's game would.
-  spec is_still = old @is_over() or (old @game.phase == :waiting and down == Fingers {})
+  spec is_still = old @has_ended() or (old @game.phase == :waiting and down == Fingers {})
   spec is_recovering = old @game.phase is :helpless(_, until) and old @game.age + 1 >= until
   claim @stretch == old @stretch
   claim if is_still {
@@ -91,7 +91,7 @@ pub fn Attempt.advance(edit self, down: Fingers) {
   }
 
   // The factory waits too, so that every attempt meets the belt and the presses at the same point.
-  if @is_over() or (@game.phase == :waiting and down.count() == 0) { return }
+  if @has_ended() or (@game.phase == :waiting and down.count() == 0) { return }
   if @game.phase is :helpless(_, until) and @game.age + 1 >= until {
     self = Attempt(@stretch)
   } else {

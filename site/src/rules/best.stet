@@ -20,7 +20,7 @@ pub fn Best.add(edit self, attempt: Attempt) -> Bool {
   // Nobody loses a best, or has it get slower.
   claim if old @track is some(before) { @track is some(after) and after.ticks <= before.ticks }
 
-  if not attempt.is_over() or attempt.missing_bolt() is not none { return false }
+  if not attempt.has_ended() or attempt.missing_bolt() is not none { return false }
   if @track is some(best) and best.ticks <= attempt.track().ticks { return false }
   @track = attempt.track()
   true

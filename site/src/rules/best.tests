@@ -17,7 +17,7 @@ test "a tie keeps the old rhythm, and one tick fewer replaces it" {
   ticks = trot.track().ticks
   (lead, is_replaced) = each((-1, false), (0, false), (1, true))
   var other = Track()
-  for _ in 0..ticks + lead { other.record(chord("F"), chord("-")) }
+  for _ in 0..ticks + lead { other.add_tick(chord("F"), chord("-")) }
   var best = Best { track: other }
   expect best.add(trot) == is_replaced
   expect best.track == if is_replaced { trot.track() } else { other }

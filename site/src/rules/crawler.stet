@@ -136,9 +136,9 @@ fn settled(bolt: Bolt, hand: Hand, grasping: Fingers, chutes: [Vector]) -> Bolt 
 }
 
 fn is_in_chute(bolt: Bolt, chutes: [Vector]) -> Bool {
-  chutes.any(chute => is_over(bolt, chute) and bolt.position.y + bolt.kind.radius > chute.y - 2.0)
+  chutes.any(chute => is_above(bolt, chute) and bolt.position.y + bolt.kind.radius > chute.y - 2.0)
 }
 
-pub fn is_over(bolt: Bolt, chute: Vector) -> Bool {
+pub fn is_above(bolt: Bolt, chute: Vector) -> Bool {
   (bolt.position.x - chute.x).abs() < chute_reach
 }

@@ -25,7 +25,7 @@ pub fn Finale.reach(self) -> F64 { @progress(0.0, 0.7) }
 pub fn Finale.lift(self) -> F64 { @progress(1.1, 2.1) }
 
 pub fn Finale.is_attached(self) -> Bool { @reach() == 1.0 }
-pub fn Finale.is_over(self) -> Bool { @seconds() >= 3.0 }
+pub fn Finale.has_ended(self) -> Bool { @seconds() >= 3.0 }
 pub fn Finale.seconds(self) -> F64 { F64(@ticks) * tick }
 
 fn Finale.progress(self, from: F64, to: F64) -> F64 {

@@ -12,14 +12,14 @@ pub type Beat = List<Finger>
 // The beats that were played round and round. There are none if nothing was repeated much.
 pub data Gait { beats: List<Beat> }
 
-// A stroke is one pull by a finger that's being used as a leg. The thumb only backs up.
-pub fn is_stroke(note: Note) -> Bool { not note.is_grasping and note.finger != :thumb }
+// A pull is one curl of a finger that's being used as a leg. The thumb only backs up.
+pub fn is_pull(note: Note) -> Bool { not note.is_grasping and note.finger != :thumb }
 
-// The strokes that began while the thumb was on a bolt.
-pub fn carrying_strokes(notes: [Note]) -> List<Note> {
+// The pulls that began while the thumb was on a bolt.
+pub fn carrying_pulls(notes: [Note]) -> List<Note> {
   pinches = notes.filter(note => note.is_grasping and note.finger == :thumb)
   notes.filter(
-    note => is_stroke(note) and pinches.any(pinch => pinch.start <= note.start < pinch.end)
+    note => is_pull(note) and pinches.any(pinch => pinch.start <= note.start < pinch.end)
   )
 }
 
@@ -36,7 +36,7 @@ pub fn Gait.of(notes: [Note]) -> Gait {
 
 fn beats_of(notes: [Note]) -> List<Beat> {
   var beats = List<Beat>(), beat_start = 0
-  for note in notes.filter(is_stroke) {
+  for note in notes.filter(is_pull) {
     if beats.is_empty() or note.start - beat_start > together_ticks {
       beats.push([])
       beat_start = note.start

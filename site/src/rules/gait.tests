@@ -6,7 +6,7 @@ fn read(chords: Str, grasping: Str = "-") -> Text {
   var track = Track()
   for keys in chords.split(' ') {
     for now in 0..40 {
-      track.record(chord(if now < 30 { keys + grasping } else { grasping }), chord(grasping))
+      track.add_tick(chord(if now < 30 { keys + grasping } else { grasping }), chord(grasping))
     }
   }
 
@@ -44,10 +44,10 @@ test "fingers that come down almost together are one beat" {
   expect beats_of(notes) == [[:little, :index], [:ring]]
 }
 
-test "the strokes that carried a bolt are told from the rest" {
+test "the pulls that carried a bolt are told from the rest" {
   pinch = Note { finger: :thumb, is_grasping: true, start: 10, end: 20 }
-  strokes =
+  pulls =
     [9, 10, 19, 20].map(start => Note { finger: :ring, is_grasping: false, start, end: start + 1 })
-  expect carrying_strokes([pinch] + strokes).map(note => note.start) == [10, 19]
-  expect carrying_strokes([Note { ..pinch, is_grasping: false }] + strokes) == []
+  expect carrying_pulls([pinch] + pulls).map(note => note.start) == [10, 19]
+  expect carrying_pulls([Note { ..pinch, is_grasping: false }] + pulls) == []
 }

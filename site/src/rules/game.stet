@@ -176,7 +176,7 @@ pub fn Game.advance(edit self, down: Fingers) {
     :crawling | :poised => {
       @phase = :crawling
       @crawler.advance(down, factory.floor, factory.chutes)
-      @record(down)
+      @add_tick(down)
       if @is_at_dock() and @has_every_bolt() {
         @phase = :joined
       } else if @mishap() is some(mishap) {
@@ -184,16 +184,16 @@ pub fn Game.advance(edit self, down: Fingers) {
       }
     }
     :helpless(_, until) => {
-      @record(Fingers {})
+      @add_tick(Fingers {})
       if @age >= until { @go_back_to(@stretch()) }
     }
     :joined => {}
   }
 }
 
-fn Game.record(edit self, down: Fingers) {
+fn Game.add_tick(edit self, down: Fingers) {
   (stretch, grasping) = (@stretch(), @crawler.grasping)
-  @tracks.get_or_insert(stretch, Track()).record(down, grasping)
+  @tracks.get_or_insert(stretch, Track()).add_tick(down, grasping)
 
   // The thumb only backs up.
   pulling = Fingers { ..down.without(grasping), thumb: false }

@@ -24,7 +24,7 @@ pub fn Ghost.keep_up_with(edit self, ticks: Int) {
   spec now = max(old @replay.now, min(ticks, old @replay.track.ticks))
   claim identical(@replay, Replay { ..old @replay, now })
 
-  while @replay.now < ticks and not @replay.is_over() {
+  while @replay.now < ticks and not @replay.has_ended() {
     @down = @replay.down()
     @crawler = crawled(@crawler, @down)
     @replay.now += 1

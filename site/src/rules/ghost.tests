@@ -16,7 +16,7 @@ test "the ghost of a saved best does just what that did in every tick, and stops
     for _ in 0..rng.below(40) { play(edit attempt, down, edit history) }
   }
 
-  while not attempt.is_over() {
+  while not attempt.has_ended() {
     if attempt.game.age % 500 == 499 {
       attempt.wait_for_pinch()
       for _ in 0..20 { play(edit attempt, chord("A"), edit history) }

@@ -30,7 +30,7 @@ test "each finger drags the hand forward, and the thumb pushes it back" {
   expect distance(floor_of(:steel), "_ -", 80) < -200.0
 }
 
-test "holding keys down is worth just one stroke" {
+test "holding keys down is worth just one pull" {
   expect 50.0 < distance(floor_of(:steel), "ASDF") < 120.0
 }
 

@@ -89,7 +89,7 @@ pub fn play_until(edit game: Game, is_done: fn(Game) -> Bool, fetching: [Kind] =
 pub fn attempted(stretch: Stretch, keys_for: fn(Game) -> Fingers) -> Attempt {
   var attempt = Attempt(stretch)
   for _ in 0..120 * ticks_a_second {
-    if attempt.is_over() { return attempt }
+    if attempt.has_ended() { return attempt }
     attempt.advance(keys_for(attempt.game))
   }
 

@@ -5,15 +5,15 @@ import ./track { Track }
 
 pub data Replay { stretch: Stretch, track: Track, now: Int = 0 }
 
-pub fn Replay.is_over(self) -> Bool { @now >= @track.ticks }
+pub fn Replay.has_ended(self) -> Bool { @now >= @track.ticks }
 
 pub fn Replay.down(self) -> Fingers { @track.down_at(@now) }
 
 test "it plays back just what was held" (held: List<Fingers>) {
   var track = Track()
-  for down in held { track.record(down, Fingers {}) }
+  for down in held { track.add_tick(down, Fingers {}) }
   var replay = Replay { stretch: :bench, track }, played = List<Fingers>()
-  while not replay.is_over() {
+  while not replay.has_ended() {
     played.push(replay.down())
     replay.now += 1
   }

@@ -77,7 +77,7 @@ pub fn Session.interrupt(edit self, edit controls: Controls, pointer: Int) {
   controls.lift(pointer)
 }
 
-pub fn Session.has_result(self) -> Bool { @attempt?.is_over() else false }
+pub fn Session.has_result(self) -> Bool { @attempt?.has_ended() else false }
 pub fn Session.can_retry(self) -> Bool { @attempt is not none or @trip.is_under_way() }
 
 pub fn Session.go_back_to(edit self, stretch: Stretch) {

@@ -1,4 +1,4 @@
-// A record of the keys that were held during one stretch, for the charts.
+// The keys that were held during one stretch, for the charts.
 import json { Json }
 import ./finger { Finger, Fingers }
 
@@ -22,7 +22,7 @@ fn Track.is_down_at(self, finger: Finger, tick: Int) -> Bool {
   @notes.any(note => note.finger == finger and note.start <= tick < note.end)
 }
 
-pub fn Track.record(edit self, down: Fingers, grasping: Fingers) {
+pub fn Track.add_tick(edit self, down: Fingers, grasping: Fingers) {
   claim @ticks == old @ticks + 1
 
   // It has just these keys for the new tick, and what it had for each earlier one.
@@ -40,12 +40,12 @@ pub fn Track.record(edit self, down: Fingers, grasping: Fingers) {
       }
     }
 
-    @sound(finger, grasping.has(finger))
+    @keep_down(finger, grasping.has(finger))
   }
 }
 
 // Lengthens the finger's last note to cover the latest tick, or else starts a new one.
-fn Track.sound(edit self, finger: Finger, is_grasping: Bool) {
+fn Track.keep_down(edit self, finger: Finger, is_grasping: Bool) {
   require @ticks > 0
   claim @ticks == old @ticks
   claim every tick: Int {
@@ -64,19 +64,19 @@ fn Track.sound(edit self, finger: Finger, is_grasping: Bool) {
   }
 }
 
-// The notes that were still sounding after this tick.
+// The notes that were still held after this tick.
 pub fn Track.notes_since(self, tick: Int) -> List<Note> { @notes.filter(note => note.end > tick) }
 
 test "the notes say just what was held at each tick, with no note split in two" (
   ticks: List<(Fingers, Fingers)>,
 ) {
   var track = Track()
-  for (down, grasping) in ticks { track.record(down, grasping) }
+  for (down, grasping) in ticks { track.add_tick(down, grasping) }
   for now, (down, grasping) in ticks {
     for finger in Finger.all {
-      sounding = track.notes.filter(note => note.finger == finger and note.start <= now < note.end)
+      held = track.notes.filter(note => note.finger == finger and note.start <= now < note.end)
       expected: List<Bool> = if down.has(finger) { [grasping.has(finger)] } else { [] }
-      expect sounding.map(note => note.is_grasping) == expected
+      expect held.map(note => note.is_grasping) == expected
     }
   }
 

@@ -1,6 +1,6 @@
 // The rhythm that was played in one stretch, with the name of its gait.
 import ../rules/factory { Stretch }
-import ../rules/gait { Gait, carrying_strokes }
+import ../rules/gait { Gait, carrying_pulls }
 import ../rules/track { Track }
 import ./roll { GaitLabel, Roll }
 import ./words { clock }
@@ -14,7 +14,7 @@ pub view Chart(
   children: view(),
 ) {
   // Where a bolt was carried, the gait that did it is the one worth naming.
-  live carrying = carrying_strokes(track.notes)
+  live carrying = carrying_pulls(track.notes)
   live gait = Gait.of(if @carrying.is_empty() { track.notes } else { @carrying })
 
   <div class="caption">

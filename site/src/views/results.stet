@@ -47,8 +47,8 @@ pub view Results() {
 }
 
 view StretchChart(stretch: Stretch, track: Track, pulls: Int) {
-  live playhead = if play.playback is some(playing) and playing.stretch == stretch {
-    some(playing.now)
+  live playhead = if play.replay is some(replay) and replay.stretch == stretch {
+    some(replay.now)
   } else {
     none
   }

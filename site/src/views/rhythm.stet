@@ -1,5 +1,5 @@
 // The last few seconds of the player's rhythm, which helps them to find a gait.
-import ../rules/gait { Gait, is_stroke }
+import ../rules/gait { Gait, is_pull }
 import ../rules/palm { ticks_a_second }
 import ../rules/track { Track }
 import ./roll { GaitLabel, Roll }
@@ -13,7 +13,7 @@ pub view Rhythm(track: Track) {
   <div class="rhythm">
     <p>
       <span class="muted">"Your gait: "</span>
-      if @notes.any(is_stroke) { <GaitLabel gait={Gait.of(@notes)}/> } else { "Resting" }
+      if @notes.any(is_pull) { <GaitLabel gait={Gait.of(@notes)}/> } else { "Resting" }
     </p>
     <Roll
       notes={@notes}

@@ -11,15 +11,15 @@ const elbow = dock + xy(-236.0, -52.0)
 const waiting_wrist = elbow + xy(140.0, -78.0)
 
 // The wrist, before it has begun to lift the hand.
-fn wrist_of(finale: Finale?) -> Vector {
-  ending = finale else return waiting_wrist
-  waiting_wrist.mix(in_lane(ending.hand.palm.to_world(xy(-76.0, -7.0)), 1.0), ending.reach())
+fn wrist_of(maybe_finale: Finale?) -> Vector {
+  finale = maybe_finale else return waiting_wrist
+  waiting_wrist.mix(in_lane(finale.hand.palm.to_world(xy(-76.0, -7.0)), 1.0), finale.reach())
 }
 
 // A transform that swings the forearm and the hand up about the elbow, and waves them.
-pub fn swing(finale: Finale?) -> Text {
-  ending = finale else return "rotate(0)"
-  degrees = ending.lift() * (-56.0 + 6.0 * (ending.seconds() * 3.0).sin())
+pub fn swing(maybe_finale: Finale?) -> Text {
+  finale = maybe_finale else return "rotate(0)"
+  degrees = finale.lift() * (-56.0 + 6.0 * (finale.seconds() * 3.0).sin())
   "rotate({degrees.to_fixed(1)} {coordinates(elbow)})"
 }
 
