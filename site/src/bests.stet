@@ -1,7 +1,7 @@
 // The best attempt at each stretch, as the browser keeps it.
 import storage
 import ./rules/attempt { Attempt }
-import ./rules/best { Best, best_from, text_of }
+import ./rules/best_attempt { BestAttempt, best_from, text_of }
 import ./rules/factory { Stretch }
 import ./rules/track { Track }
 
@@ -9,7 +9,7 @@ import ./rules/track { Track }
 helper shelf(stretch: Stretch) {
   live slot = storage.slot(
     "best/{stretch.name}",
-    Best {},
+    BestAttempt {},
     from_text: text => best_from(stretch, text),
     to_text: best => text_of(stretch, best),
   )

@@ -144,7 +144,7 @@ test "an attempt replaces a garbled best, but not a quicker one that another tab
   practice(tab, :bench)
   quicker = steady_track(:bench)
   is_garbled = each(true, false)
-  text = if is_garbled { "nonsense" } else { text_of(:bench, Best { track: quicker }) }
+  text = if is_garbled { "nonsense" } else { text_of(:bench, BestAttempt { track: quicker }) }
   tab.store(:local, "best/bench", text, is_heard: false)
   drum_to_line(tab, "A S D F")
   best = if is_garbled { clock_of(tab) } else { clock(quicker.ticks) }

@@ -1,6 +1,6 @@
 // Plays the page through its keyboard and its screen.
 import test_tabs { BoundingBox, BrowserTab, css, open_blank_tab, open_tab, wait }
-import ./rules/best { Best, text_of }
+import ./rules/best_attempt { BestAttempt, text_of }
 import ./rules/factory { Stretch }
 import ./rules/finger { Finger }
 import ./rules/pinch { Kind }
@@ -94,7 +94,7 @@ pub fn steady_track(stretch: Stretch) -> Track {
 // Saves the steady player's attempt as a stretch's best, and returns its ticks.
 pub fn save_best(tab: BrowserTab, stretch: Stretch) -> Int {
   track = steady_track(stretch)
-  tab.store(:local, "best/{stretch.name}", text_of(stretch, Best { track }))
+  tab.store(:local, "best/{stretch.name}", text_of(stretch, BestAttempt { track }))
   track.ticks
 }
 

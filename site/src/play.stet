@@ -11,7 +11,7 @@ import ./rules/game { Game }
 import ./rules/ghost { Ghost }
 import ./rules/palm { tick }
 import ./rules/press { presses }
-import ./rules/record { Record }
+import ./rules/best_trip { BestTrip }
 import ./rules/replay { Replay }
 import ./rules/session { Session }
 import ./rules/vector { Vector, xy }
@@ -40,7 +40,7 @@ var controls = Controls()
 var listener = shortcuts.Listener()
 var sounded = Fingers {}
 
-live saved = storage.slot("record", Record {})
+live saved = storage.slot("record", BestTrip {})
 
 pub live current = @session.game()
 pub live is_practicing = @session.attempt is not none

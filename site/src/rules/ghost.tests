@@ -1,6 +1,6 @@
 import random
 import ./attempt { Attempt }
-import ./best { Best, best_from, text_of }
+import ./best_attempt { BestAttempt, best_from, text_of }
 import ./pinch { Kind }
 import ./player { best_before_mats, chord, next_keys }
 
@@ -27,7 +27,7 @@ test "the ghost of a saved best does just what that did in every tick, and stops
     play(edit attempt, next_keys(attempt.game, Kind.all), edit history)
   }
 
-  saved = best_from(stretch, text_of(stretch, Best { track: attempt.track() }))
+  saved = best_from(stretch, text_of(stretch, BestAttempt { track: attempt.track() }))
   var ghost = Ghost(stretch, saved?.track else panic("it didn't read back"))
   expect ghost.crawler == Attempt(stretch).game.crawler
   for i, crawler in history {

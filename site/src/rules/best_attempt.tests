@@ -1,7 +1,7 @@
 import ./player { attempted, chord, chord_at, drummed }
 
-fn best_of(attempt: Attempt) -> Best {
-  var best = Best {}
+fn best_of(attempt: Attempt) -> BestAttempt {
+  var best = BestAttempt {}
   expect best.add(attempt)
   best
 }
@@ -18,15 +18,17 @@ test "a tie keeps the old rhythm, and one tick fewer replaces it" {
   (lead, is_replaced) = each((-1, false), (0, false), (1, true))
   var other = Track()
   for _ in 0..ticks + lead { other.add_tick(chord("F"), chord("-")) }
-  var best = Best { track: other }
+  var best = BestAttempt { track: other }
   expect best.add(trot) == is_replaced
   expect best.track == if is_replaced { trot.track() } else { other }
 }
 
 test "an attempt that's unfinished, or has left its bolt, sets no best" {
-  var unfinished = Attempt(:bench), best = Best {}
+  var unfinished = Attempt(:bench), best = BestAttempt {}
   for now in 0..600 { unfinished.advance(chord_at(now, "AS DF", 72)) }
-  expect not best.add(unfinished) and not best.add(drummed(:parts, "AS DF")) and best == Best {}
+  expect not best.add(unfinished)
+    and not best.add(drummed(:parts, "AS DF"))
+    and best == BestAttempt {}
 }
 
 test "a best reads back, but not as another stretch's, or cut short, or with any digit changed" {

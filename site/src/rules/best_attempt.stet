@@ -6,11 +6,11 @@ import ./factory { Stretch }
 import ./track { Track }
 
 // The keys are enough to give its time, its chart and its ghost.
-pub data Best { track: Track? = none }
-pub Best is Json
+pub data BestAttempt { track: Track? = none }
+pub BestAttempt is Json
 
 // Returns whether the attempt is the new best.
-pub fn Best.add(edit self, attempt: Attempt) -> Bool {
+pub fn BestAttempt.add(edit self, attempt: Attempt) -> Bool {
   spec has_time = attempt.game.x() >= attempt.stretch.line()
     and every bolt in attempt.game.crawler.bolts { bolt.place is :delivered | :absent }
   spec is_quicker = if old @track is some(best) { attempt.track().ticks < best.ticks } else { true }
@@ -28,14 +28,14 @@ pub fn Best.add(edit self, attempt: Attempt) -> Bool {
 
 // One wrong digit would still be JSON, and could make a time that can't be beaten or a ghost that
 // never arrives. So the text begins with a checksum.
-pub fn text_of(stretch: Stretch, best: Best) -> Text {
+pub fn text_of(stretch: Stretch, best: BestAttempt) -> Text {
   body = json.encode(best)
   "{checksum_of(stretch, body)} {body}"
 }
 
-pub fn best_from(stretch: Stretch, text: Str) -> Best? {
+pub fn best_from(stretch: Stretch, text: Str) -> BestAttempt? {
   (checksum, some(body)) = text.cut(' ') else return none
-  if checksum == "{checksum_of(stretch, body)}" { json.try_decode<Best>(body) } else { none }
+  if checksum == "{checksum_of(stretch, body)}" { json.try_decode<BestAttempt>(body) } else { none }
 }
 
 fn checksum_of(stretch: Stretch, body: Str) -> u32 { crc.crc32(0, stretch.name + body) }
