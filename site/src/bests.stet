@@ -1,11 +1,17 @@
-// The best attempt at each stretch, as the browser keeps it.
+// The best trip, and the best attempt at each stretch, as the browser keeps them.
 import storage
 import ./rules/attempt { Attempt }
 import ./rules/best_attempt { BestAttempt, best_from, text_of }
+import ./rules/best_trip { BestTrip }
 import ./rules/factory { Stretch }
 import ./rules/track { Track }
 
-// Each has a key of its own, so that one that can't be read costs no other.
+live trip = storage.slot("record", BestTrip {})
+pub live trip_ticks = @trip.value.best_ticks
+
+pub fn add_trip(ticks: Int) { @trip.change(best => best.add(ticks)) }
+
+// Each stretch's best has a key of its own, so that one that can't be read costs no other.
 helper shelf(stretch: Stretch) {
   live slot = storage.slot(
     "best/{stretch.name}",
@@ -19,6 +25,8 @@ helper shelf(stretch: Stretch) {
   pub fn add(attempt: Attempt) -> Bool { @slot.change(best => best.add(attempt)) }
 }
 
+// A helper needs a `live` line of its own, and can't be put in a list or returned. So the stretches
+// are listed here, and again in each function below, where `match` notices one that's left out.
 live bench = shelf(:bench)
 live parts = shelf(:parts)
 live crates = shelf(:crates)
@@ -40,7 +48,7 @@ pub fn track_of(stretch: Stretch) -> Track? {
 }
 
 // Returns whether the attempt is its stretch's new best.
-pub fn add(attempt: Attempt) -> Bool {
+pub fn add_attempt(attempt: Attempt) -> Bool {
   match attempt.stretch {
     :bench => @bench.add(attempt)
     :parts => @parts.add(attempt)

@@ -118,7 +118,7 @@ test "a stretch with a bolt has no time until that's delivered" {
   expect tab.texts(css("#best-parts .caption p")) == ["Walk A › S with the bolt"]
 }
 
-test "each stretch shows its own best, and a garbled one costs no other record" {
+test "each stretch shows its own best, and a garbled one costs no other best" {
   set_time_limit(240s)
   tab = open_slow_tab()
   tab.store(:local, "record", `{"best_ticks":19200}`)
@@ -154,7 +154,7 @@ test "an attempt replaces a garbled best, but not a quicker one that another tab
   expect listed_times(tab)[0] == best
 }
 
-test "a best that the browser has no room for still has its result, and costs no other record" {
+test "a best that the browser has no room for still has its result, and costs no other best" {
   set_time_limit(240s)
   tab = open_slow_tab()
   kept = clock(save_best(tab, :parts))

@@ -1,5 +1,4 @@
 // The game that's being played, and the loop that runs it.
-import storage
 import widgets/shortcuts
 import ./bests
 import ./rules/bolt { Bolt, Place }
@@ -11,7 +10,6 @@ import ./rules/game { Game }
 import ./rules/ghost { Ghost }
 import ./rules/palm { tick }
 import ./rules/press { presses }
-import ./rules/best_trip { BestTrip }
 import ./rules/replay { Replay }
 import ./rules/session { Session }
 import ./rules/vector { Vector, xy }
@@ -40,12 +38,9 @@ var controls = Controls()
 var listener = shortcuts.Listener()
 var sounded = Fingers {}
 
-live saved = storage.slot("record", BestTrip {})
-
 pub live current = @session.game()
 pub live is_practicing = @session.attempt is not none
 live is_in_menu = @is_paused or @is_choosing
-pub live best_ticks = @saved.value.best_ticks
 pub live down = @replay?.down() else @controls.fingers()
 pub live is_showing_results = @finale?.has_ended() else false
 
@@ -217,7 +212,7 @@ fn advance() {
   if @session.game().age > age { sound_presses() }
 
   if @session.attempt is some(attempt) and attempt.has_ended() and not had_ended {
-    @is_new_best = bests.add(attempt)
+    @is_new_best = bests.add_attempt(attempt)
   }
 
   if edit @finale is some(finale) {
@@ -246,8 +241,7 @@ fn move_ghost() {
 
 fn finish() {
   @finale = Finale { hand: @current.crawler.hand }
-  ticks = @current.ticks()
-  @saved.change(record => record.add(ticks))
+  bests.add_trip(@current.ticks())
   sound.fanfare()
 }
 

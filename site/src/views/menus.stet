@@ -1,6 +1,7 @@
 // The title that the game opens with, and the menu that it pauses to.
 import widgets/dialog
 import widgets/shortcuts
+import ../bests
 import ../play
 import ./words { clock }
 
@@ -10,7 +11,7 @@ pub view Title(is_shown: Bool) {
     <p>
       "You've fallen off your robot. Crawl home to the wrist, and bring the three missing bolts."
     </p>
-    if play.best_ticks is some(best) { <p class="best">"Your best trip took {clock(best)}."</p> }
+    if bests.trip_ticks is some(best) { <p class="best">"Your best trip took {clock(best)}."</p> }
     if is_shown { <button on.click={play.open_list()}>"Practice"</button> }
   </hgroup>
 }

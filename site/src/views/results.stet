@@ -1,5 +1,6 @@
 // The finish: a chart of the rhythm that the player invented for each stretch.
 import icons { Icon }
+import ../bests
 import ../play
 import ../rules/factory { Stretch }
 import ../rules/track { Track }
@@ -13,7 +14,7 @@ pub view Results() {
       <hgroup>
         <h2 id="results-title">"Back on the wrist in {clock(play.current.ticks())}"</h2>
         <p>
-          if play.best_ticks is some(best) {
+          if bests.trip_ticks is some(best) {
             if best < play.current.ticks() {
               "Your best is {clock(best)}. "
             } else {
