@@ -1,4 +1,5 @@
 // One try at a stretch, in practice. It's a game that waits to begin, and ends at a line.
+import ./chart { Chart }
 import ./crawler { Crawler }
 import ./factory { Stretch }
 import ./finger { Fingers }
@@ -52,6 +53,7 @@ pub fn Attempt.new(stretch: Stretch) -> Attempt {
   Attempt { stretch, game: Game.practicing(stretch) }
 }
 
+pub fn Attempt.chart(self) -> Chart { @game.chart(@stretch) }
 pub fn Attempt.track(self) -> Track { @game.track(@stretch) }
 
 pub fn Attempt.has_ended(self) -> Bool {

@@ -72,8 +72,7 @@ test "the same keys do the same on the workbench as on a trip" (moves: [(Fingers
     }
   }
 
-  expect attempt.track() == trip.track(:bench)
-  expect attempt.game.pulls_in(:bench) == trip.pulls_in(:bench)
+  expect attempt.chart() == trip.chart(:bench)
 }
 
 test "an attempt that backs out of its stretch has one chart, with everything in it" {
@@ -87,7 +86,7 @@ test "an attempt that backs out of its stretch has one chart, with everything in
   notes = attempt.track().notes
   expect has_left and attempt.track().ticks == attempt.game.age - 1
   expect notes[..6].map(note => note.finger == :thumb) == [true, true, true, true, true, false]
-  expect attempt.game.pulls_in(:crates) == notes.size - 5
+  expect attempt.chart().pulls == notes.size - 5
 }
 
 test "another stretch's bolt can't be pinched where it would have lain, and isn't spoken of" {

@@ -1,7 +1,5 @@
-// Each stretch's chart, and its count of pulls.
 import ./bolt { Bolt }
-import ./factory { Stretch }
-import ./finger { Finger, Fingers }
+import ./finger { Finger }
 import ./gait { Gait }
 import ./game { Game, crawling }
 import ./hand { Hand }
@@ -27,7 +25,7 @@ test "two keys that are held into the next stretch count where they began, and b
   held_over = parts.notes.map(note => note.finger)
   expect held_over.size == 2
   expect bench.notes_since(bench.ticks - 1).map(note => note.finger) == held_over
-  expect game.pulls_in(:bench) == bench.notes.size and game.pulls_in(:parts) == 0
+  expect game.chart(:bench).pulls == bench.notes.size and game.chart(:parts).pulls == 0
 }
 
 test "the steady player's whole trip takes 14,948 ticks, and has 348 pulls" {
@@ -35,7 +33,7 @@ test "the steady player's whole trip takes 14,948 ticks, and has 348 pulls" {
   play_until(edit game, it => it.phase == :joined)
   expect game.ticks() == 14_948
   expect Stretch.all.map(it => game.track(it).ticks) == [1601, 1620, 1955, 2542, 2114, 2209, 2907]
-  expect Stretch.all.map(it => game.pulls_in(it)) == [46, 46, 38, 52, 60, 60, 46]
+  expect Stretch.all.map(it => game.chart(it).pulls) == [46, 46, 38, 52, 60, 60, 46]
 }
 
 type Break = no_break | pause | retry | lift_back
@@ -79,6 +77,6 @@ test "each pull counts once, where it began, however the hand goes to and fro ov
   }
 
   for stretch in Stretch.all {
-    expect game.pulls_in(stretch) == began_in.count(it => it == stretch)
+    expect game.chart(stretch).pulls == began_in.count(it => it == stretch)
   }
 }

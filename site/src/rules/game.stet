@@ -1,6 +1,7 @@
 // One trip across the factory, from the workbench to the wrist, or one stretch of it for practice.
-import ./crawler { Crawler }
 import ./bolt { Bolt }
+import ./chart { Chart, Charts }
+import ./crawler { Crawler }
 import ./factory { Stretch, bolt_at_home, stretch_at, stretch_of }
 import ./finger { Fingers }
 import ./hand { Hand }
@@ -22,16 +23,13 @@ pub type Mishap = flattened | overturned
 // A poised game has a bolt in hand, and stands still until the keys that pinched it are down again.
 pub type Phase = waiting | crawling | poised | helpless(Mishap, until: Int) | joined
 
-// `age` counts every tick since the factory was switched on, and `pulling` has the fingers that
-// were down as legs in the last tick that was recorded.
+// `age` counts every tick since the factory was switched on.
 pub type Game {
   pub readonly crawler: Crawler,
   pub readonly phase: Phase,
   pub readonly age: Int,
   pub readonly practiced: Stretch? = none,
-  tracks: Map<Stretch, Track> = Map(),
-  pulls: Map<Stretch, Int> = Map(),
-  pulling: Fingers = Fingers {},
+  charts: Charts = Charts(),
 }
   // The wrist never takes a hand while a bolt is missing.
   claim if @phase == :joined { @crawler.bolts.all(bolt => bolt.place == :delivered) }
@@ -85,15 +83,11 @@ pub fn Game.has_every_bolt(self) -> Bool { @crawler.bolts.all(bolt => bolt.place
 
 pub fn Game.is_under_way(self) -> Bool { @phase is :crawling | :poised | :helpless(_, _) }
 
-pub fn Game.track(self, stretch: Stretch) -> Track { @tracks.get(stretch) else Track() }
-
-// A pull counts where it began, though it may go on into another stretch's track.
-pub fn Game.pulls_in(self, stretch: Stretch) -> Int { @pulls.get(stretch) else 0 }
+pub fn Game.chart(self, stretch: Stretch) -> Chart { @charts.get(stretch) }
+pub fn Game.track(self, stretch: Stretch) -> Track { @chart(stretch).track }
 
 // The clock runs from the first key until the wrist takes the hand, mishaps included.
-pub fn Game.ticks(self) -> Int {
-  Stretch.all.sum(stretch => @tracks.get(stretch)?.ticks else 0)
-}
+pub fn Game.ticks(self) -> Int { @charts.ticks() }
 
 // Keeps a bolt that's in hand from falling, when the keys are let go and the player didn't do it.
 pub fn Game.wait_for_pinch(edit self) {
@@ -176,7 +170,7 @@ pub fn Game.advance(edit self, down: Fingers) {
     :crawling | :poised => {
       @phase = :crawling
       @crawler.advance(down, factory.floor, factory.chutes)
-      @add_tick(down)
+      @charts.add_tick(@stretch(), down, @crawler.grasping)
       if @is_at_dock() and @has_every_bolt() {
         @phase = :joined
       } else if @mishap() is some(mishap) {
@@ -184,21 +178,11 @@ pub fn Game.advance(edit self, down: Fingers) {
       }
     }
     :helpless(_, until) => {
-      @add_tick(Fingers {})
+      @charts.add_tick(@stretch(), Fingers {}, @crawler.grasping)
       if @age >= until { @go_back_to(@stretch()) }
     }
     :joined => {}
   }
-}
-
-fn Game.add_tick(edit self, down: Fingers) {
-  (stretch, grasping) = (@stretch(), @crawler.grasping)
-  @tracks.get_or_insert(stretch, Track()).add_tick(down, grasping)
-
-  // The thumb only backs up.
-  pulling = Fingers { ..down.without(grasping), thumb: false }
-  @pulls.get_or_insert(stretch, 0) += pulling.without(@pulling).count()
-  @pulling = pulling
 }
 
 fn Game.mishap(self) -> Mishap? {

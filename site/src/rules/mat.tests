@@ -76,5 +76,5 @@ test "going back to a mat keeps the clock and the chart, and puts a carried bolt
   expect game.crawler.hand == Hand(Stretch.presses.point(1180.0))
   expect game.crawler.bolts == Game().crawler.bolts
   expect game.age == before.age
-  for stretch in Stretch.all { expect game.track(stretch) == before.track(stretch) }
+  for stretch in Stretch.all { expect game.chart(stretch) == before.chart(stretch) }
 }

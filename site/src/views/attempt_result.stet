@@ -3,7 +3,7 @@
 import ../bests
 import ../play
 import ../rules/attempt { Attempt }
-import ./chart { Chart }
+import ./chart_picture { ChartPicture }
 import ./words { clock }
 
 pub view AttemptResult(attempt: Attempt) {
@@ -19,13 +19,7 @@ pub view AttemptResult(attempt: Attempt) {
           <p>"That's your best yet."</p>
         }
       </hgroup>
-      <div>
-        <Chart
-          stretch={attempt.stretch}
-          track={attempt.track()}
-          pulls={attempt.game.pulls_in(attempt.stretch)}
-        />
-      </div>
+      <div><ChartPicture stretch={attempt.stretch} chart={attempt.chart()}/></div>
     }
     <div class="row">
       <button class="primary" autofocus on.click={play.start_over()}>"Try again"</button>

@@ -2,9 +2,9 @@
 import icons { Icon }
 import ../bests
 import ../play
+import ../rules/chart { Chart }
 import ../rules/factory { Stretch }
-import ../rules/track { Track }
-import ./chart { Chart }
+import ./chart_picture { ChartPicture }
 import ./top_bar { SoundButton }
 import ./words { clock }
 
@@ -37,17 +37,13 @@ pub view Results() {
     </p>
     <ol>
       for stretch in Stretch.all {
-        <StretchChart
-          stretch={stretch}
-          track={play.current.track(stretch)}
-          pulls={play.current.pulls_in(stretch)}
-        />
+        <StretchChart stretch={stretch} chart={play.current.chart(stretch)}/>
       }
     </ol>
   </section>
 }
 
-view StretchChart(stretch: Stretch, track: Track, pulls: Int) {
+view StretchChart(stretch: Stretch, chart: Chart) {
   live playhead = if play.replay is some(replay) and replay.stretch == stretch {
     some(replay.now)
   } else {
@@ -55,7 +51,7 @@ view StretchChart(stretch: Stretch, track: Track, pulls: Int) {
   }
 
   <li class="chart" id="chart-{stretch.name}">
-    <Chart stretch={stretch} track={track} pulls={pulls} playhead={@playhead}>
+    <ChartPicture stretch={stretch} chart={chart} playhead={@playhead}>
       <button
         class="ghost icon small"
         aria-label="{if @playhead is none { "Play" } else { "Stop" }} {stretch.title}"
@@ -64,6 +60,6 @@ view StretchChart(stretch: Stretch, track: Track, pulls: Int) {
         <Icon name={if @playhead is none { icons.play } else { icons.square }}/>
       </button>
       <h3><span>"{stretch.number()} "</span>{stretch.title}</h3>
-    </Chart>
+    </ChartPicture>
   </li>
 }

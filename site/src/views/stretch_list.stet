@@ -4,7 +4,7 @@ import widgets/dialog
 import ../bests
 import ../play
 import ../rules/factory { Stretch }
-import ./chart { Chart }
+import ./chart_picture { BestPicture }
 
 pub view StretchList() {
   <dialog.Dialog
@@ -23,7 +23,7 @@ pub view StretchList() {
       for stretch in Stretch.all {
         <li id="best-{stretch.name}">
           if bests.track_of(stretch) is some(track) {
-            <Chart stretch={stretch} track={track}><Choice stretch={stretch}/></Chart>
+            <BestPicture stretch={stretch} track={track}><Choice stretch={stretch}/></BestPicture>
           } else {
             <div class="untried">
               <Choice stretch={stretch}/><span class="figures">"No time yet"</span>
