@@ -3,8 +3,9 @@ import ./chart { Chart }
 import ./crawler { Crawler }
 import ./factory { Stretch }
 import ./finger { Fingers }
-import ./game { Game, crawled, set_out_for }
+import ./game { Game, crawled }
 import ./pinch { Kind }
+import ./setting_out { set_out_for }
 import ./track { Track }
 
 // The hand and the bolts after the first so many ticks of these keys, from a stretch's start.

@@ -1,16 +1,13 @@
 // One trip across the factory, from the workbench to the wrist, or one stretch of it for practice.
-import ./bolt { Bolt }
 import ./chart { Chart, Charts }
 import ./crawler { Crawler }
-import ./factory { Stretch, bolt_at_home, stretch_at, stretch_of }
+import ./factory { Stretch, stretch_at, stretch_of }
 import ./finger { Fingers }
-import ./hand { Hand }
-import ./mat { is_nearest_mat, mat_for, mats }
-import ./palm { Pad, pad_radius }
+import ./going_back { are_put_back, gone_back, is_set_down }
 import ./pinch { Kind }
 import ./press { presses }
+import ./setting_out { set_out_for, set_out_for_trip }
 import ./track { Track }
-import ./vector { Vector, xy }
 
 // The hand is helpless for this many ticks after a mishap, and is then set down again.
 const mishap_ticks = 260
@@ -51,27 +48,11 @@ pub fn Game.new() -> Game {
     result.crawler.bolts.any(bolt => bolt.kind == kind and bolt.place == :loose)
   }
 
-  bolts = [bolt_at_home(:small), bolt_at_home(:medium), bolt_at_home(:large)]
-  Game { crawler: Crawler(Hand(Stretch.bench.start()), bolts), phase: :waiting, age: 0 }
+  Game { crawler: set_out_for_trip(), phase: :waiting, age: 0 }
 }
 
 pub fn Game.practicing(stretch: Stretch) -> Game {
   Game { crawler: set_out_for(stretch), phase: :waiting, age: 0, practiced: stretch }
-}
-
-// The hand and the bolts, as each attempt at a stretch finds them.
-pub fn set_out_for(stretch: Stretch) -> Crawler {
-  claim identical(result.hand, Hand(stretch.start()))
-  claim every bolt in result.bolts {
-    if stretch_of(bolt.kind) == stretch { identical(bolt, bolt_at_home(bolt.kind)) }
-  }
-
-  bolts = [bolt_for(stretch, :small), bolt_for(stretch, :medium), bolt_for(stretch, :large)]
-  Crawler(Hand(stretch.start()), bolts)
-}
-
-fn bolt_for(stretch: Stretch, kind: Kind) -> Bolt {
-  Bolt { ..bolt_at_home(kind), place: if stretch_of(kind) == stretch { :loose } else { :absent } }
 }
 
 // Practice is all one stretch, wherever the hand wanders.
@@ -190,45 +171,6 @@ fn Game.mishap(self) -> Mishap? {
   if @crawler.hand.palm.angle.abs() > steepest_tilt { Mishap.overturned } else { none }
 }
 
-// A hand goes back to the stretch's start, or in the Stamping Line to the last mat that it has
-// reached. The mats' reach is written out, so that a slip in `mat_reach` can't change this too.
-spec fn spot_for(x: F64, stretch: Stretch) -> Vector {
-  // That's the nearest mat, whenever the nearest isn't ahead.
-  claim if stretch == :presses and stretch.left() <= x <= stretch.right() {
-    every i, mat in mats {
-      if is_nearest_mat(i, x) and mat.x <= x { identical(result, mat) }
-    }
-  }
-
-  if stretch != :presses { return stretch.start() }
-  if x >= mats[2].x - 50.0 { mats[2] } else if x >= mats[1].x - 50.0 { mats[1] } else { mats[0] }
-}
-
-// A hand that's past its spot is set down there. Any other is laid flat where it is, unless its
-// heel would then be in the back wall.
-spec fn is_set_down(hand: Hand, before: Hand, stretch: Stretch) -> Bool {
-  x = before.palm.position.x
-  spot = spot_for(x, stretch)
-  if x >= spot.x {
-    identical(hand, Hand(spot))
-  } else if x >= factory.back_wall - Pad.heel.x + pad_radius {
-    identical(hand, Hand(xy(x, spot.y)))
-  } else {
-    identical(hand, before)
-  }
-}
-
-// A bolt that's delivered or absent stays that way, and any other is back where it was found.
-spec fn are_put_back(bolts: [Bolt; 3], before: [Bolt; 3]) -> Bool {
-  every i in 0..3 {
-    bolt = before[i]
-    identical(
-      bolts[i],
-      if bolt.place is :delivered | :absent { bolt } else { bolt_at_home(bolt.kind) },
-    )
-  }
-}
-
 // Sets the hand down in a stretch that it has reached, and puts any bolt that hasn't been delivered
 // back where it was found.
 pub fn Game.go_back_to(edit self, stretch: Stretch) {
@@ -255,24 +197,6 @@ pub fn Game.go_back_to(edit self, stretch: Stretch) {
   }
 
   if not @is_under_way() or Int(stretch) > Int(@stretch()) { return }
-  [small, medium, large] = @crawler.bolts
-  spot = if stretch == :presses { mat_for(@x()) } else { stretch.start() }
-  hand = set_down(@crawler.hand, spot)
-
-  // The palm is on its spot or just where it was, which is all that the claim about presses needs.
-  prove identical(hand.palm.position.x, if @x() >= spot.x { spot.x } else { @x() })
-  @crawler = Crawler(hand, [put_back(small), put_back(medium), put_back(large)])
+  @crawler = gone_back(@crawler, stretch)
   @phase = :crawling
-}
-
-// The floor is level all the way up to a stretch's start, or to a mat. But a hand that's leaning on
-// the back wall has no room to lie flat without moving forward, so it's left as it is.
-fn set_down(hand: Hand, spot: Vector) -> Hand {
-  x = hand.palm.position.x
-  if x >= spot.x { return Hand(spot) }
-  if x >= factory.back_wall - Pad.heel.x + pad_radius { Hand(xy(x, spot.y)) } else { hand }
-}
-
-fn put_back(bolt: Bolt) -> Bolt {
-  if bolt.is_in_play() { bolt_at_home(bolt.kind) } else { bolt }
 }

@@ -1,5 +1,8 @@
 // The wrist and the mishaps, after the helpers that set a game up for the other rules' tests.
+import ./bolt { Bolt }
+import ./hand { Hand }
 import ./player { bolt_places, hold_keys, next_keys, pinch_for, play_until }
+import ./vector { Vector, xy }
 
 // A trip that's under way, with the hand and the bolts wherever a test wants them.
 pub fn crawling(hand: Hand, bolts: [Bolt; 3] = Game().crawler.bolts) -> Game {

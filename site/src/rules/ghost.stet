@@ -3,8 +3,9 @@ import ./attempt { performed }
 import ./crawler { Crawler }
 import ./factory { Stretch }
 import ./finger { Fingers }
-import ./game { crawled, set_out_for }
+import ./game { crawled }
 import ./replay { Replay }
+import ./setting_out { set_out_for }
 import ./track { Track }
 
 // `down` has the keys of the tick that it performed last.

@@ -1,12 +1,8 @@
 // Going back, outside the Stamping Line. The rest mats are in mat.tests.
 import random
-import ./factory { Stretch, bolt_at_home }
 import ./finger { Fingers }
 import ./game { Game, crawling }
-import ./hand { Hand }
-import ./palm { pad_radius }
 import ./player { bolt_places, chord_at, hold_keys, play_until }
-import ./vector { xy }
 
 test "going back keeps a delivered bolt, and puts a carried one back" {
   var game = Game()
@@ -49,13 +45,13 @@ test "a retry behind the first start gains no ground, and doesn't put the hand i
   game.go_back_to(game.stretch())
   expect game.x() <= before.x()
   expect game.crawler.hand == before.crawler.hand
-    or game.crawler.hand.palm.pad(:heel).x - pad_radius >= factory.back_wall
+    or game.crawler.hand.palm.pad(:heel).x - pad_radius >= back_wall
   play_until(edit game, it => it.x() > 400.0)
 }
 
 test "a hand that's leaning on the back wall is left there" {
   var game = Game()
-  while game.x() > factory.back_wall + 68.0 { game.advance(chord_at(game.age, "_ -", 80)) }
+  while game.x() > back_wall + 68.0 { game.advance(chord_at(game.age, "_ -", 80)) }
   leaning = copy game.crawler.hand
   game.go_back_to(:bench)
   expect game.crawler.hand == leaning
@@ -65,7 +61,7 @@ test "a hand that's leaning on the back wall is left there" {
 test "no keys come near to turning the hand over against the back wall" (
   moves: [(Fingers, u8); 12],
 ) {
-  var game = crawling(Hand(xy(factory.back_wall + 80.0, 0.0)))
+  var game = crawling(Hand(xy(back_wall + 80.0, 0.0)))
   for turn, (down, ticks) in moves {
     // The thumb pushes at least every other turn, which keeps the hand by the wall.
     for _ in 0..100 - Int(ticks) / 3 {

@@ -11,10 +11,6 @@ pub const mats: List<Vector> = [
   Stretch.presses.start(), Stretch.presses.point(680.0), Stretch.presses.point(1180.0),
 ]
 
-// The mat for a palm that's this far across the factory. That's the nearest one, unless the palm
-// hasn't reached it yet, since going back never gains ground.
-pub fn mat_for(x: F64) -> Vector { mats.last_where(mat => x >= mat.x - mat_reach) else mats[0] }
-
 // Of two that are equally near, only the earlier counts.
 pub spec fn is_nearest_mat(i: Int, x: F64) -> Bool {
   require 0 <= i < mats.size
