@@ -1,15 +1,15 @@
 // The game that's being played, and the loop that runs it.
 import widgets/shortcuts
 import ./bests
-import ./rules/bolt { Bolt, Place }
+import ./cues
+import ./rules/bolt { Bolt }
 import ./rules/controls { Controls }
 import ./rules/factory { Stretch, dock }
 import ./rules/finale { Finale }
-import ./rules/finger { Finger, Fingers, finger_for }
+import ./rules/finger { Finger, finger_for }
 import ./rules/game { Game }
 import ./rules/ghost { Ghost }
 import ./rules/palm { tick }
-import ./rules/press { presses }
 import ./rules/replay { Replay }
 import ./rules/session { Session }
 import ./rules/vector { Vector, xy }
@@ -36,7 +36,6 @@ pub var already_sent = List<Bolt>()
 var set_aside: Scene? = none
 var controls = Controls()
 var listener = shortcuts.Listener()
-var sounded = Fingers {}
 
 pub live current = @session.game()
 pub live is_practicing = @session.attempt is not none
@@ -200,26 +199,15 @@ task run {
 
 // This runs several times a frame, so it reads the session, which is quicker than a live value.
 fn advance() {
-  (age, had_ended) = (@session.game().age, @session.has_result())
-  (held, delivered) = (count_bolts(:held), count_bolts(:delivered))
-  @session.advance(@down)
+  events = @session.advance(@down)
   move_ghost()
-  if count_bolts(:held) > held { sound.clink() }
-  if count_bolts(:delivered) > delivered { sound.chime() }
-  sound_fingers()
-
-  // A game that stood still just as a press landed would otherwise thud in every tick.
-  if @session.game().age > age { sound_presses() }
-
-  if @session.attempt is some(attempt) and attempt.has_ended() and not had_ended {
+  cues.sound_tick(events, @down, @session.game().x())
+  if events.reached_line and @session.attempt is some(attempt) {
     @is_new_best = bests.add_attempt(attempt)
   }
 
-  if edit @finale is some(finale) {
-    finale.advance(@down)
-  } else if @session.game().phase == :joined {
-    finish()
-  }
+  if edit @finale is some(finale) { finale.advance(@down) }
+  if events.joined_wrist { finish() }
 
   // The player's own keys take over from a replay.
   if edit @replay is some(replay) {
@@ -242,27 +230,6 @@ fn move_ghost() {
 fn finish() {
   @finale = Finale { hand: @current.crawler.hand }
   bests.add_trip(@current.ticks())
-  sound.fanfare()
-}
-
-fn count_bolts(place: Place) -> Int {
-  @session.game().crawler.bolts.count(bolt => bolt.place == place)
-}
-
-fn sound_fingers() {
-  for finger in @down.list() {
-    if not @sounded.has(finger) { sound.pluck(finger) }
-  }
-
-  @sounded = @down
-}
-
-fn sound_presses() {
-  game = @session.game()
-  for press in presses {
-    loudness = 1.0 - (press.anvil.x - game.x()).abs() / 900.0
-    if loudness > 0.0 and press.lands(game.age) { sound.thud(loudness) }
-  }
 }
 
 // The camera looks a little ahead of the hand and above it, and in the end at the robot.

@@ -1,6 +1,7 @@
 // One try at a stretch, in practice. It's a game that waits to begin, and ends at a line.
 import ./chart { Chart }
 import ./crawler { Crawler }
+import ./events { Events }
 import ./factory { Stretch }
 import ./finger { Fingers }
 import ./game { Game, crawled }
@@ -74,7 +75,7 @@ pub fn Attempt.wait_for_pinch(edit self) {
   if not @has_ended() { @game.wait_for_pinch() }
 }
 
-pub fn Attempt.advance(edit self, down: Fingers) {
+pub fn Attempt.advance(edit self, down: Fingers) -> ignorable Events {
   // It stands still before the first key and from the line on, and a mishap ends in a fresh
   // attempt. In any other tick it does just what a trip's game would.
   spec is_still = old @has_ended() or (old @game.phase == :waiting and down == Fingers {})
@@ -94,12 +95,13 @@ pub fn Attempt.advance(edit self, down: Fingers) {
   }
 
   // The factory waits too, so that every attempt meets the belt and the presses at the same point.
-  if @has_ended() or (@game.phase == :waiting and down.count() == 0) { return }
+  if @has_ended() or (@game.phase == :waiting and down.count() == 0) { return Events {} }
   if @game.phase is :helpless(_, until) and @game.age + 1 >= until {
     self = Attempt(@stretch)
+    Events {}
   } else {
     spec before = @game
-    @game.advance(down)
+    events = @game.advance(down)
     spec earlier = before.track(@stretch)
     spec track = @game.track(@stretch)
     prove every ticks in 0..=earlier.ticks {
@@ -129,5 +131,7 @@ pub fn Attempt.advance(edit self, down: Fingers) {
     prove if before.phase is not :helpless(_, _) {
       identical(@game.crawler, performed(@stretch, track, track.ticks))
     }
+
+    Events { ..events, reached_line: @has_ended() }
   }
 }

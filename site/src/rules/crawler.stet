@@ -1,5 +1,6 @@
 // The hand together with the bolts: picking them up, carrying them, and dropping them.
 import ./bolt { Bolt }
+import ./events { Events }
 import ./finger { Finger, Fingers }
 import ./ground { Ground }
 import ./hand { Hand, span }
@@ -91,7 +92,12 @@ pub spec fn Crawler.has_handled_bolts_fairly(
     }
 }
 
-pub fn Crawler.advance(edit self, down: Fingers, ground: Ground, chutes: [Vector]) {
+pub fn Crawler.advance(
+  edit self,
+  down: Fingers,
+  ground: Ground,
+  chutes: [Vector],
+) -> ignorable Events {
   claim @has_crawled_from(old @hand, down, ground)
   claim @has_handled_bolts_fairly(old @bolts, down, ground, chutes)
 
@@ -110,9 +116,16 @@ pub fn Crawler.advance(edit self, down: Fingers, ground: Ground, chutes: [Vector
   }
 
   if at_hand is some(i) { @hand.close_on(moved[i].kind, moved[i].position, @grasping) }
+  var events = Events {}
   for i in 0..3 {
     @bolts[i] = settled(moved[i], @hand, if at_hand == i { @grasping } else { Fingers {} }, chutes)
+    if @bolts[i].place != moved[i].place {
+      if @bolts[i].place == :held { events.picked_up_bolt = true }
+      if @bolts[i].place == :delivered { events.delivered_bolt = true }
+    }
   }
+
+  events
 }
 
 // Putting the thumb on a bolt calls in every finger that's down. Once the bolt is held, a finger

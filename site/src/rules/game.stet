@@ -1,6 +1,7 @@
 // One trip across the factory, from the workbench to the wrist, or one stretch of it for practice.
 import ./chart { Chart, Charts }
 import ./crawler { Crawler }
+import ./events { Events }
 import ./factory { Stretch, stretch_at, stretch_of }
 import ./finger { Fingers }
 import ./going_back { are_put_back, gone_back, is_set_down }
@@ -86,7 +87,7 @@ pub fn crawled(crawler: Crawler, down: Fingers) -> Crawler {
   next
 }
 
-pub fn Game.advance(edit self, down: Fingers) {
+pub fn Game.advance(edit self, down: Fingers) -> ignorable Events {
   // A poised game doesn't change at all until every pinching key is down, and then it crawls on.
   spec is_pinched_again = old @phase == :poised and down.has_all((old @crawler).grasping)
   spec phase = if is_pinched_again { Phase.crawling } else { old @phase }
@@ -144,16 +145,18 @@ pub fn Game.advance(edit self, down: Fingers) {
       == (@crawler.hand.palm.angle > 1.8 or @crawler.hand.palm.angle < -1.8)
   }
 
-  if @phase == :poised and not down.has_all(@crawler.grasping) { return }
+  if @phase == :poised and not down.has_all(@crawler.grasping) { return Events {} }
   @age += 1
+  var events = Events {}
   match @phase {
     :waiting => if down.count() > 0 { @phase = :crawling }
     :crawling | :poised => {
       @phase = :crawling
-      @crawler.advance(down, factory.floor, factory.chutes)
+      events = @crawler.advance(down, factory.floor, factory.chutes)
       @charts.add_tick(@stretch(), down, @crawler.grasping)
       if @is_at_dock() and @has_every_bolt() {
         @phase = :joined
+        events.joined_wrist = true
       } else if @mishap() is some(mishap) {
         @phase = :helpless(mishap, @age + mishap_ticks)
       }
@@ -164,6 +167,9 @@ pub fn Game.advance(edit self, down: Fingers) {
     }
     :joined => {}
   }
+
+  events.landed_presses = presses.filter(press => press.lands(@age))
+  events
 }
 
 fn Game.mishap(self) -> Mishap? {

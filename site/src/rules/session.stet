@@ -1,6 +1,7 @@
 // The trip, and the attempt that's played in its place during practice.
 import ./attempt { Attempt }
 import ./controls { Controls }
+import ./events { Events }
 import ./factory { Stretch }
 import ./finger { Finger, Fingers }
 import ./game { Game }
@@ -36,7 +37,7 @@ pub fn Session.leave_practice(edit self) {
   @attempt = none
 }
 
-pub fn Session.advance(edit self, down: Fingers) {
+pub fn Session.advance(edit self, down: Fingers) -> ignorable Events {
   claim @keeps_apart(old self)
 
   if edit @attempt is some(attempt) { attempt.advance(down) } else { @trip.advance(down) }
