@@ -1,4 +1,6 @@
+import ./ghost
 import ./play
+import ./scene
 import ./taps
 import ./views/advice_line { AdviceLine }
 import ./views/attempt_result { AttemptResult }
@@ -14,16 +16,16 @@ import ./views/top_bar { TopBar }
 view Page() {
   <main
     class="dark game"
-    class.with-results={play.is_showing_results}
+    class.with-results={scene.is_showing_results}
     on.mount={taps.listen()}
     on.keydown={play.press_key(event)}
     on.keyup={play.release_key(event)}
   >
-    if not play.is_showing_results { <TopBar game={play.current}/> }
+    if not scene.is_showing_results { <TopBar game={play.current}/> }
     <div class="scene">
-      <Stage game={play.current} finale={play.finale} camera={play.camera}/>
-      if play.ghost is some(ghost) {
-        <GhostArrow hand={ghost.crawler.hand} camera={play.camera}/>
+      <Stage game={play.current} finale={scene.finale} camera={scene.camera}/>
+      if ghost.shown is some(shown) {
+        <GhostArrow hand={shown.crawler.hand} camera={scene.camera}/>
       }
       if not play.is_practicing { <Title is_shown={play.current.phase == :waiting}/> }
       if play.session.attempt is some(attempt) and attempt.has_ended() {
@@ -36,10 +38,10 @@ view Page() {
       <Keypad/>
       <Rhythm track={play.current.track(play.current.stretch())}/>
     </footer>
-    if play.is_showing_results { <Results/> }
+    if scene.is_showing_results { <Results/> }
     if play.is_choosing {
       <StretchList/>
-    } else if play.is_paused {
+    } else if scene.is_paused {
       <PauseMenu key={play.is_practicing}/>
     }
   </main>

@@ -2,36 +2,21 @@
 import widgets/shortcuts
 import ./bests
 import ./cues
-import ./rules/bolt { Bolt }
+import ./ghost
 import ./rules/controls { Controls }
-import ./rules/factory { Stretch, dock }
-import ./rules/finale { Finale }
+import ./rules/factory { Stretch }
 import ./rules/finger { Finger, finger_for }
-import ./rules/game { Game }
-import ./rules/ghost { Ghost }
 import ./rules/palm { tick }
-import ./rules/replay { Replay }
 import ./rules/session { Session }
-import ./rules/vector { Vector, xy }
+import ./scene { Scene }
 import ./sound
 
 // After a longer gap between frames, the game slows down rather than jumping.
 const longest_frame = 0.1
 
-// All that the page shows of a trip, apart from the game. It's set aside during practice.
-data Scene { finale: Finale?, replay: Replay?, camera: Vector, is_paused: Bool }
-
 pub var session = Session()
-pub var ghost: Ghost? = none
-pub var finale: Finale? = none
-pub var replay: Replay? = none
-pub var camera = focus_of(Game())
-pub var is_paused = false
 pub var is_choosing = false
 pub var is_new_best = false
-
-// The bolts that had gone up their chutes before the scene was shown, and mustn't rise again.
-pub var already_sent = List<Bolt>()
 
 var set_aside: Scene? = none
 var controls = Controls()
@@ -39,9 +24,8 @@ var listener = shortcuts.Listener()
 
 pub live current = @session.game()
 pub live is_practicing = @session.attempt is not none
-live is_in_menu = @is_paused or @is_choosing
-pub live down = @replay?.down() else @controls.fingers()
-pub live is_showing_results = @finale?.has_ended() else false
+live is_in_menu = scene.is_paused or @is_choosing
+pub live down = scene.replay?.down() else @controls.fingers()
 
 // These keys are all far from the five, so that a slip of the finger can't hit one.
 pub type Command = retry | pause | mute
@@ -73,7 +57,7 @@ pub fn press_shortcut(event: KeyEvent) {
     match command {
       :retry | :pause if @is_choosing => {}
       :retry => retry()
-      :pause => if @is_paused { resume() } else { pause() }
+      :pause => if scene.is_paused { resume() } else { pause() }
       :mute => sound.toggle()
     }
   }
@@ -91,10 +75,10 @@ pub fn interrupt(pointer: Int) { @session.interrupt(edit @controls, pointer) }
 
 pub fn go_back_to(stretch: Stretch) {
   @session.go_back_to(stretch)
-  if @is_practicing { show(fresh_scene()) }
+  if @is_practicing { show(Scene(@current)) }
 }
 
-pub fn resume() { @is_paused = false }
+pub fn resume() { scene.set_paused(false) }
 
 pub fn retry() {
   if not @session.can_retry() { return }
@@ -103,7 +87,7 @@ pub fn retry() {
 }
 
 pub fn pause() {
-  @is_paused = true
+  scene.set_paused(true)
   let_go_of_keys()
 }
 
@@ -115,7 +99,7 @@ fn let_go_of_keys() {
 
 pub fn start_over() {
   @session.start_over()
-  show(fresh_scene())
+  show(Scene(@current))
 }
 
 pub fn open_list() {
@@ -126,45 +110,24 @@ pub fn open_list() {
 pub fn close_list() { @is_choosing = false }
 
 pub fn practice(stretch: Stretch) {
-  if not @is_practicing {
-    @set_aside = Scene { finale: @finale, replay: @replay, camera: @camera, is_paused: @is_paused }
-  }
-
+  if not @is_practicing { @set_aside = scene.shown }
   @session.practice(stretch)
-  show(fresh_scene())
+  show(Scene(@current))
   close_list()
 }
 
 pub fn leave_practice() {
-  scene = @set_aside.take() else return
+  trip_scene = @set_aside.take() else return
   @session.leave_practice()
-  @ghost = none
-  show(scene)
+  show(trip_scene)
 
   // A finger that's still drumming mustn't begin the trip.
   @controls = Controls()
 }
 
-fn fresh_scene() -> Scene {
-  Scene { finale: none, replay: none, camera: focus_of(@current), is_paused: false }
-}
-
-fn show(scene: Scene) {
-  @finale = scene.finale
-  @replay = scene.replay
-  @camera = scene.camera
-  @is_paused = scene.is_paused
-  @already_sent = @current.crawler.bolts.filter(bolt => bolt.place == :delivered)
-  move_ghost()
-}
-
-// Has the robot drum a stretch's rhythm, or stop drumming it.
-pub fn toggle_replay(stretch: Stretch) {
-  if @replay?.stretch == stretch {
-    @replay = none
-  } else {
-    @replay = Replay { stretch, track: @current.track(stretch) }
-  }
+fn show(next: Scene) {
+  scene.show(next, @current)
+  if @session.attempt is some(attempt) { ghost.accompany(attempt) } else { ghost.dismiss() }
 }
 
 // A key that's let go in another window or page is never reported. A page that's left, or hidden on
@@ -191,49 +154,21 @@ task run {
       seconds_owed -= tick
     }
 
-    if @current.phase != :poised {
-      @camera = @camera.mix(focus_of(@current), 1.0 - (-4.0 * seconds).exp())
-    }
+    scene.move_camera(seconds, @current)
   }
 }
 
 // This runs several times a frame, so it reads the session, which is quicker than a live value.
 fn advance() {
-  events = @session.advance(@down)
-  move_ghost()
-  cues.sound_tick(events, @down, @session.game().x())
-  if events.reached_line and @session.attempt is some(attempt) {
-    @is_new_best = bests.add_attempt(attempt)
+  fingers = @down
+  events = @session.advance(fingers)
+  cues.sound_tick(events, fingers, @session.game().x())
+  scene.advance(fingers, @controls.fingers())
+  if @session.attempt is some(attempt) {
+    ghost.accompany(attempt)
+    if events.reached_line { @is_new_best = bests.add_attempt(attempt) }
+  } else if events.joined_wrist {
+    scene.begin_finale(@session.trip.crawler.hand)
+    bests.add_trip(@session.trip.ticks())
   }
-
-  if edit @finale is some(finale) { finale.advance(@down) }
-  if events.joined_wrist { finish() }
-
-  // The player's own keys take over from a replay.
-  if edit @replay is some(replay) {
-    replay.now += 1
-    if replay.has_ended() or @controls.fingers().count() > 0 { @replay = none }
-  }
-}
-
-// Until an attempt's clock starts, its ghost is that of the newest best. From then on it follows
-// that clock. The session never hears of it.
-fn move_ghost() {
-  attempt = @session.attempt else return
-  if attempt.game.ticks() == 0 {
-    @ghost = bests.track_of(attempt.stretch).map(best => Ghost(attempt.stretch, best))
-  } else if edit @ghost is some(ghost) {
-    ghost.keep_up_with(attempt.game.ticks())
-  }
-}
-
-fn finish() {
-  @finale = Finale { hand: @current.crawler.hand }
-  bests.add_trip(@current.ticks())
-}
-
-// The camera looks a little ahead of the hand and above it, and in the end at the robot.
-fn focus_of(game: Game) -> Vector {
-  if game.phase == :joined { return dock + xy(-280.0, -165.0) }
-  game.crawler.hand.palm.position + xy(130.0, -100.0)
 }

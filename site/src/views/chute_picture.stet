@@ -1,8 +1,8 @@
 // A grating in the floor, and the glass tube that carries a bolt from there to the wrist.
-import ../play
 import ../rules/bolt { Bolt }
 import ../rules/crawler { chute_reach, is_above }
 import ../rules/vector { Vector, xy }
+import ../scene
 import ./bolt_picture { BoltShape }
 import ./depth { at_back, placed, strip }
 
@@ -19,7 +19,7 @@ pub view Chute(point: Vector, bolts: [Bolt]) {
   <g transform={at_back(point)}>
     <rect class="glass" x="-24" y="-900" width="48" height="900"/>
     for bolt in bolts key bolt.kind {
-      if bolt.place == :delivered and is_above(bolt, point) and not play.already_sent.has(bolt) {
+      if bolt.place == :delivered and is_above(bolt, point) and not scene.already_sent.has(bolt) {
         <g class="rising"><BoltShape kind={bolt.kind}/></g>
       }
     }

@@ -4,6 +4,7 @@ import ../bests
 import ../play
 import ../rules/chart { Chart }
 import ../rules/factory { Stretch }
+import ../scene
 import ./chart_picture { ChartPicture }
 import ./top_bar { SoundButton }
 import ./words { clock }
@@ -44,7 +45,7 @@ pub view Results() {
 }
 
 view StretchChart(stretch: Stretch, chart: Chart) {
-  live playhead = if play.replay is some(replay) and replay.stretch == stretch {
+  live playhead = if scene.replay is some(replay) and replay.stretch == stretch {
     some(replay.now)
   } else {
     none
@@ -55,7 +56,7 @@ view StretchChart(stretch: Stretch, chart: Chart) {
       <button
         class="ghost icon small"
         aria-label="{if @playhead is none { "Play" } else { "Stop" }} {stretch.title}"
-        on.click={play.toggle_replay(stretch)}
+        on.click={scene.toggle_replay(stretch, chart.track)}
       >
         <Icon name={if @playhead is none { icons.play } else { icons.square }}/>
       </button>

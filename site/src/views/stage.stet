@@ -1,4 +1,5 @@
 // The picture of the factory. Its middle is always in view, and a larger window shows more.
+import ../ghost
 import ../play
 import ../rules/factory { chutes }
 import ../rules/finale { Finale }
@@ -52,7 +53,7 @@ pub view Stage(game: Game, finale: Finale?, camera: Vector) {
       }
       <RobotArm bolts={game.crawler.bolts} finale={finale}/>
       if game.practiced is some(stretch) { <FinishLine stretch={stretch}/> }
-      if play.ghost is some(ghost) { <GhostPicture ghost={ghost}/> }
+      if ghost.shown is some(shown) { <GhostPicture ghost={shown}/> }
       <g class="player" transform={swing(finale)}>
         <HandPicture
           hand={finale?.hand else game.crawler.hand}
