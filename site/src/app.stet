@@ -1,4 +1,7 @@
+import ./frames  // Its task starts with the page.
 import ./ghost
+import ./keyboard
+import ./menus
 import ./play
 import ./scene
 import ./taps
@@ -6,11 +9,12 @@ import ./views/advice_line { AdviceLine }
 import ./views/attempt_result { AttemptResult }
 import ./views/ghost_arrow { GhostArrow }
 import ./views/keypad { Keypad }
-import ./views/menus { PauseMenu, Title }
+import ./views/pause_menu { PauseMenu }
 import ./views/results { Results }
 import ./views/rhythm { Rhythm }
 import ./views/stage { Stage }
 import ./views/stretch_list { StretchList }
+import ./views/title { Title }
 import ./views/top_bar { TopBar }
 
 view Page() {
@@ -18,8 +22,8 @@ view Page() {
     class="dark game"
     class.with-results={scene.is_showing_results}
     on.mount={taps.listen()}
-    on.keydown={play.press_key(event)}
-    on.keyup={play.release_key(event)}
+    on.keydown={keyboard.press_key(event)}
+    on.keyup={keyboard.release_key(event)}
   >
     if not scene.is_showing_results { <TopBar game={play.current}/> }
     <div class="scene">
@@ -39,7 +43,7 @@ view Page() {
       <Rhythm track={play.current.track(play.current.stretch())}/>
     </footer>
     if scene.is_showing_results { <Results/> }
-    if play.is_choosing {
+    if menus.is_choosing {
       <StretchList/>
     } else if scene.is_paused {
       <PauseMenu key={play.is_practicing}/>

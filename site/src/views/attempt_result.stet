@@ -1,7 +1,9 @@
 // How a practice attempt ended. It lies over the picture and isn't a dialog, so that fingers which
 // are still drumming, on the keyboard or on the screen, go on meeting only their own keys.
 import ../bests
+import ../menus
 import ../play
+import ../practice
 import ../rules/attempt { Attempt }
 import ./chart_picture { ChartPicture }
 import ./words { clock }
@@ -13,7 +15,7 @@ pub view AttemptResult(attempt: Attempt) {
     } else {
       <hgroup id="result-title">
         <h2>"{attempt.stretch.title} in {clock(attempt.game.ticks())}"</h2>
-        if not play.is_new_best and bests.track_of(attempt.stretch) is some(best) {
+        if not practice.is_new_best and bests.track_of(attempt.stretch) is some(best) {
           <p>"Your best is {clock(best.ticks)}."</p>
         } else {
           <p>"That's your best yet."</p>
@@ -23,8 +25,8 @@ pub view AttemptResult(attempt: Attempt) {
     }
     <div class="row">
       <button class="primary" autofocus on.click={play.start_over()}>"Try again"</button>
-      <button on.click={play.open_list()}>"Stretches"</button>
-      <button on.click={play.leave_practice()}>"Leave practice"</button>
+      <button on.click={menus.open_list()}>"Stretches"</button>
+      <button on.click={practice.leave()}>"Leave practice"</button>
     </div>
   </section>
 }

@@ -1,6 +1,7 @@
 // The finish: a chart of the rhythm that the player invented for each stretch.
 import icons { Icon }
 import ../bests
+import ../menus
 import ../play
 import ../rules/chart { Chart }
 import ../rules/factory { Stretch }
@@ -27,7 +28,7 @@ pub view Results() {
       </hgroup>
       <div class="row">
         <button class="primary" on.click={play.start_over()}>"Fall off again"</button>
-        <button on.click={play.open_list()}>"Practice"</button>
+        <button on.click={menus.open_list()}>"Practice"</button>
         <SoundButton/>
       </div>
     </header>

@@ -2,7 +2,10 @@
 import icons { Icon }
 import widgets/dialog
 import ../bests
+import ../keyboard
+import ../menus
 import ../play
+import ../practice
 import ../rules/factory { Stretch }
 import ./chart_picture { BestPicture }
 
@@ -10,12 +13,12 @@ pub view StretchList() {
   <dialog.Dialog
     class="stretches"
     aria-labelledby="stretches-title"
-    on.close={play.close_list()}
-    on.keydown={play.press_shortcut(event)}
+    on.close={menus.close_list()}
+    on.keydown={keyboard.press_shortcut(event)}
   >
     <header>
       <h2 id="stretches-title">"Practice a stretch"</h2>
-      <button class="ghost icon" aria-label="Close" on.click={play.close_list()}>
+      <button class="ghost icon" aria-label="Close" on.click={menus.close_list()}>
         <Icon name={icons.x}/>
       </button>
     </header>
@@ -39,7 +42,7 @@ view Choice(stretch: Stretch) {
   <button
     class="choice"
     autofocus={stretch == (play.current.practiced else :bench)}
-    on.click={play.practice(stretch)}
+    on.click={practice.choose(stretch)}
   >
     {stretch.title}
   </button>

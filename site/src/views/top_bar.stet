@@ -1,5 +1,6 @@
 // The bar over the picture: the way so far, the list of bolts, the clock and the buttons.
 import icons { Icon }
+import ../menus
 import ../play
 import ../rules/bolt { Place }
 import ../rules/factory { Stretch }
@@ -46,7 +47,7 @@ pub view TopBar(game: Game) {
       >
         <Icon name={icons.rotate_ccw}/><span class="wide-only">"Retry stretch"</span>
       </button>
-      <button class="ghost" aria-label="Pause" on.click={play.pause()}>
+      <button class="ghost" aria-label="Pause" on.click={menus.pause()}>
         <Icon name={icons.pause}/><span class="wide-only">"Pause"</span>
       </button>
       <SoundButton/>

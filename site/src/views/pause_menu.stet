@@ -1,26 +1,16 @@
-// The title that the game opens with, and the menu that it pauses to.
+// The menu that the game pauses to.
 import widgets/dialog
 import widgets/shortcuts
-import ../bests
+import ../keyboard
+import ../menus
 import ../play
-import ./words { clock }
-
-pub view Title(is_shown: Bool) {
-  <hgroup class="title" class.gone={not is_shown}>
-    <h1>"The Hand " <span>"Goes Back"</span></h1>
-    <p>
-      "You've fallen off your robot. Crawl home to the wrist, and bring the three missing bolts."
-    </p>
-    if bests.trip_ticks is some(best) { <p class="best">"Your best trip took {clock(best)}."</p> }
-    if is_shown { <button on.click={play.open_list()}>"Practice"</button> }
-  </hgroup>
-}
+import ../practice
 
 pub view PauseMenu() {
   <dialog.Dialog
     aria-label="Paused"
-    on.close={play.resume()}
-    on.keydown={play.press_shortcut(event)}
+    on.close={menus.resume()}
+    on.keydown={keyboard.press_shortcut(event)}
   >
     <div class="stack">
       <h2>"Paused"</h2>
@@ -37,13 +27,13 @@ pub view PauseMenu() {
           "To finish on four keys, relay the large bolt: pinch it, drop it, crawl on and pinch again."
         </li>
       </ul>
-      <shortcuts.Sheet commands={play.commands}/>
+      <shortcuts.Sheet commands={keyboard.commands}/>
       <div class="row">
-        <button class="primary" autofocus on.click={play.resume()}>"Carry on"</button>
+        <button class="primary" autofocus on.click={menus.resume()}>"Carry on"</button>
         <button on.click={play.start_over()}>"Start over"</button>
-        <button on.click={play.open_list()}>"Practice"</button>
+        <button on.click={menus.open_list()}>"Practice"</button>
         if play.is_practicing {
-          <button on.click={play.leave_practice()}>"Leave practice"</button>
+          <button on.click={practice.leave()}>"Leave practice"</button>
         }
       </div>
     </div>
