@@ -1,4 +1,5 @@
 @import "stet/look";
+@import "./screens.css";
 
 @palette { color: #f2b63c; gray: cool }
 
@@ -29,10 +30,6 @@ body { background: var(--ink) }
   outline: none;
 }
 
-/* The player is still waving as the results appear, so those leave the console just as it was. */
-.game.with-results { grid-template: "scene results" minmax(0, 1fr) "console console" auto / 46.5% minmax(0, 1fr) }
-.with-results .rhythm { visibility: hidden }
-
 .scene { grid-area: scene; position: relative; overflow: hidden }
 .stage { display: block; width: 100%; height: 100%; background: #162b3b; user-select: none }
 
@@ -47,23 +44,6 @@ body { background: var(--ink) }
 }
 
 .game dialog { border-color: var(--line); background: #13212d }
-
-@media (max-width: 46rem) and (orientation: portrait) {
-  .console { grid-template-columns: minmax(0, 1fr) }
-  .game.with-results { grid-template: "scene" minmax(0, 1fr) "results" minmax(0, 2fr) "console" auto / minmax(0, 1fr) }
-}
-
-/* On a large screen that's played by its keyboard, the results have the whole height. */
-@media (width > 46rem) and (height > 30rem) and (pointer: fine) {
-  .game.with-results { grid-template-areas: "scene results" "console results" }
-  .with-results .console { grid-template-columns: minmax(0, 32rem) }
-  .with-results .rhythm { display: none }
-}
-
-@media (max-height: 30rem) {
-  .console { grid-template-columns: minmax(0, 40rem); padding-block: 0.4rem 0.7rem }
-  .rhythm { display: none }
-}
 
 @media (prefers-reduced-motion: reduce) {
   * { animation: none !important }

@@ -20,7 +20,3 @@
 .early { opacity: 0 }
 p { margin: 0 }
 button { flex: none }
-
-@media (max-width: 30rem), (max-height: 30rem) {
-  .advice { bottom: 0.3rem; padding: 0.15rem 0.8rem; font-size: 0.85rem }
-}

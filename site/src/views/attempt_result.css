@@ -17,8 +17,3 @@
 hgroup { display: flex; flex-wrap: wrap; align-items: baseline; justify-content: space-between; gap: 0 1rem }
 hgroup p { margin: 0; color: var(--enamel) }
 h2 { margin: 0; color: var(--brass); font-size: 1.3rem; font-weight: 900 }
-
-@media (max-width: 30rem), (max-height: 30rem) {
-  .result { gap: 0.4rem; padding: 0.5rem 0.7rem }
-  h2 { font-size: 1.1rem }
-}

@@ -2,7 +2,3 @@
 p { margin: 0 }
 .figures { margin-left: auto; color: var(--dim); font-variant-numeric: tabular-nums }
 .figures b { color: var(--brass); font-size: 1.1rem }
-
-@media (max-width: 46rem) and (orientation: portrait) {
-  p:not(:first-child) { order: 1; width: 100% }
-}

@@ -22,7 +22,3 @@
 .key.grasping { outline: 3px solid var(--brass); outline-offset: 2px }
 b { font-size: 1.45rem; line-height: 1.2 }
 small { margin: 0; color: inherit; font-size: 0.72rem }
-
-@media (max-height: 30rem) {
-  .key { height: 3.4rem }
-}

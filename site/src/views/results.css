@@ -14,16 +14,4 @@ li { margin: 0 }
 h3 { min-width: 10.5rem; margin: 0; font-size: 0.95rem }
 h3 span { margin-right: 0.2rem; color: var(--brass) }
 
-@media (max-width: 46rem), (max-height: 30rem) {
-  .results { padding: 0.6rem 0.75rem }
-  header { gap: 0.4rem }
-  h2 { font-size: 1.1rem }
-  hgroup p { font-size: 0.85rem }
-  .legend, ol { margin-top: 0.4rem }
-}
-
-@media (max-width: 46rem) and (orientation: portrait) {
-  .results { border-top: 1px solid var(--line); border-left: none }
-}
-
 @keyframes appear { from { opacity: 0; translate: 0 1rem } }

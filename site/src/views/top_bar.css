@@ -1,4 +1,4 @@
-header { display: flex; align-items: center; gap: 0.4rem 1.6rem; padding: 0.5rem 1rem; border-bottom: 1px solid var(--line) }
+.bar { display: flex; align-items: center; gap: 0.4rem 1.6rem; padding: 0.5rem 1rem; border-bottom: 1px solid var(--line) }
 p { margin: 0 }
 
 .route { flex: 1; min-width: 11rem }
@@ -18,20 +18,3 @@ li svg { width: 1.5rem }
 
 .clock { min-width: 4.2rem; font-size: 1.4rem; font-variant-numeric: tabular-nums; font-weight: 700; text-align: right }
 .buttons { display: flex }
-
-@media (max-width: 60rem) {
-  header { gap: 0.3rem 0.8rem; padding-inline: 0.75rem }
-  .buttons span { display: none }
-}
-
-@media (max-width: 46rem) {
-  header { flex-wrap: wrap; justify-content: space-between }
-  .route { min-width: 9rem }
-  .manifest { order: 1; justify-content: space-between; width: 100% }
-  .clock { min-width: 0; font-size: 1.1rem }
-  .buttons button { padding-inline: 0.5rem }
-}
-
-@media (max-width: 28rem) {
-  .practice span { display: block; font-size: 0.75rem; line-height: 1.1 }
-}

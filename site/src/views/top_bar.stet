@@ -13,7 +13,7 @@ pub view TopBar(game: Game) {
   live is_trip = game.practiced is none
   live bolts = game.crawler.bolts.filter(bolt => bolt.place != :absent)
 
-  <header>
+  <header class="bar">
     <div class="route">
       <p class="place" class.practice={not @is_trip}>
         <span>
