@@ -10,14 +10,19 @@
   --brass: #ffc845;
   --dim: #9db2bf;
   --line: #243645;
+  --finger-little: #ff8fa3;
+  --finger-ring: #c3a2ff;
+  --finger-middle: #6fc3ff;
+  --finger-index: #6fe3b4;
+  --finger-thumb: #ffa866;
 }
 
 /* A finger has the same color on the hand, on its key and in the charts. */
-.little { --finger: #ff8fa3 }
-.ring { --finger: #c3a2ff }
-.middle { --finger: #6fc3ff }
-.index { --finger: #6fe3b4 }
-.thumb { --finger: #ffa866 }
+.little { --finger: var(--finger-little) }
+.ring { --finger: var(--finger-ring) }
+.middle { --finger: var(--finger-middle) }
+.index { --finger: var(--finger-index) }
+.thumb { --finger: var(--finger-thumb) }
 
 body { background: var(--ink) }
 

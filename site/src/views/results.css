@@ -5,7 +5,7 @@ hgroup p { margin: 0.15rem 0 0; color: var(--dim) }
 
 .legend { display: flex; flex-wrap: wrap; gap: 0.2rem 1.2rem; margin: 0.9rem 0 0; color: var(--dim); font-size: 0.8rem }
 .legend i { display: inline-block; width: 1.3rem; height: 0.55rem; margin-right: 0.4rem; vertical-align: middle }
-.legend .pull { background: linear-gradient(90deg, #ff8fa3 25%, #c3a2ff 0 50%, #6fc3ff 0 75%, #6fe3b4 0) }
+.legend .pull { background: linear-gradient(90deg, var(--finger-little) 25%, var(--finger-ring) 0 50%, var(--finger-middle) 0 75%, var(--finger-index) 0) }
 .legend .pinch { height: 0.28rem; background: var(--brass) }
 .legend .second { border-inline: 1px solid var(--dim) }
 
