@@ -1,7 +1,7 @@
 // Page tests of picking a bolt up, carrying it and dropping it.
 import test_tabs { css, wait }
 import ./driver {
-  advice_of, crawl_until, drawn_x, drum, hold, manifest, open_slow_tab, pinch_by_touch, touch,
+  advice_of, crawl_to_bolt, drawn_x, drum, hold, manifest, open_slow_tab, pinch_by_touch, touch,
 }
 
 with test_tabs
@@ -9,7 +9,8 @@ with test_tabs
 test "a bolt is carried only while both sides pinch it" {
   set_time_limit(120s)
   tab = open_slow_tab()
-  crawl_until(tab, () => advice_of(tab) == "Pinch it! Hold down Space and one finger.")
+  crawl_to_bolt(tab)
+  expect advice_of(tab) == "Pinch it! Hold down Space and one finger."
   hold(tab, "_", 400ms)
   expect manifest(tab)[0] == "Small bolt missing"
 
