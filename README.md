@@ -28,7 +28,7 @@ Hold each beat for about a third of a second.
 
 ## What is proved, and what is only tested
 
-A proof holds for every way of playing, and a test only for the ways that it tries. `stet prove` checks the proofs, and `stet test` runs the tests, which take about ten minutes and need Chromium.
+A proof holds for every way of playing, and a test only for the ways that it tries. `stet prove` checks the proofs, and `stet test` runs the tests, which need Chromium and take about a quarter of an hour.
 
 The proofs are about the rules, and not the page. So it's only tested that the page passes on each key, touch and button, runs the rules 240 *ticks* a second, and draws and saves the outcome. The factory's layout and the advice's words are only tested too. The proofs cover calls that return, and rely on three things that are checked at run time: a stretch's start is on the floor, no bolt is held as the hand is set down, and a finger is never more than shut or open.
 
